@@ -1,0 +1,115 @@
+// Times as people write them, and the whole frames that all the checking is done in.
+
+// The latest time that a subtitle file can hold is 99:59:59,999.
+pub type Ms = Int where 0 <= it < 100 * 3_600_000
+
+// A frame rate. A pulled-down one, such as 29.97, runs at 1000/1001 of its nominal speed.
+pub data Rate { nominal: Nominal, is_pulled_down: Bool = false }
+pub type Nominal = Int where 1 <= it <= 120
+
+// The frames from `start` up to `end`, which is the first frame that isn't included.
+pub data Span { start: Int, end: Int }
+
+pub fn Span.length(self) -> Int { @end - @start }
+
+// Returns how many frames the two have in common, or minus the distance between them.
+pub fn Span.overlap(self, other: Span) -> Int { min(@end, other.end) - max(@start, other.start) }
+
+pub fn Rate.read(text: Str) -> Rate? {
+  match text {
+    "23.976" | "23.98" => Rate { nominal: 24, is_pulled_down: true }
+    "29.97" => Rate { nominal: 30, is_pulled_down: true }
+    "59.94" => Rate { nominal: 60, is_pulled_down: true }
+    else => Rate { nominal: try Nominal.of(try text.parse_digits(10)) }
+  }
+}
+
+// Returns the exact length, in milliseconds, of `nominal` frames.
+pub fn Rate.period_ms(self) -> Int {
+  if @is_pulled_down { 1001 } else { 1000 }
+}
+
+// Returns the time that's written for a frame, which is rounded to a millisecond.
+pub fn Rate.time_of(self, frame: Int) -> Int {
+  (2 * frame * @period_ms() + @nominal).floor_div(2 * @nominal)
+}
+
+pub fn Rate.nearest_frame(self, ms: Int) -> Int {
+  (2 * ms * @nominal + @period_ms()).floor_div(2 * @period_ms())
+}
+
+// Returns the first frame whose written time is `ms` or later.
+pub fn Rate.first_frame_from(self, ms: Int) -> Int {
+  claim @time_of(result - 1) < ms <= @time_of(result)
+
+  ((2 * ms - 1) * @nominal).ceil_div(2 * @period_ms())
+}
+
+// Returns the last frame whose written time is `ms` or earlier.
+pub fn Rate.last_frame_by(self, ms: Int) -> Int {
+  claim @time_of(result) <= ms < @time_of(result + 1)
+
+  @first_frame_from(ms + 1) - 1
+}
+
+// Moves both times to the nearest frames. Whatever is shown or heard at all lasts for a frame.
+pub fn Rate.span(self, start: Ms, end: Ms) -> Span {
+  claim result.start < result.end
+
+  first = @nearest_frame(start)
+  Span { start: first, end: max(@nearest_frame(end), first + 1) }
+}
+
+// A suggested time, once it's rounded to a millisecond, still names the same frame.
+pub proof fn written_time_names_its_frame(rate: Rate, frame: Int) {
+  claim rate.nearest_frame(rate.time_of(frame)) == frame
+}
+
+// Writes a frame's time as SubRip does, such as 00:01:02,520.
+pub fn Rate.clock(self, frame: Int) -> Text {
+  ms = @time_of(frame)
+  minutes = ms / 60_000
+  "{(minutes / 60).zero_pad(2)}:{(minutes % 60).zero_pad(2)}:{(ms / 1000 % 60).zero_pad(2)},{(ms % 1000).zero_pad(3)}"
+}
+
+// Reads a time such as 00:01:02,520 or 00:01:02.52.
+pub fn read_clock(text: Str) -> Ms? {
+  [hours, minutes, rest] = text.split(':').list() else return none
+  (seconds, fraction) = rest.cut(if rest.has(',') { ',' } else { '.' })
+  Ms.of(try clock_seconds(hours, minutes, seconds) * 1000 + try fraction_ms(fraction))
+}
+
+// Reads a clock time, a number of seconds such as 62.52, or a timecode such as 00:01:02:13.
+pub fn Rate.read_time(self, text: Str) -> Ms? {
+  match text.split(':').list() {
+    [number] => {
+      (digits, fraction) = number.cut('.')
+      seconds = try Ms.of(try digits.parse_digits(10))
+      Ms.of(seconds * 1000 + try fraction_ms(fraction))
+    }
+    [hours, minutes, seconds, frames] => {
+      whole_seconds = try clock_seconds(hours, minutes, seconds)
+      Ms.of(@time_of(whole_seconds * @nominal + try number_below(frames, @nominal)))
+    }
+    else => read_clock(text)
+  }
+}
+
+pub const time_forms = "a time such as 00:01:02.520, 62.52 or the timecode 00:01:02:13"
+
+fn clock_seconds(hours: Str, minutes: Str, seconds: Str) -> Int? {
+  whole_minutes = (try number_below(hours, 100)) * 60 + try number_below(minutes, 60)
+  whole_minutes * 60 + try number_below(seconds, 60)
+}
+
+fn number_below(digits: Str, limit: Int) -> Int? {
+  number = try digits.parse_digits(10)
+  if number < limit { number } else { none }
+}
+
+// Reads the digits after a decimal point, to the nearest millisecond.
+fn fraction_ms(fraction: Str?) -> Int? {
+  digits = fraction else return 0
+  if digits.is_empty() or not digits.bytes.all(byte => byte.is_digit()) { return none }
+  ((try digits.pad_end(4, '0').first_bytes(4).parse_digits(10)) + 5) / 10
+}
