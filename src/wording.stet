@@ -1,0 +1,48 @@
+// What a viewer sees of a caption's text, and how much of it there is to read.
+
+import unicode
+
+// Returns the lines as they're shown: with no markup, no empty lines and single spaces.
+pub fn visible_lines(lines: [Text]) -> List<Text> {
+  lines
+    .map(line => without_markup(line).words().list().join(" "))
+    .filter(line => not line.is_empty())
+}
+
+// Counts characters as a reader does, so a letter with its tone marks is one.
+pub fn character_count(text: Str) -> Int {
+  unicode.graphemes(text).list().count(grapheme => not is_invisible(grapheme))
+}
+
+// A line break counts as the space that it stands for, so moving it doesn't change the count.
+pub fn characters_to_read(lines: [Text]) -> Int { character_count(lines.join(" ")) }
+
+fn is_invisible(grapheme: Str) -> Bool {
+  grapheme.char_list().all(c => unicode.is_default_ignorable(c))
+}
+
+fn without_markup(line: Str) -> Text {
+  var shown = "", rest = line
+  while rest.find_in(markup_openers) is some(at) {
+    shown.add(rest[..at])
+    if after_markup(rest[at..]) is some(after) {
+      rest = after
+    } else {
+      shown.add(rest[at..at + 1])
+      rest = rest[at + 1..]
+    }
+  }
+
+  shown + rest
+}
+
+const markup_openers = ascii_set("<\{")
+
+// If `text` begins with a tag such as <i>, </font> or {\an8}, returns what follows it.
+fn after_markup(text: Str) -> Str? {
+  if text.starts_with(`{\`) { return text.cut('}').1 }
+
+  (tag, after) = (try text.strip_prefix("<")).cut('>')
+  name = tag.trim_prefix("/").cut(' ').0.lower_ascii()
+  if name is "i" | "b" | "u" | "s" | "font" { after } else { none }
+}
