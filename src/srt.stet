@@ -1,0 +1,58 @@
+// Captions, and the SubRip (.srt) files that hold them.
+
+import ./frames { Ms, Rate, Span }
+import ./input { BadLine }
+import ./wording
+
+// `number` is the caption's label in its file, and `lines` is its text as written, with any markup.
+pub data Caption { number: Int, span: Span, lines: List<Text> }
+
+// Returns the captions in the order that they appear on screen.
+pub fn read(file: Str, rate: Rate) -> List<Caption> {
+  lines = input.lines_of(file)
+  var captions = List<Caption>(), first = 0
+  while first < lines.size {
+    size = lines[first..].find_where(line => line.is_blank()) else (lines.size - first)
+    if size > 0 {
+      captions.push(read_caption(lines[first..first + size], first + 1, rate))
+    }
+
+    first += size + 1
+  }
+
+  captions.sort_by(caption => (caption.span.start, caption.span.end))
+  captions
+}
+
+fn read_caption(block: [Str], line: Int, rate: Rate) -> Caption {
+  number = block[0].trim().parse_digits(10)
+    else fail BadLine { line, problem: "expected a caption's number" }
+  (start, end) = read_times(block.get(1) else "") else fail BadLine {
+    line: line + 1,
+    problem: "expected times such as 00:00:01,000 --> 00:00:03,500",
+  }
+
+  if end <= start {
+    fail BadLine { line: line + 1, problem: "the caption has to end after it starts" }
+  }
+
+  var lines = List<Text>()
+  for at, text in block[2..] {
+    if read_times(text) is not none {
+      fail BadLine { line: line + 2 + at, problem: "expected a blank line before this caption" }
+    }
+
+    lines.push(text)
+  }
+
+  if wording.visible_lines(lines).is_empty() {
+    fail BadLine { line, problem: "the caption has no text" }
+  }
+
+  Caption { number, span: rate.span(start, end), lines }
+}
+
+fn read_times(line: Str) -> (Ms, Ms)? {
+  (start, end) = line.cut_text("-->")
+  (try frames.read_clock(start.trim()), try frames.read_clock((try end).trim()))
+}
