@@ -1,0 +1,44 @@
+const pal = Rate { nominal: 25 }
+
+const file = """
+  \{"yo": \{
+    "no_break_after": ["NÍ"],
+    "ages": \{"4-6": \{
+      "characters_per_second": 9.5, "characters_per_line": 30, "max_lines": 2,
+      "min_duration_ms": 1010, "max_duration_ms": 6030,
+      "max_lead_ms": 250, "max_uncaptioned_ms": 500, "max_linger_ms": 1000,
+      "min_gap_frames": 2, "cut_margin_frames": 6
+    }}
+  }}
+  """
+
+test "lengths of time are rounded to frames on the strict side" {
+  limits = read(file, "yo", "4-6", pal)
+  expect (limits.min_duration, limits.max_duration) == (26, 150)
+  expect (limits.max_lead_ms, limits.max_uncaptioned, limits.max_linger) == (250, 12, 25)
+  expect limits.layout.no_break_after.has(unicode.name_key("ni\u{301}"))
+}
+
+test "a caption at exactly the reading speed loses nothing" {
+  limits = read(file, "yo", "4-6", pal)
+  expect limits.frames_to_read(19) == 50
+  expect limits.characters_to_cut(19, 50) == 0
+  expect limits.characters_to_cut(19, 49) == 1
+  expect limits.characters_to_cut(30, 50) == 11
+}
+
+test "a missing language or age group is named, with the ones that there are" {
+  expect read(file, "ha", "4-6", pal) fails BadLimits {
+    problem: `there is no language "ha", only: yo`,
+  }
+
+  expect read(file, "yo", "9", pal) fails BadLimits {
+    problem: `yo has no age group "9", only: 4-6`,
+  }
+}
+
+test "a misspelled, impossible or contradictory limit is refused" {
+  (good, bad) =
+    each(("no_break_after", "no_brake_after"), ("9.5", "0"), ("250", "-1"), ("6030", "1020"))
+  expect read(file.replace(good, bad), "yo", "4-6", pal) fails BadLimits { .. }
+}
