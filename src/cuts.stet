@@ -1,0 +1,45 @@
+// Picture cuts. A caption that changes just before or after one makes the picture seem to flicker,
+// so it should change with the cut or well clear of it.
+
+import ./frames { Rate }
+import ./input { BadLine }
+import ./limits { Limits }
+
+// Each cut is the first frame of a new shot.
+pub type Cuts { sorted: List<Int> }
+
+pub fn Cuts.new(cut_frames: [Int]) -> Cuts { Cuts { sorted: cut_frames.sorted() } }
+
+// Reads a time from each line. A # begins a comment.
+pub fn read(file: Str, rate: Rate) -> Cuts {
+  var cut_frames = List<Int>()
+  for at, line in input.lines_of(file) {
+    text = line.cut('#').0.trim()
+    if text.is_empty() { continue }
+    time = rate.read_time(text)
+      else fail BadLine { line: at + 1, problem: "expected {frames.time_forms}" }
+    cut_frames.push(rate.nearest_frame(time))
+  }
+
+  Cuts(cut_frames)
+}
+
+// Returns the cut that a caption starting on this frame is too close to. It may start on a cut.
+pub fn Cuts.too_near_start(self, start: Int, limits: Limits) -> Int? {
+  @too_near(start, 0, limits.cut_margin)
+}
+
+// The same for an end. It may be on a cut, or up to the minimum gap before one, so that the next
+// caption can start on the cut.
+pub fn Cuts.too_near_end(self, end: Int, limits: Limits) -> Int? {
+  @too_near(end, limits.min_gap, limits.cut_margin)
+}
+
+fn Cuts.too_near(self, frame: Int, allowed_before: Int, margin: Int) -> Int? {
+  at = @sorted.partition_point(cut => cut < frame)
+  next = @sorted.get(at)
+  if next is some(cut) and cut - frame <= allowed_before { return none }
+  if @sorted.get(at - 1) is some(cut) and frame - cut < margin { return cut }
+  if next is some(cut) and cut - frame < margin { return cut }
+  none
+}
