@@ -2,6 +2,8 @@
 
 import ./frames { Rate, Span }
 import ./limits { Layout, Limits }
+import ./speech { Speech, Utterance }
+import ./srt { Caption }
 
 // At 25 frames a second, so a frame is 40 ms, and a character takes two frames to read.
 pub fn studio() -> Limits {
@@ -25,3 +27,21 @@ pub fn studio() -> Limits {
 }
 
 pub fn span(start: Int, end: Int) -> Span { Span { start, end } }
+
+// Makes captions from their starts, their ends and their numbers of characters.
+pub fn captions(shapes: [(Int, Int, Int)]) -> List<Caption> {
+  var made = List<Caption>()
+  for (start, end, characters) in shapes {
+    made.push(Caption {
+      number: made.size + 1,
+      span: span(start, end),
+      lines: ["x".repeat(characters)],
+    })
+  }
+
+  made
+}
+
+pub fn spoken(times: [(Int, Int)]) -> Speech {
+  Speech(times.map(((start, end)) => Utterance { start_ms: start * 40, span: span(start, end) }))
+}

@@ -1,0 +1,118 @@
+// Works out, from the times alone, which speech each caption belongs to:
+// 1. A caption takes the utterance that it overlaps most, unless it barely touches it. Several
+//    captions may share a long utterance in this way.
+// 2. An utterance that's left goes to a caption that covers most of it.
+// 3. A caption that still has none takes the nearest one that's left, up to a second away.
+// The first two are firm matches. A caption in square brackets describes a sound, and has no
+// speech.
+
+import ./frames { Span }
+import ./limits { Limits }
+import ./speech { Speech, Utterance }
+import ./srt { Caption }
+import ./wording
+
+pub type Matching {
+  pub readonly speech: Speech,
+  pub readonly captions_of: List<List<Int>>,    // for each utterance, in order
+  pub readonly utterances_of: List<List<Int>>,  // for each caption, in order
+  is_firm: List<Bool>,                          // for each utterance
+  is_sound: List<Bool>,                         // for each caption
+  spans: List<Span>,                            // for each caption
+  brief_overlap: Int,
+  one_second: Int,
+}
+
+pub fn Matching.new(captions: [Caption], speech: Speech, limits: Limits) -> Matching {
+  var matching = Matching {
+    speech,
+    captions_of: List.filled(speech.utterances.size, List<Int>()),
+    utterances_of: List.filled(captions.size, List<Int>()),
+    is_firm: [],
+    is_sound: captions.map(caption => describes_sound(caption)),
+    spans: captions.map(caption => caption.span),
+    brief_overlap: limits.max_uncaptioned,
+    one_second: limits.rate.nominal,
+  }
+
+  for at in 0..captions.size { matching.take_main_utterance(at) }
+  for at in 0..captions.size { matching.take_covered_utterances(at) }
+  matching.is_firm = matching.captions_of.map(owners => not owners.is_empty())
+  for at in 0..captions.size { matching.take_nearest_utterance(at) }
+  matching
+}
+
+pub fn Matching.uncaptioned(self) -> List<Utterance> {
+  var missed = List<Utterance>()
+  for at, owners in @captions_of {
+    if owners.is_empty() { missed.push(@speech.utterances[at]) }
+  }
+
+  missed
+}
+
+// Tells whether a caption would be matched with the same speech if it were moved to `span`, and
+// would take no more of the time of an utterance that's waiting for a caption of its own.
+pub fn Matching.survives_move(self, caption: Int, span: Span) -> Bool {
+  near = @speech.near(span, @one_second)
+  takes_room = near.any(
+    at => @captions_of[at].is_empty() and @overlap(at, span) > max(@overlap(at, @spans[caption]), 0)
+  )
+  if takes_room { return false }
+  if @is_sound[caption] { return true }
+
+  own = @utterances_of[caption]
+  main = @main_utterance(near, span) else return own == near.filter(at => not @is_firm[at])
+  own.has(main)
+    and own.all(at => at == main or (@captions_of[at].size == 1 and @is_mostly_covered(at, span)))
+    and near.all(at => own.has(at) or @is_firm[at] or not @is_mostly_covered(at, span))
+}
+
+fn Matching.take_main_utterance(edit self, caption: Int) {
+  span = @spans[caption]
+  if @main_utterance(@speech.near(span, 0), span) is some(at) { @link(caption, at) }
+}
+
+fn Matching.take_covered_utterances(edit self, caption: Int) {
+  span = @spans[caption]
+  for at in @speech.near(span, 0) {
+    if @captions_of[at].is_empty() and @is_mostly_covered(at, span) { @link(caption, at) }
+  }
+}
+
+fn Matching.take_nearest_utterance(edit self, caption: Int) {
+  if not @utterances_of[caption].is_empty() { return }
+  span = @spans[caption]
+  left = @speech.near(span, @one_second).filter(at => @captions_of[at].is_empty())
+  if left.min_by(at => -@overlap(at, span)) is some(at) { @link(caption, at) }
+}
+
+fn Matching.link(edit self, caption: Int, utterance: Int) {
+  if @is_sound[caption] { return }
+  @captions_of[utterance].push(caption)
+  edit own = @utterances_of[caption]
+  own.insert(own.partition_point(at => at < utterance), utterance)
+}
+
+fn Matching.main_utterance(self, near: [Int], span: Span) -> Int? {
+  near.filter(at => @overlaps_firmly(at, span)).min_by(at => -@overlap(at, span))
+}
+
+fn Matching.overlaps_firmly(self, utterance: Int, span: Span) -> Bool {
+  spoken = @speech.utterances[utterance].span
+  overlap = spoken.overlap(span)
+  overlap > @brief_overlap or 2 * overlap >= min(spoken.length(), span.length())
+}
+
+fn Matching.is_mostly_covered(self, utterance: Int, span: Span) -> Bool {
+  2 * @overlap(utterance, span) > @speech.utterances[utterance].span.length()
+}
+
+fn Matching.overlap(self, utterance: Int, span: Span) -> Int {
+  @speech.utterances[utterance].span.overlap(span)
+}
+
+fn describes_sound(caption: Caption) -> Bool {
+  text = wording.visible_lines(caption.lines).join(" ")
+  text.starts_with("[") and text.find(']') == text.size - 1
+}

@@ -1,0 +1,41 @@
+import ./samples { captions, span, spoken, studio }
+
+fn matched(shown: [(Int, Int)], times: [(Int, Int)]) -> Matching {
+  Matching(captions(shown.map(((start, end)) => (start, end, 5))), spoken(times), studio())
+}
+
+test "a caption may hold several utterances, and several captions may share one" {
+  expect matched([(0, 100)], [(0, 20), (30, 90)]).utterances_of == [[0, 1]]
+  expect matched([(0, 50), (52, 100)], [(0, 100)]).captions_of == [[0, 1]]
+}
+
+test "a caption that runs over its neighbor's speech doesn't take it" {
+  expect matched([(0, 80), (60, 100)], [(0, 55), (60, 85)]).utterances_of == [[0], [1]]
+}
+
+test "a caption that lingers into speech doesn't hide that it's uncaptioned" {
+  expect matched([(0, 75)], [(0, 55), (60, 120)]).uncaptioned().map(missed => missed.span)
+    == [span(60, 120)]
+}
+
+test "a caption that misses its speech is matched with it, up to a second away" {
+  expect matched([(135, 160)], [(100, 110)]).utterances_of == [[0]]
+  expect matched([(136, 160)], [(100, 110)]).captions_of[0].is_empty()
+}
+
+test "a sign that brushes captioned speech has none" {
+  expect matched([(50, 103), (105, 150)], [(100, 150)]).captions_of == [[1]]
+}
+
+test "a sound's caption has no speech, but a speaker's name in brackets isn't a sound" {
+  (text, missed) = each(("<i>[door slams]</i>", 1), ("[Tola] Hello [laughs]", 0))
+  caption = Caption { number: 1, span: span(0, 50), lines: [text] }
+  expect Matching([caption], spoken([(0, 50)]), studio()).uncaptioned().size == missed
+}
+
+test "a move has to keep a caption's speech, and leave uncaptioned speech alone" {
+  matching = matched([(10, 70)], [(10, 20), (25, 65), (80, 120)])
+  expect matching.survives_move(0, span(5, 80))
+  expect not matching.survives_move(0, span(16, 70))
+  expect not matching.survives_move(0, span(10, 81))
+}
