@@ -1,5 +1,7 @@
 // What the tests of several modules share.
 
+import ./cuts { Cuts }
+import ./episode { Episode }
 import ./frames { Rate, Span }
 import ./limits { Layout, Limits }
 import ./speech { Speech, Utterance }
@@ -44,4 +46,8 @@ pub fn captions(shapes: [(Int, Int, Int)]) -> List<Caption> {
 
 pub fn spoken(times: [(Int, Int)]) -> Speech {
   Speech(times.map(((start, end)) => Utterance { start_ms: start * 40, span: span(start, end) }))
+}
+
+pub fn scene(shapes: [(Int, Int, Int)], times: [(Int, Int)], cut_frames: [Int] = []) -> Episode {
+  Episode(captions(shapes), spoken(times), Cuts(cut_frames), studio())
 }

@@ -1,0 +1,94 @@
+// All that's known about an episode, and when each caption's speech lets it come and go.
+
+import ./cuts { Cuts }
+import ./frames { Ms, Span }
+import ./limits { Limits }
+import ./matching { Matching }
+import ./speech { Speech, Utterance }
+import ./srt { Caption }
+import ./wording
+
+pub data Episode { cues: List<Cue>, matching: Matching, cuts: Cuts, limits: Limits }
+
+// A caption, with what's been worked out about it.
+pub data Cue {
+  caption: Caption,
+  characters: Int,
+  speech_start_ms: Ms?,
+  window: Window,
+  follows_mid_speech: Bool,  // An utterance runs on across the gap before this caption.
+}
+
+// The frames on which a caption may start and end. Each bound is itself allowed.
+pub data Window { earliest_start: Int, latest_start: Int, earliest_end: Int, latest_end: Int }
+
+// One of a caption's utterances, and whether it's the first and the last caption to have it.
+data Share { utterance: Utterance, opens: Bool, closes: Bool }
+
+// The captions have to be in the order that they appear.
+pub fn Episode.new(captions: [Caption], speech: Speech, cuts: Cuts, limits: Limits) -> Episode {
+  matching = Matching(captions, speech, limits)
+  var cues = List<Cue>()
+  var last_to_carry_on = -1  // The last caption that shares an utterance with an earlier one.
+  for at, caption in captions {
+    follows_mid_speech = at <= last_to_carry_on
+    var shares = List<Share>()
+    for position in matching.utterances_of[at] {
+      owners = matching.captions_of[position]
+      last = owners[owners.size - 1]
+      utterance = speech.utterances[position]
+      shares.push(Share { utterance, opens: owners[0] == at, closes: last == at })
+      last_to_carry_on = max(last_to_carry_on, last)
+    }
+
+    cues.push(Cue {
+      caption,
+      characters: wording.characters_to_read(wording.visible_lines(caption.lines)),
+      speech_start_ms: shares.first().map(share => share.utterance.start_ms),
+      window: window(caption.span, shares, limits),
+      follows_mid_speech,
+    })
+  }
+
+  Episode { cues, matching, cuts, limits }
+}
+
+pub fn Episode.spans(self) -> List<Span> { @cues.map(cue => cue.caption.span) }
+
+// Where the speech times don't say when a caption's words begin or end, its present timing stands
+// in for them. Such a caption is given no lead, since the subtitler may have used it already.
+fn window(span: Span, shares: [Share], limits: Limits) -> Window {
+  claim if shares.first() is some(first) {
+    limits.rate.time_of(result.earliest_start) >= first.utterance.start_ms - limits.max_lead_ms
+  }
+
+  claim if shares.is_empty() or shares.any(share => not share.opens) {
+    result.earliest_start >= span.start
+  }
+
+  first = shares.first() else return Window {
+    earliest_start: span.start,
+    latest_start: span.start + limits.max_uncaptioned,
+    earliest_end: 0,
+    latest_end: max(span.end + limits.max_linger, span.start + limits.min_duration),
+  }
+
+  lead_in = max(limits.rate.first_frame_from(first.utterance.start_ms - limits.max_lead_ms), 0)
+  opens_all = shares.all(share => share.opens)
+  words_start = max(first.utterance.span.start, if opens_all { 0 } else { span.start })
+  var must_show_from = words_start, must_show_until = 0, words_end = 0
+  for share in shares {
+    spoken = share.utterance.span
+    if share.opens { must_show_from = min(must_show_from, spoken.start) }
+    if share.closes { must_show_until = max(must_show_until, spoken.end) }
+    words_end = max(words_end, if share.closes { spoken.end } else { span.end })
+  }
+
+  Window {
+    earliest_start: if opens_all { lead_in } else { max(lead_in, span.start) },
+    latest_start: max(must_show_from + limits.max_uncaptioned, lead_in),
+    earliest_end: must_show_until - limits.max_uncaptioned,
+    // Even the briefest word may stay for the minimum duration.
+    latest_end: max(words_end + limits.max_linger, words_start + limits.min_duration),
+  }
+}
