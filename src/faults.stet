@@ -1,0 +1,65 @@
+// The faults that a caption's timing can have, and how bad each is.
+
+import ./episode { Episode }
+import ./frames { Span }
+
+// A fault in the gap between two captions belongs to the later one. A retimed caption never has a
+// fault that's forbidden, even if it had it before.
+pub table Fault   | is_in_gap: Bool | is_forbidden: Bool {
+  overlap         | true            | true
+  tight_gap       | true            | false
+  gap_in_speech   | true            | false
+  early           | false           | true
+  late            | false           | false
+  leaves_early    | false           | false
+  lingers         | false           | false
+  starts_near_cut | false           | false
+  ends_near_cut   | false           | false
+  too_short       | false           | false
+  too_long        | false           | false
+  rushed          | false           | false
+}
+
+// A caption's place in a timing of the whole episode. `previous_end` is the latest end of any
+// caption before it, and is none for the first.
+pub data Slot { at: Int, span: Span, previous_end: Int? }
+
+pub fn slots(spans: [Span]) -> List<Slot> {
+  var placed = List<Slot>(), previous_end: Int? = none
+  for at, span in spans {
+    placed.push(Slot { at, span, previous_end })
+    previous_end = max(previous_end else span.end, span.end)
+  }
+
+  placed
+}
+
+// Returns the frames since the screen was last cleared, which is negative in an overlap.
+pub fn Slot.gap(self) -> Int? { @span.start - try @previous_end }
+
+// Returns how far a caption is past the limit, or 0 if it doesn't have this fault. That's in
+// characters for a rushed caption, 1 for one that's near a cut, and otherwise in frames.
+pub fn excess(episode: Episode, fault: Fault, slot: Slot) -> Int {
+  claim result >= 0
+
+  Episode { cues, cuts, limits, .. } = episode
+  cue = cues[slot.at]
+  span = slot.span
+  over = match fault {
+    :overlap => -(slot.gap() else return 0)
+    :tight_gap => if slot.gap() is some(gap) and gap >= 0 { limits.min_gap - gap } else { 0 }
+    :gap_in_speech if not cue.follows_mid_speech => 0
+    :gap_in_speech => (slot.gap() else return 0) - max(limits.max_uncaptioned, limits.min_gap)
+    :early => cue.window.earliest_start - span.start
+    :late => span.start - cue.window.latest_start
+    :leaves_early => cue.window.earliest_end - span.end
+    :lingers => span.end - cue.window.latest_end
+    :starts_near_cut => if cuts.too_near_start(span.start, limits) is none { 0 } else { 1 }
+    :ends_near_cut => if cuts.too_near_end(span.end, limits) is none { 0 } else { 1 }
+    :too_short => limits.min_duration - span.length()
+    :too_long => span.length() - limits.max_duration
+    :rushed => limits.characters_to_cut(cue.characters, span.length())
+  }
+
+  max(over, 0)
+}
