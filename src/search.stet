@@ -1,0 +1,186 @@
+// Finds the best timing for a whole episode. A caption affects later ones only by when it leaves
+// the screen, so it's enough to go through them in order, keeping the best way to reach each end.
+
+import ./episode { Episode }
+import ./faults { Fault, Slot, excess }
+import ./frames { Span }
+
+// What's left wrong with a timing. A field counts only if those above it are equal.
+data Cost {
+  forbidden_faults: Int = 0,
+  other_timing_faults: Int = 0,
+  rushed_captions: Int = 0,
+  characters_to_cut: Int = 0,
+  frames_moved: Int = 0,
+}
+
+Cost is Ordered
+
+fn Cost.plus(self, other: Cost) -> Cost {
+  Cost {
+    forbidden_faults: @forbidden_faults + other.forbidden_faults,
+    other_timing_faults: @other_timing_faults + other.other_timing_faults,
+    rushed_captions: @rushed_captions + other.rushed_captions,
+    characters_to_cut: @characters_to_cut + other.characters_to_cut,
+    frames_moved: @frames_moved + other.frames_moved,
+  }
+}
+
+// A timing of the captions so far. `span` is the last one's, and `previous` is the position of the
+// route that it extends, among those for the caption before.
+data Route { span: Span, is_moved: Bool, latest_end: Int?, cost: Cost, previous: Int }
+
+// One caption as it stands, which is what each of its moves is judged against.
+type Mover { episode: read Episode, slot: Slot, excess_now: List<Int> }
+
+// Returns the timing that leaves the least wrong, among those in which no fault gets worse.
+pub fn best_timing(episode: Episode) -> List<Span> {
+  nothing_yet = Route {
+    span: Span { start: 0, end: 0 },
+    is_moved: false,
+    latest_end: none,
+    cost: Cost {},
+    previous: 0,
+  }
+
+  var layers: List<List<Route>> = [[nothing_yet]]
+  for slot in faults.slots(episode.spans()) {
+    mover = Mover(episode, slot)
+    routes = mover.routes_if_kept(layers[slot.at]) + mover.routes_if_moved(layers[slot.at])
+    layers.push(routes)
+  }
+
+  var chosen = layers[layers.size - 1].find_min_by(route => route.cost)
+    else panic("keeping every caption as it is is always allowed")
+  var spans = List<Span>()
+  for layer in reverse layers[1..] {
+    spans.push(layer[chosen].span)
+    chosen = layer[chosen].previous
+  }
+
+  spans.reversed()
+}
+
+fn Mover.new(episode: Episode, slot: Slot) -> Mover {
+  Mover { episode, slot, excess_now: Fault.all.map(fault => excess(episode, fault, slot)) }
+}
+
+fn Mover.routes_if_kept(self, before: [Route]) -> List<Route> {
+  span = @slot.span
+  own_cost = @own_cost(span) else panic("a caption that stays gets no worse")
+  var best = Map<Int, Route>()
+  for previous, route in before {
+    gap_cost = @gap_cost(route.latest_end, span.start, route.is_moved) else continue
+    keep_cheaper(edit best, Route {
+      span,
+      is_moved: false,
+      latest_end: max(route.latest_end else span.end, span.end),
+      cost: route.cost.plus(gap_cost).plus(own_cost),
+      previous,
+    })
+  }
+
+  best.values()
+}
+
+fn Mover.routes_if_moved(self, before: [Route]) -> List<Route> {
+  ends = @ends()
+  var best = Map<Int, Route>()
+  for start in @starts() {
+    (cost_so_far, previous) = @best_arrival(before, start) else continue
+    for end in ends {
+      span = Span { start, end }
+      if end <= start or span == @slot.span { continue }
+      cost = cost_so_far.plus(@own_cost(span) else continue)
+      if best.get(end) is some(rival) and rival.cost <= cost { continue }
+      if @episode.matching.survives_move(@slot.at, span) {
+        best[end] = Route { span, is_moved: true, latest_end: end, cost, previous }
+      }
+    }
+  }
+
+  best.values()
+}
+
+fn keep_cheaper(edit best: Map<Int, Route>, route: Route) {
+  end = route.latest_end else panic("the route has a caption")
+  if best.get(end) is some(rival) and rival.cost <= route.cost { return }
+  best[end] = route
+}
+
+// Returns the cheapest of the routes after which the caption could be moved to start there.
+fn Mover.best_arrival(self, before: [Route], start: Int) -> (Cost, Int)? {
+  var best: (Cost, Int)? = none
+  for previous, route in before {
+    cost = route.cost.plus(@gap_cost(route.latest_end, start, true) else continue)
+    if best is some((rival, _)) and rival <= cost { continue }
+    best = (cost, previous)
+  }
+
+  best
+}
+
+// An edge either stays where it is, or goes to a frame on which it has no fault.
+fn Mover.starts(self) -> List<Int> {
+  window = @episode.cues[@slot.at].window
+  var starts = List<Int>()
+  if @slot.span.start >= window.earliest_start { starts.push(@slot.span.start) }
+  for start in window.earliest_start..=window.latest_start {
+    is_clear = @episode.cuts.too_near_start(start, @episode.limits) is none
+    if is_clear and start != @slot.span.start { starts.push(start) }
+  }
+
+  starts
+}
+
+// An end isn't moved further than a caption may last, only to leave this one too long anyway. That
+// keeps the search small when a mistyped time makes a caption last for hours.
+fn Mover.ends(self) -> List<Int> {
+  window = @episode.cues[@slot.at].window
+  now = @slot.span
+  longest = @episode.limits.max_duration
+  var ends: List<Int> = [now.end]
+  for end in max(window.earliest_end, window.earliest_start + 1)..=window.latest_end {
+    if end == now.end { continue }
+    if max(window.latest_start, now.start) + longest < end < now.end - longest { continue }
+    if @episode.cuts.too_near_end(end, @episode.limits) is none { ends.push(end) }
+  }
+
+  ends
+}
+
+// Returns the cost of the gap before the caption, or none if that gap isn't allowed.
+fn Mover.gap_cost(self, previous_end: Int?, start: Int, is_either_moved: Bool) -> Cost? {
+  slot = Slot { at: @slot.at, span: Span { ..@slot.span, start }, previous_end }
+  cost = try @cost_of(gap_faults, slot)
+  if is_either_moved and cost.forbidden_faults > 0 { none } else { cost }
+}
+
+// Returns the cost of the caption's other faults, or none if one of them would get worse.
+fn Mover.own_cost(self, span: Span) -> Cost? {
+  cost = try @cost_of(own_faults, Slot { ..@slot, span })
+  frames_moved = (span.start - @slot.span.start).abs() + (span.end - @slot.span.end).abs()
+  Cost { ..cost, frames_moved }
+}
+
+const gap_faults: List<Fault> = Fault.all.filter(fault => fault.is_in_gap)
+const own_faults: List<Fault> = Fault.all.filter(fault => not fault.is_in_gap)
+
+fn Mover.cost_of(self, kinds: [Fault], slot: Slot) -> Cost? {
+  var cost = Cost {}
+  for fault in kinds {
+    over = excess(@episode, fault, slot)
+    if over == 0 { continue }
+    if over > @excess_now[Int(fault)] { return none }
+    if fault is :rushed {
+      cost.rushed_captions += 1
+      cost.characters_to_cut += over
+    } else if fault.is_forbidden {
+      cost.forbidden_faults += 1
+    } else {
+      cost.other_timing_faults += 1
+    }
+  }
+
+  cost
+}
