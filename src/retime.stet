@@ -1,0 +1,91 @@
+// The suggested timing. The search proposes it, and a small proved check decides.
+
+import ./episode { Cue, Episode }
+import ./faults { Fault, excess }
+import ./frames { Span }
+import ./limits { Limits }
+import ./search
+
+// Returns a span for each caption, which is its present one unless it should move.
+pub fn suggest(episode: Episode) -> List<Span> {
+  claim result.size == episode.cues.size
+  claim moves_overlap_nothing(episode.cues, result)
+  claim moves_keep_the_lead(episode.cues, result, episode.limits)
+  claim makes_nothing_worse(episode, result)
+
+  spans = search.best_timing(episode)
+  if not is_safe(episode, spans) { panic("the search proposed a timing that breaks a rule") }
+  spans
+}
+
+// A retimed caption is shown for at least a frame, and never along with any other caption.
+spec fn moves_overlap_nothing(cues: [Cue], spans: [Span]) -> Bool {
+  every later in 0..spans.size {
+    is_moved = spans[later] != cues[later].caption.span
+    (not is_moved or spans[later].start < spans[later].end) and every earlier in 0..later {
+      if is_moved or spans[earlier] != cues[earlier].caption.span {
+        spans[earlier].end <= spans[later].start
+      }
+    }
+  }
+}
+
+// This is about the time that's written for the start, and the speech's own time in milliseconds.
+spec fn moves_keep_the_lead(cues: [Cue], spans: [Span], limits: Limits) -> Bool {
+  every at in 0..spans.size {
+    if spans[at] != cues[at].caption.span and cues[at].speech_start_ms is some(spoken_ms) {
+      spoken_ms - limits.rate.time_of(spans[at].start) <= limits.max_lead_ms
+    }
+  }
+}
+
+fn is_safe(episode: Episode, spans: [Span]) -> Bool {
+  spans.size == episode.cues.size
+    and are_moves_apart(episode.cues, spans)
+    and are_moves_within_lead(episode.cues, spans, episode.limits)
+    and makes_nothing_worse(episode, spans)
+}
+
+fn are_moves_apart(cues: [Cue], spans: [Span]) -> Bool {
+  require spans.size == cues.size
+  claim if result { moves_overlap_nothing(cues, spans) }
+
+  var latest_end = Int.min_value(), latest_moved_end = Int.min_value()
+  for at, span in spans {
+    invariant moves_overlap_nothing(cues, spans[..at])
+    invariant every earlier in 0..at {
+      spans[earlier].end <= latest_end
+        and (spans[earlier] == cues[earlier].caption.span or spans[earlier].end <= latest_moved_end)
+    }
+
+    if span.start < latest_moved_end { return false }
+    if span != cues[at].caption.span {
+      if span.start < latest_end or span.end <= span.start { return false }
+      latest_moved_end = span.end
+    }
+
+    latest_end = max(latest_end, span.end)
+  }
+
+  true
+}
+
+fn are_moves_within_lead(cues: [Cue], spans: [Span], limits: Limits) -> Bool {
+  require spans.size == cues.size
+  claim if result { moves_keep_the_lead(cues, spans, limits) }
+
+  for at, span in spans {
+    if span != cues[at].caption.span and cues[at].speech_start_ms is some(spoken_ms) {
+      if span.start < limits.rate.first_frame_from(spoken_ms - limits.max_lead_ms) { return false }
+    }
+  }
+
+  true
+}
+
+fn makes_nothing_worse(episode: Episode, spans: [Span]) -> Bool {
+  now = faults.slots(episode.spans())
+  faults.slots(spans).all(slot => Fault.all.all(fault => {
+    excess(episode, fault, slot) <= excess(episode, fault, now[slot.at])
+  }))
+}
