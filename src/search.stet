@@ -31,10 +31,20 @@ fn Cost.plus(self, other: Cost) -> Cost {
 data Route { span: Span, is_moved: Bool, latest_end: Int?, cost: Cost, previous: Int }
 
 // One caption as it stands, which is what each of its moves is judged against.
-type Mover { episode: read Episode, slot: Slot, excess_now: List<Int> }
+type Mover { episode: read Episode, slot: Slot, excess_now: List<Int>, may_shorten: Bool }
 
 // Returns the timing that leaves the least wrong, among those in which no fault gets worse.
 pub fn best_timing(episode: Episode) -> List<Span> {
+  improve(episode, episode.spans(), may_shorten: false)
+}
+
+// Goes on from `spans` to mend what other timing faults it can, by giving captions less time than
+// their words need. It costs as few more characters as possible.
+pub fn best_timing_with_fewer_words(episode: Episode, spans: [Span]) -> List<Span> {
+  improve(episode, spans, may_shorten: true)
+}
+
+fn improve(episode: Episode, present: [Span], may_shorten: Bool) -> List<Span> {
   nothing_yet = Route {
     span: Span { start: 0, end: 0 },
     is_moved: false,
@@ -44,8 +54,8 @@ pub fn best_timing(episode: Episode) -> List<Span> {
   }
 
   var layers: List<List<Route>> = [[nothing_yet]]
-  for slot in faults.slots(episode.spans()) {
-    mover = Mover(episode, slot)
+  for slot in faults.slots(present) {
+    mover = Mover(episode, slot, may_shorten)
     routes = mover.routes_if_kept(layers[slot.at]) + mover.routes_if_moved(layers[slot.at])
     layers.push(routes)
   }
@@ -61,8 +71,9 @@ pub fn best_timing(episode: Episode) -> List<Span> {
   spans.reversed()
 }
 
-fn Mover.new(episode: Episode, slot: Slot) -> Mover {
-  Mover { episode, slot, excess_now: Fault.all.map(fault => excess(episode, fault, slot)) }
+fn Mover.new(episode: Episode, slot: Slot, may_shorten: Bool) -> Mover {
+  excess_now = Fault.all.map(fault => excess(episode, fault, slot))
+  Mover { episode, slot, excess_now, may_shorten }
 }
 
 fn Mover.routes_if_kept(self, before: [Route]) -> List<Route> {
@@ -171,8 +182,13 @@ fn Mover.cost_of(self, kinds: [Fault], slot: Slot) -> Cost? {
   for fault in kinds {
     over = excess(@episode, fault, slot)
     if over == 0 { continue }
-    if over > @excess_now[Int(fault)] { return none }
-    if fault is :rushed {
+    worse_by = max(over - @excess_now[Int(fault)], 0)
+    if fault is :rushed and @may_shorten {
+      if worse_by > 0 and over == @episode.cues[slot.at].characters { return none }
+      cost.characters_to_cut += worse_by
+    } else if worse_by > 0 {
+      return none
+    } else if fault is :rushed {
       cost.rushed_captions += 1
       cost.characters_to_cut += over
     } else if fault.is_forbidden {

@@ -1,0 +1,58 @@
+import ./samples { crowded, scene }
+
+fn cut(at: Int, characters: Int) -> Remedy { :shorten([Trim { at, characters }]) }
+
+test "a rushed caption loses only what the most time it can get won't hold" {
+  (characters, remedy) = each((40, Remedy.retime), (41, cut(0, 1)), (52, cut(0, 12)))
+  episode = scene([(100, 150, characters)], [(100, 150)])
+  expect Plan(episode).remedy(:rushed, 0) == remedy
+}
+
+test "an early caption that needs all its time needs fewer words" {
+  episode = scene([(80, 175, 47)], [(100, 150)])
+  expect Plan(episode).remedy(:early, 0) == cut(0, 7)
+}
+
+test "the words may have to go from a neighbor" {
+  episode = scene([(0, 70, 35), (72, 120, 9), (300, 450, 75)], [(0, 48), (50, 120), (330, 450)])
+  plan = Plan(episode)
+  expect plan.remedy(:late, 1) == cut(0, 6)
+  expect plan.remedy(:early, 2) == :retime
+}
+
+test "speech that outlasts the longest caption needs an editor" {
+  episode = scene([(0, 200, 9)], [(0, 200)])
+  expect Plan(episode).remedy(:too_long, 0) == :edit_by_hand
+}
+
+test "cutting what's asked is enough, and a character less is not" {
+  episode = crowded(each(0..1500), 5)
+  plan = Plan(episode)
+  var shortened = copy episode, trims = List<Trim>(), needs_editor = false
+  for slot in plan.present {
+    for fault in Fault.all.filter(fault => excess(episode, fault, slot) > 0) {
+      match plan.remedy(fault, slot.at) {
+        :retime => expect excess(episode, fault, plan.suggested[slot.at]) == 0
+        :edit_by_hand => needs_editor = true
+        :shorten(asked) => {
+          expect not asked.is_empty() and asked.all(trim => trim.characters > 0)
+          for trim in asked { trims.push_unique(trim) }
+        }
+      }
+    }
+  }
+
+  if needs_editor { return }
+  for trim in trims { shortened.cues[trim.at].characters -= trim.characters }
+  expect can_be_mended_by_retiming(shortened)
+
+  // With several trims, one may also do part of another's work.
+  if trims is [only] {
+    shortened.cues[only.at].characters += 1
+    expect not can_be_mended_by_retiming(shortened)
+  }
+}
+
+fn can_be_mended_by_retiming(episode: Episode) -> Bool {
+  Plan(episode).suggested.all(slot => Fault.all.all(fault => excess(episode, fault, slot) == 0))
+}
