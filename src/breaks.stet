@@ -1,0 +1,144 @@
+// Bad line breaks, and how to lay a caption out without them. Lines here are the visible ones.
+
+import unicode
+import ./limits { Layout }
+import ./wording { character_count }
+
+// Lines are numbered from 1, and an awkward break comes at the end of its line.
+pub type Flaw =
+  | too_many_lines(count: Int)
+  | long_line(line: Int, characters: Int)
+  | awkward_break(line: Int, Awkwardness)
+
+pub type Awkwardness = after_word(Text) | before_word(Text) | inside_word
+
+// Lines with no awkward break, and how many characters in all stick out past their ends.
+pub data Arrangement { lines: List<Text>, overflow: Int }
+
+pub fn flaws(lines: [Text], layout: Layout) -> List<Flaw> {
+  var found = List<Flaw>()
+  if lines.size > layout.max_lines { found.push(:too_many_lines(lines.size)) }
+  for at, line in lines {
+    characters = character_count(line)
+    if characters > layout.characters_per_line { found.push(:long_line(at + 1, characters)) }
+    next = lines.get(at + 1) else continue
+    if starts_with_dash(next) { continue }
+    if awkwardness(line, next, layout) is some(reason) {
+      found.push(:awkward_break(at + 1, reason))
+    }
+  }
+
+  found
+}
+
+// Returns the arrangement that needs the fewest characters cut, or none if there are more speakers
+// than lines.
+pub fn rearrange(lines: [Text], layout: Layout) -> Arrangement? {
+  phrases = phrases_of(lines, layout)
+  var drafts = List.filled(phrases.size + 1, Draft.none_yet())
+  drafts[0] = Draft {}
+
+  // After each round, drafts[n] is the best way to set the first n phrases in that many lines.
+  for _ in 0..min(layout.max_lines, phrases.size) {
+    for end in reverse 1..=phrases.size {
+      var width = -1
+      for start in reverse 0..end {
+        width += phrases[start].characters + 1
+        if drafts[start] is some(draft) {
+          longer = draft.with_line(start, width, phrases[end - 1], layout)
+          if not (drafts[end] is some(rival) and rival <= longer) { drafts[end] = longer }
+        }
+
+        if phrases[start].is_new_speaker { break }
+      }
+    }
+  }
+
+  best = try drafts[phrases.size]
+  bounds = best.line_starts + [phrases.size]
+  Arrangement {
+    lines: List.filled_by(best.line_starts.size, at => {
+      phrases[bounds[at]..bounds[at + 1]].map(phrase => phrase.text).join(" ")
+    }),
+    overflow: best.overflow,
+  }
+}
+
+// Words that have to stay on one line.
+data Phrase { text: Text, characters: Int, is_new_speaker: Bool }
+
+// A field counts only if those above it are equal.
+data Draft {
+  overflow: Int = 0,
+  line_count: Int = 0,
+  unpunctuated_ends: Int = 0,
+  squared_widths: Int = 0,  // This is least when the lines are even.
+  line_starts: List<Int> = [],
+}
+
+Draft is Ordered
+
+fn Draft.none_yet() -> Draft? { none }
+
+fn Draft.with_line(self, start: Int, width: Int, last: Phrase, layout: Layout) -> Draft {
+  Draft {
+    overflow: @overflow + max(width - layout.characters_per_line, 0),
+    line_count: @line_count + 1,
+    unpunctuated_ends: @unpunctuated_ends + if ends_clause(last.text) { 0 } else { 1 },
+    squared_widths: @squared_widths + width * width,
+    line_starts: @line_starts + [start],
+  }
+}
+
+fn phrases_of(lines: [Text], layout: Layout) -> List<Phrase> {
+  var phrases = List<Phrase>()
+  for line in lines {
+    for at, word in line.words().list() {
+      is_new_speaker = at == 0 and starts_with_dash(word)
+      if not is_new_speaker and edit phrases.last() is some(phrase) {
+        reason = awkwardness(phrase.text, word, layout)
+
+        // A dash mustn't come to start a line, since it would look like another speaker.
+        if reason is not none or starts_with_dash(word) {
+          phrase.text.add(if at == 0 and reason == :inside_word { "{word}" } else { " {word}" })
+          phrase.characters = character_count(phrase.text)
+          continue
+        }
+      }
+
+      phrases.push(Phrase { text: word, characters: character_count(word), is_new_speaker })
+    }
+  }
+
+  phrases
+}
+
+// Says what would be wrong with a line break between two stretches of text.
+fn awkwardness(before: Str, after: Str, layout: Layout) -> Awkwardness? {
+  last = before.words().last() else panic("a visible line has a word")
+  first = after.words().first() else panic("a visible line has a word")
+  goes_on = first.char_list().first() is some(c) and unicode.is_lower(c)
+  if goes_on and last.strip_suffix("-") is some(stem) and not ends_clause(stem) {
+    return :inside_word
+  }
+
+  // Punctuation between the two words is kept, so "for," isn't the "for" in the list.
+  (_, last_word) = unicode.split_prefix_where(last, c => is_punctuation(c))
+  (first_word, _) = unicode.split_suffix_where(first, c => is_punctuation(c))
+  if layout.no_break_after.has(unicode.name_key(last_word)) { return :after_word(last_word) }
+  if dashes.has(before) { return :after_word(before) }
+  if not ends_clause(last) and layout.no_break_before.has(unicode.name_key(first_word)) {
+    return :before_word(first_word)
+  }
+
+  none
+}
+
+const dashes: List<Text> = ["-", "–", "—"]
+
+fn starts_with_dash(text: Str) -> Bool { dashes.any(dash => text.starts_with(dash)) }
+
+fn ends_clause(text: Str) -> Bool { is_punctuation(text.char_list().last() else return true) }
+
+// An apostrophe is a letter in Hausa, as in 'yan and jama'a.
+fn is_punctuation(c: Char) -> Bool { unicode.is_punctuation_or_symbol(c) and c is not '\'' | '’' }

@@ -1,0 +1,75 @@
+import ./samples { studio }
+
+fn flaws_in(text: Str) -> List<Flaw> { flaws(lines_in(text), studio().layout) }
+fn lines_in(text: Str) -> List<Text> { text.split('|').map(line => "{line}") }
+
+fn rearranged(text: Str) -> (Text, Int)? {
+  arrangement = try rearrange(lines_in(text), studio().layout)
+  (arrangement.lines.join("|"), arrangement.overflow)
+}
+
+test "lines that are too long or too many" {
+  expect flaws_in("{"o\u{323}\u{300}".repeat(20)}|b").is_empty()
+  expect flaws_in("b|{"x".repeat(21)}|c") == [:too_many_lines(3), :long_line(2, 21)]
+}
+
+test "a break that strands a word, in any case or normal form" {
+  expect flaws_in("Look! \"The|dog\"") == [:awkward_break(1, :after_word("The"))]
+  expect flaws_in("Ask Mr.|Bello") == [:awkward_break(1, :after_word("Mr."))]
+  expect flaws_in("Ó wà ni\u{301}|ilé") == [:awkward_break(1, :after_word("ni\u{301}"))]
+  expect flaws_in("Wannan kare|ne!") == [:awkward_break(1, :before_word("ne"))]
+  expect flaws_in("An ele-|phant") == [:awkward_break(1, :inside_word)]
+}
+
+test "punctuation, another tone or another speaker makes a break fair" {
+  expect flaws_in(each("I want to.|Do you?", "Kai,|ne", "Òun ni|ọba", "- It's the|- Hush!"))
+    .is_empty()
+  expect flaws_in(each("I was-|Never mind", "Wait--|no", "Ga 'a|nan")).is_empty()
+}
+
+test "a break is moved to a fair place, and to punctuation if it can be" {
+  expect rearranged("We all went to the|big market") == ("We all went|to the big market", 0)
+  expect rearranged("Come on, we can all go home") == ("Come on,|we can all go home", 0)
+  expect rearranged("Go|to|bed") == ("Go to bed", 0)
+  expect rearranged("Suna guje-|guje") == ("Suna guje-guje", 0)
+}
+
+test "characters go only if no fair break fits" {
+  expect rearranged("Everybody ran to the|enormous waterfall")
+    == ("Everybody ran|to the enormous waterfall", 5)
+}
+
+test "each speaker keeps a line" {
+  expect rearranged("- Hi|- Where are you going to?") == ("- Hi|- Where are you going to?", 5)
+  expect rearranged("- Hi|- Hello|- Hey") is none
+  expect rearranged("Tola and Musa - come over") == ("Tola and Musa -|come over", 0)
+}
+
+table Word | text: Str {
+  article  | "the"
+  copula   | "ne"
+  clause   | "to,"
+  toned    | "ọ̀rẹ́"
+  middling | "market"
+  lengthy  | "hippopotamuses"
+}
+
+test "no way of breaking the words in two overflows less" (first: Word, rest: List<Word>) {
+  words = ([first] + rest).map(word => "{word.text}")
+  best = rearrange([words.join(" ")], studio().layout) else panic("there is one speaker")
+  expect best.lines.join(" ") == words.join(" ")
+  expect flaws(best.lines, studio().layout).all(flaw => flaw is :long_line(_, _))
+  expect best.overflow == best.lines.sum(line => max(character_count(line) - 20, 0))
+
+  for at in 1..=words.size {
+    if words[at - 1] == "the" or (words.get(at) == "ne" and words[at - 1] != "to,") { continue }
+    lines = [words[..at].join(" "), words[at..].join(" ")]
+    expect best.overflow <= lines.sum(line => max(character_count(line) - 20, 0))
+  }
+}
+
+test "no text makes it panic" (text: List<Text>) {
+  lines = wording.visible_lines(text)
+  _ = flaws(lines, studio().layout)
+  _ = rearrange(lines, studio().layout)
+}
