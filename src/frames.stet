@@ -65,9 +65,11 @@ pub proof fn written_time_names_its_frame(rate: Rate, frame: Int) {
   claim rate.nearest_frame(rate.time_of(frame)) == frame
 }
 
-// Writes a frame's time as SubRip does, such as 00:01:02,520.
-pub fn Rate.clock(self, frame: Int) -> Text {
-  ms = @time_of(frame)
+pub fn Rate.clock(self, frame: Int) -> Text { clock(@time_of(frame)) }
+pub fn Rate.range(self, span: Span) -> Text { "{@clock(span.start)} --> {@clock(span.end)}" }
+
+// Writes a time as SubRip does, such as 00:01:02,520.
+pub fn clock(ms: Int) -> Text {
   minutes = ms / 60_000
   "{(minutes / 60).zero_pad(2)}:{(minutes % 60).zero_pad(2)}:{(ms / 1000 % 60).zero_pad(2)},{(ms % 1000).zero_pad(3)}"
 }

@@ -1,0 +1,149 @@
+// Puts each fault into words, along with what would mend it.
+
+import ./breaks { Flaw }
+import ./episode { Cue, Episode }
+import ./faults { Fault, Slot, excess }
+import ./frames
+import ./plan { Plan, Trim }
+import ./speech { Utterance }
+import ./wording
+
+// A caption or a stretch of speech, and what's wrong with it.
+pub data Subject { start: Int, title: Text, findings: List<Finding> }
+pub data Finding { problem: Text, need: Need, advice: Text }
+
+pub table Need | verdict: Str                | total: Str {
+  retiming     | "Retiming suffices"         | "only retiming"
+  fewer_words  | "Needs fewer words"         | "fewer words"
+  new_breaks   | "Only the breaks must move" | "new line breaks"
+  editor       | "Needs an editor"           | "an editor"
+}
+
+// Returns whatever has a fault, in the order that it comes in the episode.
+pub fn of(episode: Episode, plan: Plan) -> List<Subject> {
+  var subjects = List<Subject>()
+  for slot in plan.present {
+    caption = episode.cues[slot.at].caption
+    lines = wording.visible_lines(caption.lines)
+    findings = timing_findings(episode, plan, slot) + layout_findings(episode, lines)
+    if findings.is_empty() { continue }
+    title = "Caption {caption.number}, {episode.limits.rate.range(slot.span)}: {lines.join(" / ")}"
+    subjects.push(Subject { start: slot.span.start, title, findings })
+  }
+
+  subjects.append(
+    episode.matching.uncaptioned().map(utterance => missing_caption(episode, utterance))
+  )
+  subjects.sorted_by(subject => subject.start)
+}
+
+fn timing_findings(episode: Episode, plan: Plan, slot: Slot) -> List<Finding> {
+  Fault.all.filter(fault => excess(episode, fault, slot) > 0).map(fault => {
+    (need, advice) = match plan.remedy(fault, slot.at) {
+      :retime => (Need.retiming, "see the suggested timings")
+      :shorten(trims) =>
+        (Need.fewer_words, "cut {trims.map(trim => trim_text(episode, trim)).join(" and ")}")
+      :edit_by_hand => (Need.editor, "{editors_advice(fault)}")
+    }
+
+    Finding { problem: timing_problem(episode, fault, slot), need, advice }
+  })
+}
+
+fn timing_problem(episode: Episode, fault: Fault, slot: Slot) -> Text {
+  Episode { cues, cuts, limits, .. } = episode
+  cue = cues[slot.at]
+  span = slot.span
+  over = frame_count(excess(episode, fault, slot))
+  shown = frame_count(span.length())
+  match fault {
+    :overlap => "Overlap: it starts {over} before an earlier caption ends."
+    :tight_gap => "Tight gap: it follows the caption before {over} too soon."
+    :gap_in_speech => "Uncaptioned speech: the screen is blank before it for {over} too long."
+    :early => "Early: it appears {over} before the allowed lead on {speech_text(cue)}."
+    :late => "Uncaptioned speech: it appears {over} too late for {speech_text(cue)}."
+    :leaves_early => "Uncaptioned speech: it leaves {over} too soon, while the speech goes on."
+    :lingers => "Lingers: it stays {over} too long after its speech."
+    :starts_near_cut => "Near a cut: it starts {cut_text(episode, span.start, cuts.too_near_start(span.start, limits))}."
+    :ends_near_cut =>
+      "Near a cut: it ends {cut_text(episode, span.end, cuts.too_near_end(span.end, limits))}."
+    :too_short => "Too brief: it's shown for {shown}, and the minimum is {limits.min_duration}."
+    :too_long => "Too long: it's shown for {shown}, and the maximum is {limits.max_duration}."
+    :rushed => {
+      needed = frame_count(limits.frames_to_read(cue.characters))
+      speed = limits.speed.text().without_trailing_zeros()
+      "Rushed: reading {character_count(cue.characters)} at {speed} a second takes {needed}, and it has {span.length()}."
+    }
+  }
+}
+
+table editors_advice(fault: Fault) -> Str {
+  :overlap or :tight_gap             => "the two can't be parted within the limits, so merge them or check their times"
+  :gap_in_speech or :leaves_early    => "it can't cover the speech within the limits, so split it or add a caption"
+  :early or :late or :lingers        => "it can't keep to its speech within the limits, so merge it or split it"
+  :starts_near_cut or :ends_near_cut => "no frame on the cut or clear of it is free, so merge it or split it"
+  :too_short or :rushed              => "there's no room for it, so merge it with a neighbor"
+  :too_long                          => "split it"
+}
+
+fn layout_findings(episode: Episode, lines: [Text]) -> List<Finding> {
+  layout = episode.limits.layout
+  flaws = breaks.flaws(lines, layout)
+  if flaws.is_empty() { return [] }
+
+  (need, advice) = match breaks.rearrange(lines, layout) {
+    none => (Need.editor, "it has more speakers than lines, so split it")
+    some(best) if best.overflow == 0 => (Need.new_breaks, best.lines.join(" / "))
+    some(best) => (
+      Need.fewer_words,
+      "cut {character_count(best.overflow)}, and break it as: {best.lines.join(" / ")}",
+    )
+  }
+
+  flaws.map(flaw => Finding { problem: layout_problem(episode, flaw), need, advice })
+}
+
+fn layout_problem(episode: Episode, flaw: Flaw) -> Text {
+  layout = episode.limits.layout
+  match flaw {
+    :too_many_lines(count) => "Too many lines: it has {count}, and the limit is {layout.max_lines}."
+    :long_line(line, count) => "Long line: line {line} has {count} characters, and the limit is {layout.characters_per_line}."
+    :awkward_break(line, :after_word(word)) => "Awkward break: line {line} ends with \"{word}\"."
+    :awkward_break(line, :before_word(word)) =>
+      "Awkward break: line {line + 1} starts with \"{word}\"."
+    :awkward_break(line, :inside_word) => "Awkward break: line {line} ends inside a word."
+  }
+}
+
+fn missing_caption(episode: Episode, utterance: Utterance) -> Subject {
+  label = if utterance.label.is_empty() { "" } else { ": {utterance.label}" }
+  Subject {
+    start: utterance.span.start,
+    title: "Speech, {episode.limits.rate.range(utterance.span)}{label}",
+    findings: [
+      Finding {
+        problem: "Uncaptioned speech: it has no caption.",
+        need: :editor,
+        advice: "retiming can't supply the words, so add a caption",
+      },
+    ],
+  }
+}
+
+fn trim_text(episode: Episode, trim: Trim) -> Text {
+  "{character_count(trim.characters)} from caption {episode.cues[trim.at].caption.number}"
+}
+
+fn speech_text(cue: Cue) -> Text {
+  start_ms = cue.speech_start_ms else panic("only a caption with speech can be early or late")
+  "its speech at {frames.clock(start_ms)}"
+}
+
+fn cut_text(episode: Episode, frame: Int, near: Int?) -> Text {
+  cut = near else panic("the fault was found by this cut")
+  side = if frame < cut { "before" } else { "after" }
+  "{frame_count((frame - cut).abs())} {side} the cut at {episode.limits.rate.clock(cut)}"
+}
+
+fn frame_count(count: Int) -> Text { count.with_noun("frame", "frames") }
+fn character_count(count: Int) -> Text { count.with_noun("character", "characters") }

@@ -1,0 +1,49 @@
+import ./samples { crowded, scene, span, spoken, studio }
+import ./cuts { Cuts }
+import ./srt { Caption }
+
+fn said(episode: Episode) -> List<Text> {
+  of(episode, Plan(episode)).flat_map(subject => {
+    subject.findings.map(finding => "{finding.problem} {finding.need.name}: {finding.advice}")
+  })
+}
+
+fn laid_out(lines: [Text]) -> Episode {
+  Episode([Caption { number: 1, span: span(0, 150), lines }], spoken([]), Cuts([]), studio())
+}
+
+test "a timing fault says how far off it is, and what it needs" {
+  expect said(scene([(90, 147, 9)], [(100, 150)], [150])) == [
+    "Early: it appears 5 frames before the allowed lead on its speech at 00:00:04,000. retiming: see the suggested timings",
+    "Near a cut: it ends 3 frames before the cut at 00:00:06,000. retiming: see the suggested timings",
+  ]
+  expect said(scene([(100, 120, 18)], [(100, 105)])) == [
+    "Rushed: reading 18 characters at 12.5 a second takes 36 frames, and it has 20. fewer_words: cut 1 character from caption 1",
+  ]
+  expect said(scene([(0, 200, 9)], [(0, 200)]))
+    == ["Too long: it's shown for 200 frames, and the maximum is 150. editor: split it"]
+}
+
+test "a bad break says whether any characters have to go" {
+  expect said(laid_out(["We all went to the", "market"]))
+    == [`Awkward break: line 1 ends with "the". new_breaks: We all went / to the market`]
+  expect said(laid_out(["x".repeat(22)])) == [
+    "Long line: line 1 has 22 characters, and the limit is 20. fewer_words: cut 2 characters, and break it as: {"x".repeat(22)}",
+  ]
+  expect said(laid_out(["- A", "- B", "- C"])) == [
+    "Too many lines: it has 3, and the limit is 2. editor: it has more speakers than lines, so split it",
+  ]
+}
+
+test "uncaptioned speech comes in its place among the captions" {
+  episode = scene([(0, 10, 1), (300, 310, 1)], [(100, 101)])
+  expect of(episode, Plan(episode)).map(subject => subject.title) == [
+    "Caption 1, 00:00:00,000 --> 00:00:00,400: x",
+    "Speech, 00:00:04,000 --> 00:00:04,040",
+    "Caption 2, 00:00:12,000 --> 00:00:12,400: x",
+  ]
+}
+
+test "every fault of a crowded episode can be put into words" {
+  expect said(crowded(each(0..500), 8)).all(text => not text.ends_with("cut "))
+}
