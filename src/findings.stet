@@ -41,8 +41,10 @@ fn timing_findings(episode: Episode, plan: Plan, slot: Slot) -> List<Finding> {
   Fault.all.filter(fault => excess(episode, fault, slot) > 0).map(fault => {
     (need, advice) = match plan.remedy(fault, slot.at) {
       :retime => (Need.retiming, "see the suggested timings")
-      :shorten(trims) =>
-        (Need.fewer_words, "cut {trims.map(trim => trim_text(episode, trim)).join(" and ")}")
+      :shorten(trims) => (
+        Need.fewer_words,
+        "cut {trims.map(trim => trim_text(episode, trim)).join(" and ")}, and check again",
+      )
       :edit_by_hand => (Need.editor, "{editors_advice(fault)}")
     }
 

@@ -18,7 +18,7 @@ test "a timing fault says how far off it is, and what it needs" {
     "Near a cut: it ends 3 frames before the cut at 00:00:06,000. retiming: see the suggested timings",
   ]
   expect said(scene([(100, 120, 18)], [(100, 105)])) == [
-    "Rushed: reading 18 characters at 12.5 a second takes 36 frames, and it has 20. fewer_words: cut 1 character from caption 1",
+    "Rushed: reading 18 characters at 12.5 a second takes 36 frames, and it has 20. fewer_words: cut 1 character from caption 1, and check again",
   ]
   expect said(scene([(0, 200, 9)], [(0, 200)]))
     == ["Too long: it's shown for 200 frames, and the maximum is 150. editor: split it"]
@@ -45,5 +45,5 @@ test "uncaptioned speech comes in its place among the captions" {
 }
 
 test "every fault of a crowded episode can be put into words" {
-  expect said(crowded(each(0..500), 8)).all(text => not text.ends_with("cut "))
+  expect said(crowded(each(0..500), 8)).all(text => not text.contains("cut , "))
 }

@@ -1,0 +1,104 @@
+// These tests run the real main on a simulated machine.
+import server/scenarios { CommandResult, run_command, write_file }
+
+const example = embed "../example/"
+
+fn with_example(scene: fn()) {
+  scenarios.run(main, autostart: false, () => {
+    for (name, bytes) in example { write_file("./{name}", bytes) }
+    scene()
+  })
+}
+
+fn check(captions: Str, choices: Str = "--language en --age 4-6 --fps 25") -> CommandResult {
+  run_command("{captions} --speech speech.csv --cuts cuts.txt --limits limits.json {choices}")
+}
+
+test "the whole report on the English example" with scenarios {
+  with_example(() => {
+    expect check("en.srt") == CommandResult {
+      exit_code: 1,
+      stdout: """
+        Caption 1, 00:00:01,000 --> 00:00:03,000: Good morning, my friend!
+          Rushed: reading 24 characters at 10 a second takes 60 frames, and it has 50.
+            Retiming suffices: see the suggested timings
+
+        Caption 2, 00:00:03,080 --> 00:00:06,000: Hello, Tola!
+          Lingers: it stays 10 frames too long after its speech.
+            Retiming suffices: see the suggested timings
+
+        Caption 3, 00:00:08,120 --> 00:00:10,600: Where is the / red ball?
+          Near a cut: it starts 3 frames after the cut at 00:00:08,000.
+            Retiming suffices: see the suggested timings
+          Awkward break: line 1 ends with "the".
+            Only the breaks must move: Where is the red ball?
+
+        Caption 4, 00:00:12,000 --> 00:00:14,000: I think it must have rolled / under that big mango tree!
+          Rushed: reading 54 characters at 10 a second takes 135 frames, and it has 50.
+            Needs fewer words: cut 22 characters from caption 4, and check again
+
+        Speech, 00:00:17,000 --> 00:00:18,200: Tola
+          Uncaptioned speech: it has no caption.
+            Needs an editor: retiming can't supply the words, so add a caption
+
+        Caption 5, 00:00:20,000 --> 00:00:23,600: Let's go home.
+          Early: it appears 19 frames before the allowed lead on its speech at 00:00:21,000.
+            Retiming suffices: see the suggested timings
+
+        Suggested timings, to be applied together:
+          Caption 1: 00:00:00,760 --> 00:00:03,160, frames 19 to 79 (start -6, end +4)
+          Caption 2: 00:00:03,240 --> 00:00:05,600, frames 81 to 140 (start +4, end -10)
+          Caption 3: 00:00:08,000 --> 00:00:10,600, frames 200 to 265 (start -3)
+          Caption 4: 00:00:11,760 --> 00:00:14,960, frames 294 to 374 (start -6, end +24)
+          Caption 5: 00:00:20,760 --> 00:00:23,600, frames 519 to 590 (start +19)
+
+        7 findings in 5 captions: 4 need only retiming, 1 needs fewer words, 1 needs new line breaks, 1 needs an editor.
+
+        """,
+    }
+  })
+}
+
+test "each language and age group has its own limits" with scenarios {
+  with_example(() => {
+    yoruba = check("yo.srt", "--language yo --age 4-6 --fps 25").stdout
+    expect yoruba.contains("reading 47 characters at 9 a second takes 131 frames")
+    expect yoruba.contains(`line 2 starts with "náà"`)
+    hausa = check("ha.srt", "--language ha --age 7-9 --fps 25").stdout
+    expect hausa.contains("reading 58 characters at 12.5 a second takes 116 frames")
+  })
+}
+
+test "sound subtitles exit with 0" with scenarios {
+  with_example(() => {
+    write_file("one.srt", "1\n00:00:01,000 --> 00:00:03,000\nHello!\n")
+    write_file("speech.csv", "start,end\n1,3\n")
+    expect check("one.srt") == CommandResult { stdout: "No findings in 1 caption.\n" }
+  })
+}
+
+test "a caption can't send escape codes to the terminal" with scenarios {
+  with_example(() => {
+    write_file("one.srt", "1\n00:00:01,000 --> 00:00:01,100\nHi\u{1b}[2J\n")
+    report = check("one.srt").stdout
+    expect report.contains("[2J") and not report.contains("\u{1b}")
+  })
+}
+
+fn refusal(message: Str) -> CommandResult {
+  CommandResult { exit_code: 2, stderr: "subcheck: {message}\n" }
+}
+
+test "bad input exits with 2, and says where it is" with scenarios {
+  with_example(() => {
+    expect check("none.srt") == refusal("none.srt: no such file or folder")
+    expect check("cuts.txt") == refusal("cuts.txt: line 1: expected a caption's number")
+    expect check("en.srt", "--language fr --age 4-6 --fps 25")
+      == refusal(`limits.json: there is no language "fr", only: en, yo, ha`)
+    expect check("en.srt", "--language en --age 4-6 --fps 0").exit_code == 2
+    expect check("en.srt", "").exit_code == 2
+
+    write_file("speech.csv", "start,end\n3,1\n")
+    expect check("en.srt") == refusal("speech.csv: line 2: the speech has to end after it starts")
+  })
+}
