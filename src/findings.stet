@@ -5,12 +5,13 @@ import ./episode { Cue, Episode }
 import ./faults { Fault, Slot, excess }
 import ./frames
 import ./plan { Plan, Trim }
+import ./spare
 import ./speech { Utterance }
 import ./wording
 
 // A caption or a stretch of speech, and what's wrong with it.
 pub data Subject { start: Int, title: Text, findings: List<Finding> }
-pub data Finding { problem: Text, need: Need, advice: Text }
+pub data Finding { problem: Text, detail: Text? = none, need: Need, advice: Text }
 
 pub table Need | verdict: Str                | total: Str {
   retiming     | "Retiming suffices"         | "only retiming"
@@ -48,8 +49,25 @@ fn timing_findings(episode: Episode, plan: Plan, slot: Slot) -> List<Finding> {
       :edit_by_hand => (Need.editor, "{editors_advice(fault)}")
     }
 
-    Finding { problem: timing_problem(episode, fault, slot), need, advice }
+    detail = if fault is :rushed | :too_short {
+      some(spare_text(episode, plan, slot.at))
+    } else {
+      none
+    }
+
+    Finding { problem: timing_problem(episode, fault, slot), detail, need, advice }
   })
+}
+
+fn spare_text(episode: Episode, plan: Plan, at: Int) -> Text {
+  offers = spare.offers(episode, plan.present, at)
+  if offers.is_empty() { return "No neighbor is in its way." }
+  offers
+    .map(offer => {
+      amount = if offer.frames == 0 { "no time" } else { frame_count(offer.frames) }
+      "Caption {episode.cues[offer.neighbor].caption.number} could spare {amount} by itself."
+    })
+    .join(" ")
 }
 
 fn timing_problem(episode: Episode, fault: Fault, slot: Slot) -> Text {

@@ -1,4 +1,4 @@
-// Exits with 0 if there are no findings, 1 if there are some, and 2 if it couldn't check.
+// Exits with 1 if it reports any findings, 2 if it couldn't check, and otherwise 0.
 
 import cli
 import io
@@ -23,6 +23,7 @@ data Options {
   language: Text,      // a language in the limits
   age: Text,           // one of that language's age groups
   fps: Text,           // 23.976, 29.97, 59.94, or a whole number up to 120
+  retimed: Bool,       // print the subtitles with the suggested timings, in place of the report
 }
 
 Options is cli.Cli { captions as "CAPTIONS", fps as "--fps RATE" }
@@ -39,12 +40,20 @@ fn main() -> u8 {
   }
 
   plan = Plan(episode)
+  if options.retimed {
+    return print_and_exit(srt.write(plan.retimed_captions(), rate), 0)
+  }
+
   subjects = findings.of(episode, plan)
-  io.write_stdout(report.write(episode, plan, subjects)) catch e {
+  print_and_exit(report.write(episode, plan, subjects), if subjects.is_empty() { 0 } else { 1 })
+}
+
+fn print_and_exit(output: Str, exit_code: u8) -> u8 {
+  io.write_stdout(output) catch e {
     return io.report(2, "subcheck: the output is incomplete: {e}")
   }
 
-  if subjects.is_empty() { 0 } else { 1 }
+  exit_code
 }
 
 fn read_episode(options: Options, rate: Rate) -> Episode {

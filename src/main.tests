@@ -21,6 +21,7 @@ test "the whole report on the English example" with scenarios {
       stdout: """
         Caption 1, 00:00:01,000 --> 00:00:03,000: Good morning, my friend!
           Rushed: reading 24 characters at 10 a second takes 60 frames, and it has 50.
+            Caption 2 could spare 13 frames by itself.
             Retiming suffices: see the suggested timings
 
         Caption 2, 00:00:03,080 --> 00:00:06,000: Hello, Tola!
@@ -35,6 +36,7 @@ test "the whole report on the English example" with scenarios {
 
         Caption 4, 00:00:12,000 --> 00:00:14,000: I think it must have rolled / under that big mango tree!
           Rushed: reading 54 characters at 10 a second takes 135 frames, and it has 50.
+            No neighbor is in its way.
             Needs fewer words: cut 22 characters from caption 4, and check again
 
         Speech, 00:00:17,000 --> 00:00:18,200: Tola
@@ -66,6 +68,20 @@ test "each language and age group has its own limits" with scenarios {
     expect yoruba.contains(`line 2 starts with "náà"`)
     hausa = check("ha.srt", "--language ha --age 7-9 --fps 25").stdout
     expect hausa.contains("reading 58 characters at 12.5 a second takes 116 frames")
+  })
+}
+
+test "--retimed changes only times, and leaves only what retiming can't mend" with scenarios {
+  with_example(() => {
+    retimed = check("en.srt --retimed")
+    expect retimed.exit_code == 0
+    expect retimed.stdout.ends_with("5\n00:00:20,760 --> 00:00:23,600\n<i>Let's go home.</i>\n\n")
+
+    write_file("retimed.srt", retimed.stdout)
+    expect check("retimed.srt").stdout.ends_with(
+      "3 findings in 5 captions: 1 needs fewer words, 1 needs new line breaks, 1 needs an editor.\n"
+    )
+    expect check("retimed.srt --retimed") == retimed
   })
 }
 

@@ -4,6 +4,7 @@ import ./episode { Episode }
 import ./faults { Fault, Slot, excess }
 import ./retime
 import ./search
+import ./srt { Caption }
 
 pub type Plan {
   episode: read Episode,
@@ -25,6 +26,11 @@ pub fn Plan.new(episode: Episode) -> Plan {
     suggested: faults.slots(suggested),
     with_fewer_words: faults.slots(search.best_timing_with_fewer_words(episode, suggested)),
   }
+}
+
+// Returns the captions with the suggested timings, and their text as it was.
+pub fn Plan.retimed_captions(self) -> List<Caption> {
+  @suggested.map(slot => Caption { ..@episode.cues[slot.at].caption, span: slot.span })
 }
 
 pub fn Plan.remedy(self, fault: Fault, at: Int) -> Remedy {

@@ -11,7 +11,9 @@ pub fn write(episode: Episode, plan: Plan, subjects: [Subject]) -> Text {
   for subject in subjects {
     lines.push(subject.title)
     for finding in subject.findings {
-      lines.append(["  {finding.problem}", "    {finding.need.verdict}: {finding.advice}"])
+      lines.push("  {finding.problem}")
+      if finding.detail is some(detail) { lines.push("    {detail}") }
+      lines.push("    {finding.need.verdict}: {finding.advice}")
     }
 
     lines.push("")

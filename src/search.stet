@@ -71,6 +71,18 @@ fn improve(episode: Episode, present: [Span], may_shorten: Bool) -> List<Span> {
   spans.reversed()
 }
 
+// Returns each span that a caption could move to with none of its own faults getting worse,
+// whatever its neighbors do.
+pub fn moves(episode: Episode, slot: Slot) -> List<Span> {
+  mover = Mover(episode, slot, may_shorten: false)
+  ends = mover.ends()
+  mover.starts().flat_map(start => ends.map(end => Span { start, end }).filter(span => {
+    span.length() > 0
+      and mover.own_cost(span) is not none
+      and episode.matching.survives_move(slot.at, span)
+  }))
+}
+
 fn Mover.new(episode: Episode, slot: Slot, may_shorten: Bool) -> Mover {
   excess_now = Fault.all.map(fault => excess(episode, fault, slot))
   Mover { episode, slot, excess_now, may_shorten }

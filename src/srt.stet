@@ -24,6 +24,14 @@ pub fn read(file: Str, rate: Rate) -> List<Caption> {
   captions
 }
 
+pub fn write(captions: [Caption], rate: Rate) -> Text {
+  captions
+    .map(caption => {
+      "{caption.number}\n{rate.range(caption.span)}\n{caption.lines.join("\n")}\n\n"
+    })
+    .join("")
+}
+
 fn read_caption(block: [Str], line: Int, rate: Rate) -> Caption {
   number = block[0].trim().parse_digits(10)
     else fail BadLine { line, problem: "expected a caption's number" }

@@ -36,3 +36,9 @@ test "a mistake is reported with its line" {
 test "no text makes the reader panic" (before: Text, after: Text) {
   _ = read("{before}1\n00:00:01,000 --> 00:00:02,000{after}", pal) catch _ { return }
 }
+
+test "what's written reads back, at any frame rate" (rate: Rate, start: u16, length: u8) {
+  span = Span { start, end: Int(start) + length + 1 }
+  captions = [Caption { number: 7, span, lines: ["<i>Ẹ káàárọ̀</i>", " ɓoye "] }]
+  expect read(write(captions, rate), rate) == captions
+}

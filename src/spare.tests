@@ -1,0 +1,23 @@
+import ./samples { scene }
+
+// Three captions in a row, of which the middle one is rushed, and then any others.
+fn offered(first_size: Int, last_size: Int, others: List<(Int, Int, Int)> = []) -> List<Int> {
+  shapes: List<(Int, Int, Int)> = [(100, 150, first_size), (152, 192, 30), (194, 244, last_size)]
+  episode = scene(shapes + others, [(100, 150), (152, 192), (194, 244)])
+  offers(episode, faults.slots(episode.spans()), 1).map(offer => offer.frames)
+}
+
+test "neighbors with time to spare still have to cover their speech" {
+  expect offered(5, 5) == [10, 10]
+}
+
+test "a neighbor that needs all its time can shift, as far as its lead or the next caption allows" {
+  expect offered(25, 25) == [5, 10]
+  expect offered(25, 25, [(249, 300, 5)]) == [5, 3]
+  expect offered(25, 25, [(246, 300, 5)]) == [5, 0]
+}
+
+test "a distant neighbor isn't asked" {
+  episode = scene([(0, 50, 5), (100, 150, 40), (177, 250, 5)], [(0, 50), (100, 150), (177, 250)])
+  expect offers(episode, faults.slots(episode.spans()), 1).is_empty()
+}
