@@ -43,8 +43,8 @@ fn every_span(episode: Episode, at: Int) -> List<Span> {
     for end in start + 1..now.end + 25 {
       slot = Slot { at, span: span(start, end), previous_end: none }
       var mended: List<Fault> = [:early]
-      if start != now.start { mended.append([:late, :starts_near_cut]) }
-      if end != now.end { mended.append([:leaves_early, :lingers, :ends_near_cut]) }
+      if start != now.start { mended.push(:starts_near_cut) }
+      if end != now.end { mended.push(:ends_near_cut) }
       if slot.span == now or mended.any(fault => excess(episode, fault, slot) > 0) { continue }
       if episode.matching.survives_move(at, slot.span) { spans.push(slot.span) }
     }

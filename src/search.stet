@@ -143,29 +143,35 @@ fn Mover.best_arrival(self, before: [Route], start: Int) -> (Cost, Int)? {
   best
 }
 
-// An edge either stays where it is, or goes to a frame on which it has no fault.
+// An edge stays where it is, or goes to a frame that's clear of the cuts and no further outside its
+// window. It isn't moved by more than a caption may last unless that would mend something, which
+// keeps the search small when a mistyped time is hours out.
 fn Mover.starts(self) -> List<Int> {
   window = @episode.cues[@slot.at].window
+  now = @slot.span
   var starts = List<Int>()
-  if @slot.span.start >= window.earliest_start { starts.push(@slot.span.start) }
-  for start in window.earliest_start..=window.latest_start {
-    is_clear = @episode.cuts.too_near_start(start, @episode.limits) is none
-    if is_clear and start != @slot.span.start { starts.push(start) }
+  if now.start >= window.earliest_start { starts.push(now.start) }
+  for start in window.earliest_start..=max(window.latest_start, now.start) {
+    is_pointless = window.latest_start < start < now.start - @episode.limits.max_duration
+    if start == now.start or is_pointless { continue }
+    if @episode.cuts.too_near_start(start, @episode.limits) is none { starts.push(start) }
   }
 
   starts
 }
 
-// An end isn't moved further than a caption may last, only to leave this one too long anyway. That
-// keeps the search small when a mistyped time makes a caption last for hours.
 fn Mover.ends(self) -> List<Int> {
   window = @episode.cues[@slot.at].window
   now = @slot.span
   longest = @episode.limits.max_duration
+  last_start = max(window.latest_start, now.start)
+  first = max(min(window.earliest_end, now.end), window.earliest_start + 1)
+  last = min(max(window.latest_end, now.end), last_start + max(longest, now.length()))
   var ends: List<Int> = [now.end]
-  for end in max(window.earliest_end, window.earliest_start + 1)..=window.latest_end {
-    if end == now.end { continue }
-    if max(window.latest_start, now.start) + longest < end < now.end - longest { continue }
+  for end in first..=last {
+    is_near_a_bound = end <= last_start + longest or (end - window.latest_end).abs() <= longest
+    is_pointless = end < now.end - longest and not is_near_a_bound
+    if end == now.end or is_pointless { continue }
     if @episode.cuts.too_near_end(end, @episode.limits) is none { ends.push(end) }
   }
 

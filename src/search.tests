@@ -39,3 +39,8 @@ test "an early caption stays if mending that would make it rushed" {
 test "a caption isn't stretched over speech that has no caption" {
   expect best_timing(scene([(0, 40, 30)], [(0, 40), (50, 150)])) == [span(0, 50)]
 }
+
+test "a caption that has to stay late still takes the time that it can get" {
+  episode = scene([(0, 70, 35), (80, 145, 36)], [(0, 48), (50, 120)])
+  expect best_timing(episode) == [span(0, 70), span(73, 145)]
+}
