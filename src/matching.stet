@@ -54,18 +54,28 @@ pub fn Matching.uncaptioned(self) -> List<Utterance> {
 // Tells whether a caption would be matched with the same speech if it were moved to `span`, and
 // would take no more of the time of an utterance that's waiting for a caption of its own.
 pub fn Matching.survives_move(self, caption: Int, span: Span) -> Bool {
-  near = @speech.near(span, @one_second)
-  takes_room = near.any(
-    at => @captions_of[at].is_empty() and @overlap(at, span) > max(@overlap(at, @spans[caption]), 0)
-  )
-  if takes_room { return false }
+  if @takes_uncaptioned_time(@spans[caption], span) { return false }
   if @is_sound[caption] { return true }
 
+  near = @speech.near(span, @one_second)
   own = @utterances_of[caption]
   main = @main_utterance(near, span) else return own == near.filter(at => not @is_firm[at])
   own.has(main)
     and own.all(at => at == main or (@captions_of[at].size == 1 and @is_mostly_covered(at, span)))
     and near.all(at => own.has(at) or @is_firm[at] or not @is_mostly_covered(at, span))
+}
+
+// Only the frames that are gained are searched, since a caption may cover a great deal of speech.
+fn Matching.takes_uncaptioned_time(self, before: Span, after: Span) -> Bool {
+  gains = [
+    Span { start: after.start, end: before.start },
+    Span { start: before.end, end: after.end },
+  ]
+  gains.any(
+    gain => gain.length() > 0 and @speech.near(gain, 0).any(at => {
+      @captions_of[at].is_empty() and @overlap(at, after) > max(@overlap(at, before), 0)
+    })
+  )
 }
 
 fn Matching.take_main_utterance(edit self, caption: Int) {
