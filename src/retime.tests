@@ -35,7 +35,7 @@ test "checked afresh, a retimed episode has the same speech and no fault that's 
   }
 }
 
-// Lists every span that a caption could have, if it had no neighbors.
+// Lists every span that a caption could have, if it had no neighbors, with no fault getting worse.
 fn every_span(episode: Episode, at: Int) -> List<Span> {
   now = episode.cues[at].caption.span
   var spans: List<Span> = [now]
@@ -46,6 +46,11 @@ fn every_span(episode: Episode, at: Int) -> List<Span> {
       if start != now.start { mended.push(:starts_near_cut) }
       if end != now.end { mended.push(:ends_near_cut) }
       if slot.span == now or mended.any(fault => excess(episode, fault, slot) > 0) { continue }
+      as_it_is = Slot { ..slot, span: now }
+      if Fault.all.any(fault => excess(episode, fault, slot) > excess(episode, fault, as_it_is)) {
+        continue
+      }
+
       if episode.matching.survives_move(at, slot.span) { spans.push(slot.span) }
     }
   }
