@@ -77,8 +77,8 @@ fn timing_problem(episode: Episode, fault: Fault, slot: Slot) -> Text {
   over = frame_count(excess(episode, fault, slot))
   shown = frame_count(span.length())
   match fault {
-    :overlap => "Overlap: it starts {over} before an earlier caption ends."
-    :tight_gap => "Tight gap: it follows the caption before {over} too soon."
+    :overlap => "Overlap: it starts {over} before caption {last_to_leave(cues, slot)} ends."
+    :tight_gap => "Tight gap: it starts {over} too soon after caption {last_to_leave(cues, slot)}."
     :gap_in_speech => "Uncaptioned speech: the screen is blank before it for {over} too long."
     :early => "Early: it appears {over} before the allowed lead on {speech_text(cue)}."
     :late => "Uncaptioned speech: it appears {over} too late for {speech_text(cue)}."
@@ -152,6 +152,13 @@ fn missing_caption(episode: Episode, utterance: Utterance) -> Subject {
 
 fn trim_text(episode: Episode, trim: Trim) -> Text {
   "{character_count(trim.characters)} from caption {episode.cues[trim.at].caption.number}"
+}
+
+// Returns the number of the caption that the gap is measured from, which may be several back.
+fn last_to_leave(cues: [Cue], slot: Slot) -> Int {
+  cue = cues[..slot.at].last_where(cue => cue.caption.span.end == slot.previous_end)
+    else panic("a caption with a fault in its gap follows another")
+  cue.caption.number
 }
 
 fn speech_text(cue: Cue) -> Text {

@@ -24,6 +24,12 @@ test "a timing fault says how far off it is, and what it needs" {
     == ["Too long: it's shown for 200 frames, and the maximum is 150. editor: split it"]
 }
 
+test "a fault in a gap names the other caption" {
+  found = said(scene([(0, 100, 9), (10, 40, 9), (50, 80, 9), (101, 130, 9)], []))
+  expect found[1].starts_with("Overlap: it starts 50 frames before caption 1 ends.")
+  expect found[2].starts_with("Tight gap: it starts 1 frame too soon after caption 1.")
+}
+
 test "a bad break says whether any characters have to go" {
   expect said(laid_out(["We all went to the", "market"]))
     == [`Awkward break: line 1 ends with "the". new_breaks: We all went / to the market`]
