@@ -17,3 +17,23 @@
 5. When I'm told that retiming suffices, the suggested timings do mend that fault.
 6. When I'm told how many characters must go, cutting that many is enough, and nobody is asked to cut
    words where retiming would have done.
+
+## Other rules
+- A caption belongs to the utterance that it overlaps most, unless it barely touches it. It also takes
+  any other that it covers most of, if no caption has that. Failing those, it takes the nearest
+  uncaptioned one within a second.
+- A caption that's wholly in square brackets describes a sound, and captions no speech.
+- An utterance with no caption is reported however short it is.
+- Retiming keeps each caption's order and speech, and takes no more of an uncaptioned utterance's time.
+- A caption whose overlap or early start can't be mended isn't moved at all, even by `--retimed`.
+- A caption with no speech may be delayed by `max_uncaptioned_ms`, and extended by `max_linger_ms`.
+- A caption on a brief word doesn't linger until it has had the minimum duration.
+- A caption may cross a cut. It may end on a cut or up to the minimum gap before it. An edge that's
+  moved never lands too near a cut.
+- What a neighbor "could spare by itself" moves no third caption, so the plan may find more.
+- A line that starts with a dash is a new speaker, and keeps its own line.
+- A break after a hyphen and before a small letter is inside a word. Rejoining it keeps the hyphen.
+- Listed words match in any case, but their tone marks count. An apostrophe is part of a word.
+- Repeated spaces count once, and invisible characters not at all.
+- Captions may be in any order in their file. One with no text, or that doesn't end after it starts,
+  is bad input.
