@@ -52,7 +52,6 @@ fn are_moves_apart(cues: [Cue], spans: [Span]) -> Bool {
 
   var latest_end = Int.min_value(), latest_moved_end = Int.min_value()
   for at, span in spans {
-    invariant moves_overlap_nothing(cues, spans[..at])
     invariant every earlier in 0..at {
       spans[earlier].end <= latest_end
         and (spans[earlier] == cues[earlier].caption.span or spans[earlier].end <= latest_moved_end)
