@@ -8,6 +8,8 @@
   speech, such as a sign.
 - **What if neither retiming nor fewer words would help?** The spec names only those two. A missing
   caption, or one that has to be split, is reported as needing an editor.
+- **What if an overlap or an early start can't be mended without a new fault?** Then no timing is
+  suggested for that caption, and its finding says what it needs. `--retimed` leaves it as it was.
 
 ## Rules that must always hold
 1. A letter with its tone marks counts as one character, however it was typed.
@@ -25,7 +27,6 @@
 - A caption that's wholly in square brackets describes a sound, and captions no speech.
 - An utterance with no caption is reported however short it is.
 - Retiming keeps each caption's order and speech, and takes no more of an uncaptioned utterance's time.
-- A caption whose overlap or early start can't be mended isn't moved at all, even by `--retimed`.
 - A caption with no speech may be delayed by `max_uncaptioned_ms`, and extended by `max_linger_ms`.
 - A caption on a brief word doesn't linger until it has had the minimum duration.
 - A caption may cross a cut. It may end on a cut or up to the minimum gap before it. An edge that's
