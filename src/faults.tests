@@ -1,4 +1,6 @@
-import ./samples { scene }
+import random
+import ./model { Model }
+import ./samples { any_inputs, scene }
 
 // Lists each fault as its caption's position, its kind and its excess.
 fn found(episode: Episode) -> List<(Int, Fault, Int)> {
@@ -45,4 +47,25 @@ test "a caption may cross a cut, but not change near one" {
   expect found(scene([(0, 99, 9)], [], [3, 50, 96]))
     == [(0, :starts_near_cut, 1), (0, :ends_near_cut, 1)]
   expect found(scene([(0, 99, 9)], [], [50])).is_empty()
+}
+
+test "speech is matched and each fault is measured as the plain model does it" {
+  seed = each(0..3000)
+  inputs = any_inputs(seed, 6)
+  (episode, model) = (inputs.episode(), Model(inputs))
+  expect episode.matching.utterances_of == model.speech_of
+
+  // A move is measured by the same limits, so a timing that's a few frames off is tried too.
+  var rng = random.new(u64(seed))
+  nudged = inputs.spans().map(now => {
+    start = max(now.start + rng.below(9) - 4, 0)
+    Span { start, end: max(now.end + rng.below(9) - 4, start + 1) }
+  })
+
+  for timing in [inputs.spans(), nudged] {
+    for slot in slots(timing) {
+      expect Fault.all.map(fault => (fault, excess(episode, fault, slot)))
+        == Fault.all.map(fault => (fault, model.excess(timing, slot.at, fault)))
+    }
+  }
 }

@@ -4,7 +4,7 @@ import random
 import ./cuts { Cuts }
 import ./episode { Episode }
 import ./frames { Rate, Span }
-import ./limits { Layout, Limits }
+import ./limits { Layout, Limits, Speed }
 import ./speech { Speech, Utterance }
 import ./srt { Caption }
 
@@ -53,9 +53,32 @@ pub fn scene(shapes: [(Int, Int, Int)], times: [(Int, Int)], cut_frames: [Int] =
   Episode(captions(shapes), spoken(times), Cuts(cut_frames), studio())
 }
 
+// What the checker is given. The captions and the speech are each in order of their starts.
+pub data Inputs {
+  captions: List<Caption>,
+  speech: List<Utterance>,
+  cut_frames: List<Int>,
+  limits: Limits,
+}
+
+pub fn Inputs.episode(self) -> Episode {
+  Episode(@captions, Speech(@speech), Cuts(@cut_frames), @limits)
+}
+
+pub fn Inputs.spans(self) -> List<Span> { @captions.map(caption => caption.span) }
+
+pub fn Inputs.with_spans(self, spans: [Span]) -> Inputs {
+  moved = List.filled_by(spans.size, at => Caption { ..@captions[at], span: spans[at] })
+  Inputs { ..self, captions: moved }
+}
+
+pub fn crowded(seed: Int, caption_count: Int) -> Episode {
+  crowded_inputs(seed, caption_count).episode()
+}
+
 // Makes a cramped episode with limits of a few frames, so that every timing of it can be tried. It
 // has shared, overlapping and uncaptioned speech, and captions that have no speech.
-pub fn crowded(seed: Int, caption_count: Int) -> Episode {
+pub fn crowded_inputs(seed: Int, caption_count: Int) -> Inputs {
   limits = Limits {
     ..studio(),
     rate: Rate { nominal: 5 },
@@ -87,7 +110,102 @@ pub fn crowded(seed: Int, caption_count: Int) -> Episode {
     shapes.push((start, end, max(end - start + rng.below(7) - 3, 1)))
   }
 
-  Episode(captions(shapes.sorted()), Speech(said), Cuts(cut_frames), limits)
+  Inputs {
+    captions: captions(shapes.sorted()),
+    speech: Speech(said).utterances,
+    cut_frames,
+    limits,
+  }
+}
+
+// Makes an episode as small as a crowded one, but with limits of its own, which may be 0. Its
+// captions have words and lines. Some describe a sound, hold two utterances or are far from theirs.
+pub fn unruly_inputs(seed: Int, caption_count: Int) -> Inputs {
+  var rng = random.new(u64(seed))
+  limits = small_limits(edit rng)
+  var made = List<Caption>(), said = List<Utterance>(), cut_frames = List<Int>(), now = rng.below(5)
+  while made.size < caption_count {
+    line = span(now, now + 1 + rng.below(10))
+    now = max(line.end + rng.below(8) - 2, line.start + 1)
+    if rng.below(3) == 0 { cut_frames.push(line.start + rng.below(7)) }
+    kind = rng.below(12)
+    if kind <= 1 and edit said.last() is some(previous) {
+      previous.span.end = max(previous.span.end, line.end)
+    } else if kind == 2 and line.length() > 2 {
+      pause = line.start + 1 + rng.below(line.length() - 2)
+      said.push(utterance(span(line.start, pause), limits.rate, edit rng))
+      said.push(utterance(span(pause + 1, line.end), limits.rate, edit rng))
+    } else if kind != 3 {
+      said.push(utterance(line, limits.rate, edit rng))
+    }
+
+    if kind == 4 { continue }
+    start = max(line.start + slip(edit rng), 0)
+    shown = span(start, max(line.end + slip(edit rng), start + 1))
+    text = words(shown.length() + rng.below(7) - 3, edit rng)
+    lines = if rng.below(15) == 0 { lines_of("[{text}]") } else { lines_of(text) }
+    made.push(Caption { number: made.size + 1, span: shown, lines })
+  }
+
+  made.sort_by(caption => (caption.span.start, caption.span.end))
+  Inputs { captions: made, speech: Speech(said).utterances, cut_frames, limits }
+}
+
+fn small_limits(edit rng: random.Rng) -> Limits {
+  speeds: List<Speed> = [3.5, 5, 5, 7.25]
+  Limits {
+    rate: Rate { nominal: 5, is_pulled_down: rng.below(4) == 0 },
+    speed: speeds[rng.below(4)],
+    min_duration: 1 + rng.below(4),
+    max_duration: 5 + rng.below(7),
+    max_lead_ms: 150 * rng.below(4),
+    max_uncaptioned: rng.below(4),
+    max_linger: rng.below(4),
+    min_gap: rng.below(3),
+    cut_margin: rng.below(5),
+    layout: Layout { ..studio().layout, characters_per_line: 4 + rng.below(3) },
+  }
+}
+
+// The speech begins between two frames, on either side of the one that it's rounded to.
+fn utterance(heard: Span, rate: Rate, edit rng: random.Rng) -> Utterance {
+  Utterance { start_ms: max(rate.time_of(heard.start) + rng.below(181) - 90, 0), span: heard }
+}
+
+// How many frames a subtitler misses an edge by.
+fn slip(edit rng: random.Rng) -> Int {
+  match rng.below(8) {
+    0 => rng.below(19) - 9
+    1..=4 => rng.below(7) - 3
+    else => 0
+  }
+}
+
+// Makes a text of that many characters, or of one, with a bar for each line break.
+fn words(characters: Int, edit rng: random.Rng) -> Text {
+  var text = "x"
+  for left in reverse 0..characters - 1 {
+    may_part = left > 0 and not text.ends_with(" ") and not text.ends_with("|")
+    text.add(match rng.below(8) {
+      0 if may_part => "|"
+      1 if may_part => " "
+      2 => "o\u{323}\u{300}"
+      else => "x"
+    })
+  }
+
+  text
+}
+
+fn lines_of(text: Str) -> List<Text> { text.split('|').map(line => "{line}") }
+
+// An even seed gives a crowded episode, and an odd one an unruly one.
+pub fn any_inputs(seed: Int, caption_count: Int) -> Inputs {
+  if seed % 2 == 0 {
+    crowded_inputs(seed / 2, caption_count)
+  } else {
+    unruly_inputs(seed / 2, caption_count)
+  }
 }
 
 // Returns the episode as the checker would see it afresh, once these timings had been applied.
