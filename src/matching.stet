@@ -59,10 +59,19 @@ pub fn Matching.survives_move(self, caption: Int, span: Span) -> Bool {
 
   near = @speech.near(span, @one_second)
   own = @utterances_of[caption]
-  main = @main_utterance(near, span) else return own == near.filter(at => not @is_firm[at])
+  main = @main_utterance(near, span) else return @keeps_nearest(caption, near, span)
   own.has(main)
     and own.all(at => at == main or (@captions_of[at].size == 1 and @is_mostly_covered(at, span)))
     and near.all(at => own.has(at) or @is_firm[at] or not @is_mostly_covered(at, span))
+}
+
+// Tells whether step 3 would give a caption the speech that it has, or none if it has none. What an
+// earlier caption took in that step is gone by its turn.
+fn Matching.keeps_nearest(self, caption: Int, near: [Int], span: Span) -> Bool {
+  own = @utterances_of[caption]
+  left = near.filter(at => not @is_firm[at] and @captions_of[at].all(owner => owner >= caption))
+  nearest = left.min_by(at => -@overlap(at, span)) else return own.is_empty()
+  own == [nearest]
 }
 
 // Only the frames that are gained are searched, since a caption may cover a great deal of speech.

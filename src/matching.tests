@@ -39,3 +39,13 @@ test "a move has to keep a caption's speech, and leave uncaptioned speech alone"
   expect not matching.survives_move(0, span(16, 70))
   expect not matching.survives_move(0, span(10, 81))
 }
+
+test "a caption that's off its speech may be moved, while that's still the nearest" {
+  matching = matched([(112, 120)], [(100, 110), (140, 150)])
+  expect matching.survives_move(0, span(112, 137))
+  expect not matching.survives_move(0, span(112, 139))
+}
+
+test "a caption that's on its speech isn't moved off it" {
+  expect not matched([(100, 130)], [(100, 104)]).survives_move(0, span(105, 135))
+}

@@ -19,16 +19,15 @@ fn match_speech(inputs: Inputs) -> List<List<Int>> {
   var speech_of = List.filled(inputs.captions.size, List<Int>())
   for step in [Step.main, :covered, :nearest] {
     for at, caption in inputs.captions {
-      if caption.lines[0].starts_with("[") { continue }
+      if is_sound(caption) { continue }
       shown = caption.span
       left = positions.filter(other => speech_of.all(own => not own.has(other)))
       found = match step {
-        :main => closest(shown, heard, positions.filter(other => {
-          common = in_common(shown, heard[other])
-          common > inputs.limits.max_uncaptioned
-            or 2 * common >= length(shown)
-            or 2 * common >= length(heard[other])
-        }))
+        :main => closest(
+          shown,
+          heard,
+          positions.filter(other => is_firm(shown, heard[other], inputs.limits)),
+        )
         :covered => left.filter(other => 2 * in_common(shown, heard[other]) > length(heard[other]))
         :nearest => closest(shown, heard, left.filter(other => {
           speech_of[at].is_empty() and -in_common(shown, heard[other]) <= inputs.limits.rate.nominal
@@ -44,6 +43,13 @@ fn match_speech(inputs: Inputs) -> List<List<Int>> {
 
 type Step = main | covered | nearest
 
+fn is_sound(caption: Caption) -> Bool { caption.lines[0].starts_with("[") }
+
+fn is_firm(shown: Span, heard: Span, limits: Limits) -> Bool {
+  common = in_common(shown, heard)
+  common > limits.max_uncaptioned or 2 * common >= length(shown) or 2 * common >= length(heard)
+}
+
 // Returns a list of the first of the closest candidates, or an empty one.
 fn closest(shown: Span, heard: [Span], candidates: [Int]) -> List<Int> {
   copy candidates.sorted_by(at => -in_common(shown, heard[at])).first_items(1)
@@ -51,6 +57,12 @@ fn closest(shown: Span, heard: [Span], candidates: [Int]) -> List<Int> {
 
 fn length(span: Span) -> Int { span.end - span.start }
 fn in_common(a: Span, b: Span) -> Int { min(a.end, b.end) - max(a.start, b.start) }
+
+// Tells whether a caption shown for `span` would be firmly on any speech.
+pub fn Model.is_on_speech(self, at: Int, span: Span) -> Bool {
+  not is_sound(@inputs.captions[at])
+    and @inputs.speech.any(utterance => is_firm(span, utterance.span, @inputs.limits))
+}
 
 pub fn Model.captions_of(self, utterance: Int) -> List<Int> {
   List.filled_by(@speech_of.size, at => at).filter(at => @speech_of[at].has(utterance))

@@ -1,5 +1,5 @@
-import ./faults { Slot }
-import ./samples { crowded, retimed, scene, span }
+import ./model { Model }
+import ./samples { any_inputs, scene, span }
 
 test "the check accepts a fair timing, and refuses each kind of wrong one" {
   episode = scene([(100, 140, 23), (150, 190, 20)], [(100, 140), (150, 190)])
@@ -21,77 +21,141 @@ test "a caption that moves has to be rid of an overlap or an early start that it
 }
 
 test "checked afresh, a retimed episode has the same speech and no fault that's new or worse" {
-  episode = crowded(each(0..1500), 8)
-  spans = suggest(episode)
-  after = retimed(episode, spans)
-  expect after.matching.utterances_of == episode.matching.utterances_of
-
-  now = faults.slots(episode.spans())
-  for slot in faults.slots(spans) {
+  set_time_limit(120s)
+  inputs = any_inputs(each(0..3000), 8)
+  (now, spans) = (inputs.spans(), suggest(inputs.episode()))
+  (before, after) = (Model(inputs), Model(inputs.with_spans(spans)))
+  expect after.speech_of == before.speech_of
+  for at in 0..spans.size {
     for fault in Fault.all {
-      expect excess(after, fault, slot) <= excess(episode, fault, slot)
-      expect excess(after, fault, slot) <= excess(episode, fault, now[slot.at])
+      expect after.excess(spans, at, fault) <= before.excess(spans, at, fault)
+      expect before.excess(spans, at, fault) <= before.excess(now, at, fault)
     }
   }
 }
 
+// A span that a caption could have, and what it adds to the score apart from its gap.
+data Choice { span: Span, score: List<Int> }
+
 // Lists every span that a caption could have, if it had no neighbors, with no fault getting worse.
-fn every_span(episode: Episode, at: Int) -> List<Span> {
-  now = episode.cues[at].caption.span
-  var spans: List<Span> = [now]
+fn choices(model: Model, at: Int) -> List<Choice> {
+  present = model.inputs.spans()
+  now = present[at]
+  own_faults = Fault.all.filter(fault => not is_in_gap(fault))
+  allowed = own_faults.map(fault => model.excess(present, at, fault))
+  var found = List<Choice>(), timing = copy present
   for start in 0..now.end + 25 {
     for end in start + 1..now.end + 25 {
-      slot = Slot { at, span: span(start, end), previous_end: none }
-      var mended: List<Fault> = [:early]
+      timing[at] = span(start, end)
+      var mended: List<Fault> = if timing[at] == now { [] } else { [:early] }
       if start != now.start { mended.push(:starts_near_cut) }
       if end != now.end { mended.push(:ends_near_cut) }
-      if slot.span == now or mended.any(fault => excess(episode, fault, slot) > 0) { continue }
-      as_it_is = Slot { ..slot, span: now }
-      if Fault.all.any(fault => excess(episode, fault, slot) > excess(episode, fault, as_it_is)) {
+      if mended.any(fault => model.excess(timing, at, fault) > 0) { continue }
+      if any i in 0..own_faults.size { model.excess(timing, at, own_faults[i]) > allowed[i] } {
         continue
       }
 
-      if episode.matching.survives_move(at, slot.span) { spans.push(slot.span) }
-    }
-  }
-
-  spans
-}
-
-// Adds up what README.md says is kept as low as possible, most important first.
-fn score(episode: Episode, spans: [Span]) -> List<Int> {
-  var totals: List<Int> = [0, 0, 0, 0, 0]
-  for slot in faults.slots(spans) {
-    for fault in Fault.all {
-      if excess(episode, fault, slot) == 0 { continue }
-      totals[
-        match fault {
-          :overlap | :early => 0
-          :rushed => 2
-          else => 1
-        }
-      ] += 1
-    }
-
-    now = episode.cues[slot.at].caption.span
-    totals[3] += excess(episode, :rushed, slot)
-    totals[4] += (slot.span.start - now.start).abs() + (slot.span.end - now.end).abs()
-  }
-
-  totals
-}
-
-test "trying every timing of three captions finds none that's better" {
-  set_time_limit(120s)
-  episode = crowded(each(0..250), 3)
-  suggested = score(episode, suggest(episode))
-  (seconds, thirds) = (every_span(episode, 1), every_span(episode, 2))
-  for first in every_span(episode, 0) {
-    for second in seconds {
-      for third in thirds {
-        spans = [first, second, third]
-        if is_safe(episode, spans) { expect score(episode, spans) >= suggested }
+      if takes_uncaptioned_time(model, now, timing[at]) { continue }
+      if model.is_on_speech(at, now) and not model.is_on_speech(at, timing[at]) { continue }
+      var score = List.filled(5, 0)
+      for fault in own_faults {
+        if model.excess(timing, at, fault) > 0 { score[rank(fault)] += 1 }
       }
+
+      score[3] = model.excess(timing, at, :rushed)
+      score[4] = (start - now.start).abs() + (end - now.end).abs()
+      found.push(Choice { span: timing[at], score })
     }
   }
+
+  found
+}
+
+fn is_in_gap(fault: Fault) -> Bool { fault is :overlap | :tight_gap | :gap_in_speech }
+
+// README.md says what is kept as low as possible, most important first. After these come the
+// characters to cut and the frames moved.
+table rank(fault: Fault) -> Int {
+  :overlap or :early => 0
+  :rushed            => 2
+  else               => 1
+}
+
+fn takes_uncaptioned_time(model: Model, before: Span, after: Span) -> Bool {
+  for at, utterance in model.inputs.speech {
+    if not model.captions_of(at).is_empty() { continue }
+    if utterance.span.frames_under(after) > utterance.span.frames_under(before) { return true }
+  }
+
+  false
+}
+
+fn Span.frames_under(self, shown: Span) -> Int {
+  max(min(@end, shown.end) - max(@start, shown.start), 0)
+}
+
+// Returns the score of the first few captions, or none if a gap between them isn't allowed.
+fn score_of(model: Model, chosen: [Choice]) -> List<Int>? {
+  (present, timing) = (model.inputs.spans(), chosen.map(choice => choice.span))
+  var score = List.filled_by(5, field => chosen.sum(choice => choice.score[field]))
+  for at in 1..timing.size {
+    for earlier in 0..at {
+      is_moved = timing[earlier] != present[earlier] or timing[at] != present[at]
+      if is_moved and timing[earlier].end > timing[at].start { return none }
+    }
+
+    for fault in Fault.all.filter(fault => is_in_gap(fault)) {
+      over = model.excess(timing, at, fault)
+      if over > model.excess(present, at, fault) { return none }
+      if over > 0 { score[rank(fault)] += 1 }
+    }
+  }
+
+  score
+}
+
+// Each caption has to keep its speech, even if the others that are off theirs stayed as they are.
+fn keeps_speech(model: Model, timing: [Span]) -> Bool {
+  present = model.inputs.spans()
+  for at in 0..timing.size {
+    unaided = List.filled_by(timing.size, other => {
+      if other == at or model.is_on_speech(other, present[other]) {
+        timing[other]
+      } else {
+        present[other]
+      }
+    })
+
+    if Model(model.inputs.with_spans(unaided)).speech_of[at] != model.speech_of[at] { return false }
+  }
+
+  Model(model.inputs.with_spans(timing)).speech_of == model.speech_of
+}
+
+// Returns a timing that begins with `chosen`, keeps all the rules and scores below `bar`.
+fn better_timing(model: Model, all: [List<Choice>], chosen: [Choice], bar: [Int]) -> List<Span>? {
+  if (try score_of(model, chosen))[..] >= bar { return none }
+  if chosen.size == all.size {
+    timing = chosen.map(choice => choice.span)
+    return if keeps_speech(model, timing) { timing } else { none }
+  }
+
+  for choice in all[chosen.size] {
+    if better_timing(model, all, chosen + [choice], bar) is some(found) { return found }
+  }
+
+  none
+}
+
+test "the model allows the suggested timing of three captions, and none that's better" {
+  set_time_limit(120s)
+  inputs = any_inputs(each(0..2000), 3)
+  (model, suggested) = (Model(inputs), suggest(inputs.episode()))
+  all = List.filled_by(3, at => choices(model, at))
+  chosen = List.filled_by(3, at => {
+    all[at].first_where(choice => choice.span == suggested[at]) else panic("it isn't allowed")
+  })
+
+  score = score_of(model, chosen) else panic("a gap isn't allowed")
+  expect better_timing(model, all, [], score) is none
 }

@@ -207,9 +207,3 @@ pub fn any_inputs(seed: Int, caption_count: Int) -> Inputs {
     unruly_inputs(seed / 2, caption_count)
   }
 }
-
-// Returns the episode as the checker would see it afresh, once these timings had been applied.
-pub fn retimed(episode: Episode, spans: [Span]) -> Episode {
-  moved = List.filled_by(spans.size, at => Caption { ..episode.cues[at].caption, span: spans[at] })
-  Episode(moved, episode.matching.speech, episode.cuts, episode.limits)
-}

@@ -144,7 +144,7 @@ fn Mover.best_arrival(self, before: [Route], start: Int) -> (Cost, Int)? {
 }
 
 // An edge stays where it is, or goes to a frame that's clear of the cuts and no further outside its
-// window. It isn't moved by more than a caption may last unless that would mend something, which
+// window. It's moved back by more than a minute only to come near one of its own limits, which
 // keeps the search small when a mistyped time is hours out.
 fn Mover.starts(self) -> List<Int> {
   window = @episode.cues[@slot.at].window
@@ -152,7 +152,7 @@ fn Mover.starts(self) -> List<Int> {
   var starts = List<Int>()
   if now.start >= window.earliest_start { starts.push(now.start) }
   for start in window.earliest_start..=max(window.latest_start, now.start) {
-    is_pointless = window.latest_start < start < now.start - @episode.limits.max_duration
+    is_pointless = window.latest_start < start < now.start - @one_minute()
     if start == now.start or is_pointless { continue }
     if @episode.cuts.too_near_start(start, @episode.limits) is none { starts.push(start) }
   }
@@ -170,13 +170,15 @@ fn Mover.ends(self) -> List<Int> {
   var ends: List<Int> = [now.end]
   for end in first..=last {
     is_near_a_bound = end <= last_start + longest or (end - window.latest_end).abs() <= longest
-    is_pointless = end < now.end - longest and not is_near_a_bound
+    is_pointless = end < now.end - @one_minute() and not is_near_a_bound
     if end == now.end or is_pointless { continue }
     if @episode.cuts.too_near_end(end, @episode.limits) is none { ends.push(end) }
   }
 
   ends
 }
+
+fn Mover.one_minute(self) -> Int { 60 * @episode.limits.rate.nominal }
 
 // Returns the cost of the gap before the caption, or none if that gap isn't allowed.
 fn Mover.gap_cost(self, previous_end: Int?, start: Int, is_either_moved: Bool) -> Cost? {

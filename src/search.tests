@@ -44,3 +44,14 @@ test "a caption that has to stay late still takes the time that it can get" {
   episode = scene([(0, 70, 35), (80, 145, 36)], [(0, 48), (50, 120)])
   expect best_timing(episode) == [span(0, 70), span(73, 145)]
 }
+
+test "a sign is extended, though the caption before it has missed its speech" {
+  episode = scene([(122, 130, 4), (132, 155, 20)], [(100, 125)])
+  expect episode.matching.utterances_of[1].is_empty()
+  expect best_timing(episode)[1] == span(132, 172)
+}
+
+test "an edge is moved by more than a caption may last, if that mends an overlap" {
+  episode = scene([(0, 700, 9), (400, 500, 9)], [(0, 500)])
+  expect best_timing(episode) == [span(0, 398), span(400, 500)]
+}
