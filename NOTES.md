@@ -4,8 +4,9 @@
 - **Which speech is a caption's?** The spec gives speech times and no words, so the two are matched
   by time. A caption that sits on somebody else's line is taken to be that line's.
 - **Where do the words of a caption begin, if it carries on a line from an earlier caption?** The
-  speech times don't say, so such a caption is never moved earlier. The same goes for one that has no
-  speech, such as a sign.
+  speech times don't say, so its present start stands in. Such a caption is never moved earlier, and is
+  delayed by `max_uncaptioned_ms` at most. The same goes for one that has no speech, such as a sign.
+  A run can't tell that a file was retimed before, so each round of `--retimed` grants that afresh.
 - **What if neither retiming nor fewer words would help?** The spec names only those two. A missing
   caption, or one that has to be split, is reported as needing an editor.
 - **What if an overlap or an early start can't be mended without a new fault?** Then no timing is
@@ -18,7 +19,9 @@
 4. No caption is proposed to appear before the allowed lead on its speech.
 5. When I'm told that retiming suffices, the suggested timings do mend that fault.
 6. When I'm told how many characters must go, cutting that many is enough, and nobody is asked to cut
-   words where retiming would have done.
+   words where retiming would have done. That means one round of retiming, from the times in my file,
+   within the limits on a move that README.md and the rules below give.
+7. Where each caption has speech of its own, retiming the retimed subtitles changes nothing.
 
 ## Other rules
 - A caption belongs to the utterance that it overlaps most, unless it barely touches it. It also takes
@@ -27,10 +30,9 @@
 - A caption that's wholly in square brackets describes a sound, and captions no speech.
 - An utterance with no caption is reported however short it is.
 - Retiming keeps each caption's order and speech, and takes no more of an uncaptioned utterance's time.
-  It never moves a caption off its speech, or to where it would take another caption's speech if that
-  one stayed as it is.
+  It never moves a caption off its speech, or to where it would take another caption's speech. It
+  counts on that one being moved onto its speech only if that's worth doing anyway.
 - An edge is moved back by more than a minute only to come near one of that caption's own limits.
-- A caption with no speech may be delayed by `max_uncaptioned_ms`, and extended by `max_linger_ms`.
 - A caption on a brief word doesn't linger until it has had the minimum duration.
 - A caption may cross a cut. It may end on a cut or up to the minimum gap before it. An edge that's
   moved never lands too near a cut.

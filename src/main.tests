@@ -118,3 +118,46 @@ test "bad input exits with 2, and says where it is" with scenarios {
     expect check("en.srt") == refusal("speech.csv: line 2: the speech has to end after it starts")
   })
 }
+
+fn with_a_sentence_in_two_captions(scene: fn()) {
+  with_example(() => {
+    write_file("cuts.txt", "")
+    write_file("speech.csv", "start,end\n1,6\n")
+    write_file(
+      "two.srt",
+      """
+        1
+        00:00:01,000 --> 00:00:03,000
+        I think it must have rolled
+        away,
+
+        2
+        00:00:03,080 --> 00:00:06,000
+        over there.
+        """,
+    )
+    scene()
+  })
+}
+
+test "a caption that carries on a sentence is delayed by max_uncaptioned_ms at most"
+    with scenarios {
+  with_a_sentence_in_two_captions(() => {
+    report = check("two.srt").stdout
+    expect report.contains("Needs fewer words: cut 6 characters from caption 1")
+    expect report.contains("Caption 2: 00:00:03,560 --> 00:00:06,000, frames 89 to 150 (start +12)")
+  })
+}
+
+// README.md warns of this, since a run can't tell that the times have been moved before.
+test "each round of --retimed grants that delay afresh" with scenarios {
+  with_a_sentence_in_two_captions(() => {
+    for start in ["03,560", "04,040", "04,160"] {
+      retimed = check("two.srt --retimed").stdout
+      expect retimed.contains("\n2\n00:00:{start} --> ")
+      write_file("two.srt", retimed)
+    }
+
+    expect check("two.srt").exit_code == 0
+  })
+}

@@ -65,6 +65,20 @@ pub fn Matching.survives_move(self, caption: Int, span: Span) -> Bool {
     and near.all(at => own.has(at) or @is_firm[at] or not @is_mostly_covered(at, span))
 }
 
+// Marks as firm each match whose caption has been moved onto its speech, and tells whether there
+// were any. No other caption can take that speech now, so they're freer to move.
+pub fn Matching.make_firm(edit self, spans: [Span]) -> Bool {
+  var is_changed = false
+  for at in 0..@is_firm.size {
+    if not @is_firm[at] and @captions_of[at].any(owner => @overlaps_firmly(at, spans[owner])) {
+      @is_firm[at] = true
+      is_changed = true
+    }
+  }
+
+  is_changed
+}
+
 // Tells whether step 3 would give a caption the speech that it has, or none if it has none. What an
 // earlier caption took in that step is gone by its turn.
 fn Matching.keeps_nearest(self, caption: Int, near: [Int], span: Span) -> Bool {

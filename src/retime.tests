@@ -159,3 +159,19 @@ test "the model allows the suggested timing of three captions, and none that's b
   score = score_of(model, chosen) else panic("a gap isn't allowed")
   expect better_timing(model, all, [], score) is none
 }
+
+fn has_speech_of_its_own(model: Model, at: Int) -> Bool {
+  own = model.speech_of[at]
+  not own.is_empty() and own.all(utterance => model.captions_of(utterance) == [at])
+}
+
+test "a second round changes nothing, where each caption has speech of its own" {
+  set_time_limit(120s)
+
+  // In each of the last four, moving a caption onto its speech frees a neighbor.
+  inputs = any_inputs(each(each(0..8000), 24_101, 129_895, 130_161, 184_173), 4)
+  model = Model(inputs)
+  if any at in 0..4 { not has_speech_of_its_own(model, at) } { return }
+  suggested = suggest(inputs.episode())
+  expect suggest(inputs.with_spans(suggested).episode()) == suggested
+}

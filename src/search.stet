@@ -4,6 +4,7 @@
 import ./episode { Episode }
 import ./faults { Fault, Slot, excess }
 import ./frames { Span }
+import ./matching { Matching }
 
 // What's left wrong with a timing. A field counts only if those above it are equal.
 data Cost {
@@ -31,20 +32,33 @@ fn Cost.plus(self, other: Cost) -> Cost {
 data Route { span: Span, is_moved: Bool, latest_end: Int?, cost: Cost, previous: Int }
 
 // One caption as it stands, which is what each of its moves is judged against.
-type Mover { episode: read Episode, slot: Slot, excess_now: List<Int>, may_shorten: Bool }
+type Mover {
+  episode: read Episode,
+  matching: read Matching,
+  slot: Slot,
+  excess_now: List<Int>,
+  may_shorten: Bool,
+}
 
 // Returns the timing that leaves the least wrong, among those in which no fault gets worse.
+// Moving a caption onto speech that it had missed may free its neighbors, so it then looks again.
 pub fn best_timing(episode: Episode) -> List<Span> {
-  improve(episode, episode.spans(), may_shorten: false)
+  var matching = copy episode.matching, spans = episode.spans()
+  loop {
+    spans = improve(episode, matching, spans, may_shorten: false)
+    if not matching.make_firm(spans) { return spans }
+  }
 }
 
 // Goes on from `spans` to mend what other timing faults it can, by giving captions less time than
 // their words need. It costs as few more characters as possible.
 pub fn best_timing_with_fewer_words(episode: Episode, spans: [Span]) -> List<Span> {
-  improve(episode, spans, may_shorten: true)
+  var matching = copy episode.matching
+  _ = matching.make_firm(spans)
+  improve(episode, matching, spans, may_shorten: true)
 }
 
-fn improve(episode: Episode, present: [Span], may_shorten: Bool) -> List<Span> {
+fn improve(episode: Episode, matching: Matching, present: [Span], may_shorten: Bool) -> List<Span> {
   nothing_yet = Route {
     span: Span { start: 0, end: 0 },
     is_moved: false,
@@ -55,7 +69,7 @@ fn improve(episode: Episode, present: [Span], may_shorten: Bool) -> List<Span> {
 
   var layers: List<List<Route>> = [[nothing_yet]]
   for slot in faults.slots(present) {
-    mover = Mover(episode, slot, may_shorten)
+    mover = Mover(episode, matching, slot, may_shorten)
     routes = mover.routes_if_kept(layers[slot.at]) + mover.routes_if_moved(layers[slot.at])
     layers.push(routes)
   }
@@ -74,7 +88,7 @@ fn improve(episode: Episode, present: [Span], may_shorten: Bool) -> List<Span> {
 // Returns each span that a caption could move to with none of its own faults getting worse,
 // whatever its neighbors do.
 pub fn moves(episode: Episode, slot: Slot) -> List<Span> {
-  mover = Mover(episode, slot, may_shorten: false)
+  mover = Mover(episode, episode.matching, slot, may_shorten: false)
   ends = mover.ends()
   mover.starts().flat_map(start => ends.map(end => Span { start, end }).filter(span => {
     span.length() > 0
@@ -83,9 +97,9 @@ pub fn moves(episode: Episode, slot: Slot) -> List<Span> {
   }))
 }
 
-fn Mover.new(episode: Episode, slot: Slot, may_shorten: Bool) -> Mover {
+fn Mover.new(episode: Episode, matching: Matching, slot: Slot, may_shorten: Bool) -> Mover {
   excess_now = Fault.all.map(fault => excess(episode, fault, slot))
-  Mover { episode, slot, excess_now, may_shorten }
+  Mover { episode, matching, slot, excess_now, may_shorten }
 }
 
 fn Mover.routes_if_kept(self, before: [Route]) -> List<Route> {
@@ -116,7 +130,7 @@ fn Mover.routes_if_moved(self, before: [Route]) -> List<Route> {
       if end <= start or span == @slot.span { continue }
       cost = cost_so_far.plus(@own_cost(span) else continue)
       if best.get(end) is some(rival) and rival.cost <= cost { continue }
-      if @episode.matching.survives_move(@slot.at, span) {
+      if @matching.survives_move(@slot.at, span) {
         best[end] = Route { span, is_moved: true, latest_end: end, cost, previous }
       }
     }

@@ -55,3 +55,9 @@ test "an edge is moved by more than a caption may last, if that mends an overlap
   episode = scene([(0, 700, 9), (400, 500, 9)], [(0, 500)])
   expect best_timing(episode) == [span(0, 398), span(400, 500)]
 }
+
+test "a sign is extended toward speech whose own caption is moved onto it" {
+  episode = scene([(40, 70, 22), (135, 160, 9)], [(100, 130)])
+  expect episode.matching.utterances_of[0].is_empty()
+  expect best_timing(episode)[0] == span(40, 84)
+}
