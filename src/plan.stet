@@ -9,8 +9,8 @@ import ./srt { Caption }
 pub type Plan {
   episode: read Episode,
   pub readonly present: List<Slot>,
-  pub readonly suggested: List<Slot>,  // what retiming alone can do
-  with_fewer_words: List<Slot>,        // what it could do once characters had been cut
+  pub readonly suggested: List<Slot>,         // what retiming alone can do
+  pub readonly with_fewer_words: List<Slot>,  // what it could do once characters had been cut
 }
 
 pub type Remedy = retime | shorten(List<Trim>) | edit_by_hand

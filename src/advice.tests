@@ -1,0 +1,214 @@
+// Follows the printed report as an editor would, and has the model judge the outcome.
+
+import unicode
+import ./faults { Fault }
+import ./findings
+import ./frames { Span }
+import ./limits { Layout }
+import ./model { Model }
+import ./plan { Plan }
+import ./report
+import ./samples { Inputs, any_inputs, span, spoken, studio }
+import ./srt { Caption }
+
+// What the report says about one caption.
+data Advice {
+  verdicts: List<(Fault, Text)> = [],  // for each timing fault
+  characters: Int = 0,                 // the largest number that it's asked to lose
+  lines: List<Text>? = none,           // how to break it
+}
+
+table telltale(fault: Fault) -> Str {
+  :overlap         => "Overlap:"
+  :tight_gap       => "Tight gap:"
+  :gap_in_speech   => "the screen is blank"
+  :early           => "Early:"
+  :late            => "too late for"
+  :leaves_early    => "it leaves"
+  :lingers         => "Lingers:"
+  :starts_near_cut => "Near a cut: it starts"
+  :ends_near_cut   => "Near a cut: it ends"
+  :too_short       => "Too brief:"
+  :too_long        => "Too long:"
+  :rushed          => "Rushed:"
+}
+
+fn read_advice(inputs: Inputs) -> List<Advice> {
+  episode = inputs.episode()
+  plan = Plan(episode)
+  var advice = List.filled(inputs.captions.size, Advice {}), at = 0, fault: Fault? = none
+  for line in report.write(episode, plan, findings.of(episode, plan)).lines() {
+    if line.strip_prefix("Caption ") is some(rest) { at = position(inputs, rest.cut(',').0) }
+    (verdict, some(rest)) = (line.strip_prefix("    ") else "").cut_text(": ") else {
+      if not line.starts_with("    ") {
+        fault = Fault.all.first_where(each => line.contains(telltale(each)))
+      }
+
+      continue
+    }
+
+    if fault is some(named) { advice[at].verdicts.push((named, verdict)) }
+    if verdict == "Only the breaks must move" { advice[at].lines = split_lines(rest) }
+    if verdict != "Needs fewer words" { continue }
+    (cuts, next_step) = rest.trim_prefix("cut ").cut_text(", and ")
+    if next_step?.strip_prefix("break it as: ") is some(text) {
+      advice[at].lines = split_lines(text)
+    }
+
+    for cut in cuts.split_text(" and ") {
+      edit target = advice[
+        if cut.cut_text("from caption ").1 is some(number) { position(inputs, number) } else { at }
+      ]
+      characters = cut.cut(' ').0.to_int() else panic("it doesn't say how many: {line}")
+      expect characters > 0
+      target.characters = max(target.characters, characters)
+    }
+  }
+
+  advice
+}
+
+fn position(inputs: Inputs, number: Str) -> Int {
+  inputs.captions.find_where(caption => "{caption.number}" == number) else panic("no such caption")
+}
+
+fn split_lines(text: Str) -> List<Text> { text.split_text(" / ").map(line => "{line}") }
+
+// Takes a character from the widest line, or else a line break. It leaves a sound's brackets, and
+// leaves no stray space, so it returns none if only those are left.
+fn with_one_cut(lines: [Text]) -> List<Text>? {
+  widest = try lines.find_max_by(line => model.width(line))
+  letters = unicode.graphemes(lines[widest]).list()
+  for at, letter in letters {
+    rest = letters[..at].join("") + letters[at + 1..].join("")
+    if letter is "[" | "]" or rest.is_empty() or rest != rest.words().list().join(" ") { continue }
+    return lines[..widest] + [rest] + lines[widest + 1..]
+  }
+
+  if lines.size > 1 { [lines[0] + lines[1]] + lines[2..] } else { none }
+}
+
+fn edited(inputs: Inputs, advice: [Advice]) -> Inputs? {
+  var after = copy inputs
+  for at, edit caption in after.captions {
+    if advice[at].lines is some(lines) { caption.lines = lines }
+    for _ in 0..advice[at].characters { caption.lines = try with_one_cut(caption.lines) }
+    expect model.characters(caption)
+      == model.characters(inputs.captions[at]) - advice[at].characters
+  }
+
+  after
+}
+
+// Returns the episode as it's read from the output of --retimed.
+fn retimed(inputs: Inputs) -> Inputs {
+  rate = inputs.limits.rate
+  Inputs {
+    ..inputs,
+    captions: srt.read(srt.write(Plan(inputs.episode()).retimed_captions(), rate), rate),
+  }
+}
+
+fn faults_left(model: Model, timing: [Span]) -> List<(Int, Fault)> {
+  var left = List<(Int, Fault)>()
+  for at in 0..timing.size {
+    for fault in Fault.all {
+      if model.excess(timing, at, fault) > 0 { left.push((at, fault)) }
+    }
+  }
+
+  left
+}
+
+fn faults_told(advice: [Advice], verdict: Str) -> List<(Int, Fault)> {
+  var told = List<(Int, Fault)>()
+  for at, said in advice {
+    for (fault, given) in said.verdicts {
+      if given == verdict { told.push((at, fault)) }
+    }
+  }
+
+  told
+}
+
+fn fits(inputs: Inputs) -> Bool {
+  Layout { characters_per_line, max_lines, .. } = inputs.limits.layout
+  inputs.captions.all(caption => {
+    caption.lines.size <= max_lines
+      and caption.lines.all(line => model.width(line) <= characters_per_line)
+  })
+}
+
+test "the report says that retiming suffices for just the faults that --retimed mends" {
+  set_time_limit(120s)
+  inputs = any_inputs(each(each(0..3000), 13_155), 5)
+  (advice, after) = (read_advice(inputs), retimed(inputs))
+  found = faults_left(Model(inputs), inputs.spans())
+  left = faults_left(Model(inputs), after.spans())
+  expect advice.sum(said => said.verdicts.size) == found.size
+  expect faults_told(advice, "Retiming suffices") == found.filter(fault => not left.has(fault))
+
+  // A fresh check may find less, since it grants a caption that carries on a sentence more time.
+  expect faults_left(Model(after), after.spans()).all(fault => left.has(fault))
+}
+
+test "cutting the largest number from each caption's text is enough, whatever needs an editor" {
+  set_time_limit(120s)
+
+  // In the last three, checking again mends a fault that was left for an editor.
+  inputs = any_inputs(each(each(0..3000), 4265, 4965, 7587), 4)
+  advice = read_advice(inputs)
+  shortened = edited(inputs, advice) else return
+  expect fits(shortened)
+
+  // There is a timing in which nothing is left but what needs an editor.
+  for_editor = faults_told(advice, "Needs an editor")
+  timing = Plan(inputs.episode()).with_fewer_words.map(slot => slot.span)
+  judge = Model(shortened.with_spans(timing))
+  expect judge.speech_of == Model(inputs).speech_of
+  expect faults_left(judge, timing).all(fault => for_editor.has(fault))
+
+  // Checking again leaves no more than that, unless it gives the time to one of the editor's faults
+  // instead, which has to come out at least as well.
+  after = retimed(shortened)
+  left = faults_left(Model(after), after.spans())
+  if left.all(fault => for_editor.has(fault)) { return }
+  expect for_editor.any(fault => not left.has(fault))
+  expect severity(left) <= severity(for_editor)
+}
+
+fn severity(left: [(Int, Fault)]) -> (Int, Int, Int) {
+  forbidden = left.count(((_, fault)) => fault is :overlap | :early)
+  rushed = left.count(((_, fault)) => fault is :rushed)
+  (forbidden, left.size - forbidden - rushed, rushed)
+}
+
+test "where one caption has to lose characters, one fewer isn't enough" {
+  set_time_limit(120s)
+  inputs = any_inputs(each(0..4000), 3)
+  var advice = read_advice(inputs)
+  if advice.count(said => said.characters > 0) != 1 { return }
+  for edit said in advice { said.characters = max(said.characters - 1, 0) }
+  shortened = edited(inputs, advice) else return
+  for_editor = faults_told(advice, "Needs an editor")
+  left = faults_left(Model(shortened), retimed(shortened).spans())
+  expect not fits(shortened) or left.any(fault => not for_editor.has(fault))
+}
+
+test "a caption that's both rushed and too wide needs only the larger of its two cuts" {
+  (end, characters) = each((130, 7), (141, 3))
+  inputs = Inputs {
+    captions: [
+      Caption { number: 1, span: span(100, end), lines: ["Ẹ káàárọ̀", "hippopotamuses-and-more"] },
+    ],
+    speech: spoken([(100, end - 10)]).utterances,
+    cut_frames: [],
+    limits: studio(),
+  }
+
+  advice = read_advice(inputs)
+  expect advice[0].verdicts == [(:rushed, "Needs fewer words")] and advice[0].lines is not none
+  expect advice[0].characters == characters
+  after = retimed(edited(inputs, advice) else panic("it has the characters to lose"))
+  expect fits(after) and faults_left(Model(after), after.spans()).is_empty()
+}
