@@ -3,7 +3,6 @@
 import ./episode { Episode }
 import ./faults { Fault, Slot, excess }
 import ./retime
-import ./search
 import ./srt { Caption }
 
 pub type Plan {
@@ -24,7 +23,7 @@ pub fn Plan.new(episode: Episode) -> Plan {
     episode,
     present: faults.slots(episode.spans()),
     suggested: faults.slots(suggested),
-    with_fewer_words: faults.slots(search.best_timing_with_fewer_words(episode, suggested)),
+    with_fewer_words: faults.slots(retime.suggest_with_fewer_words(episode, suggested)),
   }
 }
 

@@ -1,4 +1,5 @@
-import ./samples { crowded, scene }
+import ./limits { Limits }
+import ./samples { any_inputs, crowded, scene }
 
 fn cut(at: Int, characters: Int) -> Remedy { :shorten([Trim { at, characters }]) }
 
@@ -55,4 +56,32 @@ test "cutting what's asked is enough, and a character less is not" {
 
 fn can_be_mended_by_retiming(episode: Episode) -> Bool {
   Plan(episode).suggested.all(slot => Fault.all.all(fault => excess(episode, fault, slot) == 0))
+}
+
+test "a caption that has no time for even one character needs an editor" {
+  episode = scene([(100, 101, 3), (103, 153, 25)], [(100, 101), (103, 128)], [100])
+  pinned = Episode { ..episode, limits: Limits { ..episode.limits, speed: 0.5 } }
+  expect Plan(pinned).remedy(:rushed, 0) == :edit_by_hand
+}
+
+// Counts the overlaps and early starts, and then the other faults, apart from rushed captions.
+fn timing_faults(episode: Episode) -> (Int, Int) {
+  left = Plan(episode).suggested.flat_map(slot => {
+    Fault.all.filter(fault => fault != :rushed and excess(episode, fault, slot) > 0)
+  })
+
+  (left.count(fault => fault.is_forbidden), left.size)
+}
+
+test "the cuts that one finding asks for let retiming do more, without any other finding's" {
+  episode = any_inputs(each(0..2000), 5).episode()
+  plan = Plan(episode)
+  for slot in plan.present {
+    for fault in Fault.all.filter(fault => fault != :rushed and excess(episode, fault, slot) > 0) {
+      :shorten(trims) = plan.remedy(fault, slot.at) else continue
+      var shortened = copy episode
+      for trim in trims { shortened.cues[trim.at].characters -= trim.characters }
+      expect timing_faults(shortened) < timing_faults(episode)
+    }
+  }
 }

@@ -1,7 +1,7 @@
 // The suggested timing. The search proposes it, and a small proved check decides.
 
 import ./episode { Cue, Episode }
-import ./faults { Fault, excess }
+import ./faults { Fault, Slot, excess }
 import ./frames { Span }
 import ./limits { Limits }
 import ./search
@@ -15,6 +15,22 @@ pub fn suggest(episode: Episode) -> List<Span> {
 
   spans = search.best_timing(episode)
   if not is_safe(episode, spans) { panic("the search proposed a timing that breaks a rule") }
+  spans
+}
+
+// Returns the timing that the numbers of characters to cut are worked out from. It keeps the same
+// rules as the suggested one, except that it may leave a caption less time to be read in.
+pub fn suggest_with_fewer_words(episode: Episode, suggested: [Span]) -> List<Span> {
+  claim result.size == episode.cues.size
+  claim moves_overlap_nothing(episode.cues, result)
+  claim moves_keep_the_lead(episode.cues, result, episode.limits)
+  claim costs_only_words(episode, faults.slots(suggested), faults.slots(result))
+
+  spans = search.best_timing_with_fewer_words(episode, suggested)
+  if not is_safe_with_fewer_words(episode, suggested, spans) {
+    panic("the search proposed a timing for fewer words that breaks a rule")
+  }
+
   spans
 }
 
@@ -40,10 +56,18 @@ spec fn moves_keep_the_lead(cues: [Cue], spans: [Span], limits: Limits) -> Bool 
 }
 
 fn is_safe(episode: Episode, spans: [Span]) -> Bool {
+  are_moves_allowed(episode, spans) and makes_nothing_worse(episode, spans)
+}
+
+fn is_safe_with_fewer_words(episode: Episode, suggested: [Span], spans: [Span]) -> Bool {
+  are_moves_allowed(episode, spans)
+    and costs_only_words(episode, faults.slots(suggested), faults.slots(spans))
+}
+
+fn are_moves_allowed(episode: Episode, spans: [Span]) -> Bool {
   spans.size == episode.cues.size
     and are_moves_apart(episode.cues, spans)
     and are_moves_within_lead(episode.cues, spans, episode.limits)
-    and makes_nothing_worse(episode, spans)
 }
 
 fn are_moves_apart(cues: [Cue], spans: [Span]) -> Bool {
@@ -86,5 +110,14 @@ fn makes_nothing_worse(episode: Episode, spans: [Span]) -> Bool {
   now = faults.slots(episode.spans())
   faults.slots(spans).all(slot => Fault.all.all(fault => {
     excess(episode, fault, slot) <= excess(episode, fault, now[slot.at])
+  }))
+}
+
+// No fault gets worse, except that a caption may be more rushed if it keeps time for a character.
+pub fn costs_only_words(episode: Episode, before: [Slot], after: [Slot]) -> Bool {
+  after.all(slot => Fault.all.all(fault => {
+    over = excess(episode, fault, slot)
+    over <= excess(episode, fault, before[slot.at])
+      or (fault is :rushed and over < episode.cues[slot.at].characters)
   }))
 }

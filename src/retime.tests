@@ -20,6 +20,24 @@ test "a caption that moves has to be rid of an overlap or an early start that it
   expect not is_safe(scene([(80, 150, 9)], [(100, 150)]), [span(90, 150)])
 }
 
+test "the timing for fewer words may rush a caption, and break no other rule" {
+  episode = scene([(80, 175, 47), (180, 220, 9)], [(100, 150), (180, 220)])
+  now = episode.spans()
+  expect suggest_with_fewer_words(episode, now) == [span(95, 175), now[1]]
+  expect not is_safe(episode, [span(95, 175), now[1]])
+  expect not is_safe_with_fewer_words(episode, now, [span(95, 175)])
+  expect not is_safe_with_fewer_words(episode, now, [span(94, 175), now[1]])   // before the lead
+  expect not is_safe_with_fewer_words(episode, now, [span(95, 139), now[1]])   // it leaves early
+  expect not is_safe_with_fewer_words(episode, now, [now[0], span(176, 220)])  // a tight gap
+}
+
+test "the timing for fewer words leaves a caption time for at least one character" {
+  episode = scene([(100, 103, 1)], [])
+  brief = Episode { ..episode, limits: Limits { ..episode.limits, min_duration: 1 } }
+  expect is_safe_with_fewer_words(brief, brief.spans(), [span(100, 102)])
+  expect not is_safe_with_fewer_words(brief, brief.spans(), [span(100, 101)])
+}
+
 test "checked afresh, a retimed episode has the same speech and no fault that's new or worse" {
   set_time_limit(120s)
   inputs = any_inputs(each(0..3000), 8)
