@@ -25,13 +25,29 @@ pub table Fault   | is_in_gap: Bool | is_forbidden: Bool {
 pub data Slot { at: Int, span: Span, previous_end: Int? }
 
 pub fn slots(spans: [Span]) -> List<Slot> {
+  claim are_slots_of(result, spans)
+
   var placed = List<Slot>(), previous_end: Int? = none
   for at, span in spans {
+    invariant are_slots_of(placed, spans[..at]) and is_latest_end(previous_end, spans, at)
+
     placed.push(Slot { at, span, previous_end })
     previous_end = max(previous_end else span.end, span.end)
   }
 
   placed
+}
+
+pub spec fn are_slots_of(placed: [Slot], spans: [Span]) -> Bool {
+  placed.size == spans.size and every at in 0..spans.size {
+    placed[at].at == at
+      and placed[at].span == spans[at]
+      and is_latest_end(placed[at].previous_end, spans, at)
+  }
+}
+
+pub spec fn is_latest_end(end: Int?, spans: [Span], count: Int) -> Bool {
+  end == spans.first_items(count).map(span => span.end).max()
 }
 
 // Returns the frames since the screen was last cleared, which is negative in an overlap.

@@ -2,15 +2,27 @@
 
 import ./episode { Episode }
 import ./faults { Fault, Slot, excess }
+import ./frames { Span }
+import ./limits { is_readable }
 import ./retime
 import ./srt { Caption }
 
 pub type Plan {
-  episode: read Episode,
+  pub readonly episode: read Episode,
+  pub readonly timing: List<Span>,  // what retiming alone can do
   pub readonly present: List<Slot>,
-  pub readonly suggested: List<Slot>,         // what retiming alone can do
-  pub readonly with_fewer_words: List<Slot>,  // what it could do once characters had been cut
+  pub readonly suggested: List<Slot>,         // the slots of `timing`
+  pub readonly with_fewer_words: List<Slot>,  // what retiming could do once characters had been cut
 }
+  // Whoever reads a plan gets the timings that were checked.
+  claim @timing.size == @episode.cues.size and @with_fewer_words.size == @timing.size
+  claim faults.are_slots_of(@present, @episode.cues.map(cue => cue.caption.span))
+  claim faults.are_slots_of(@suggested, @timing)
+  claim every at, slot in @with_fewer_words { slot.at == at }
+  claim retime.moves_overlap_nothing(@episode.cues, @timing)
+  claim retime.moves_keep_the_lead(@episode.cues, @timing, @episode.limits)
+  claim retime.makes_nothing_worse(@episode, @timing)
+  claim retime.costs_only_words(@episode, @suggested, @with_fewer_words)
 
 pub type Remedy = retime | shorten(List<Trim>) | edit_by_hand
 
@@ -18,22 +30,40 @@ pub type Remedy = retime | shorten(List<Trim>) | edit_by_hand
 pub data Trim { at: Int, characters: Int }
 
 pub fn Plan.new(episode: Episode) -> Plan {
-  suggested = retime.suggest(episode)
+  claim identical(result.episode, episode)
+
+  timing = retime.suggest(episode)
   Plan {
     episode,
+    timing,
     present: faults.slots(episode.spans()),
-    suggested: faults.slots(suggested),
-    with_fewer_words: faults.slots(retime.suggest_with_fewer_words(episode, suggested)),
+    suggested: faults.slots(timing),
+    with_fewer_words: faults.slots(retime.suggest_with_fewer_words(episode, timing)),
   }
 }
 
 // Returns the captions with the suggested timings, and their text as it was.
 pub fn Plan.retimed_captions(self) -> List<Caption> {
+  claim result.size == @timing.size and every at, caption in result {
+    original = @episode.cues[at].caption
+    caption.span == @timing[at]
+      and caption.number == original.number
+      and caption.lines == original.lines
+  }
+
   @suggested.map(slot => Caption { ..@episode.cues[slot.at].caption, span: slot.span })
 }
 
 pub fn Plan.remedy(self, fault: Fault, at: Int) -> Remedy {
   claim (result is :retime) == (excess(@episode, fault, @suggested[at]) == 0)
+  claim if result is :shorten(trims) {
+    (every trim in trims { @is_just_enough(trim) })
+      and if fault is :rushed {
+        trims is [only] and only.at == at
+      } else {
+        excess(@episode, fault, @with_fewer_words[at]) == 0
+      }
+  }
 
   if excess(@episode, fault, @suggested[at]) == 0 { return :retime }
   if fault is :rushed {
@@ -49,8 +79,24 @@ pub fn Plan.remedy(self, fault: Fault, at: Int) -> Remedy {
   :shorten(@trims_around(at))
 }
 
+// Some of the caption is left, and can be read in both timings. With one more character it
+// couldn't.
+spec fn Plan.is_just_enough(self, trim: Trim) -> Bool {
+  if not (0 <= trim.at < @timing.size) { return false }
+  left = @episode.cues[trim.at].characters - trim.characters
+  (suggested, shortened) = (@timing[trim.at], @with_fewer_words[trim.at].span)
+  shown = min(suggested.end - suggested.start, shortened.end - shortened.start)
+  trim.characters > 0
+    and left > 0
+    and is_readable(@episode.limits, left, shown)
+    and not is_readable(@episode.limits, left + 1, shown)
+}
+
 // A caption has one number of characters to lose, whichever of the faults asks for it.
 fn Plan.trim(self, at: Int) -> Trim {
+  claim result.at == at
+  claim if 0 < result.characters < @episode.cues[at].characters { @is_just_enough(result) }
+
   characters =
     max(excess(@episode, :rushed, @suggested[at]), excess(@episode, :rushed, @with_fewer_words[at]))
   Trim { at, characters }
@@ -58,6 +104,8 @@ fn Plan.trim(self, at: Int) -> Trim {
 
 // Returns what has to go before a caption, and the neighbors that move with it, can be moved.
 fn Plan.trims_around(self, at: Int) -> List<Trim> {
+  claim every trim in result { @is_just_enough(trim) }
+
   var first = at, last = at
   while @moves_with_previous(first) { first -= 1 }
   while last + 1 < @suggested.size and @moves_with_previous(last + 1) { last += 1 }

@@ -35,7 +35,7 @@ pub fn suggest_with_fewer_words(episode: Episode, suggested: [Span]) -> List<Spa
 }
 
 // A retimed caption is shown for at least a frame, and never along with any other caption.
-spec fn moves_overlap_nothing(cues: [Cue], spans: [Span]) -> Bool {
+pub spec fn moves_overlap_nothing(cues: [Cue], spans: [Span]) -> Bool {
   every later in 0..spans.size {
     is_moved = spans[later] != cues[later].caption.span
     (not is_moved or spans[later].start < spans[later].end) and every earlier in 0..later {
@@ -47,7 +47,7 @@ spec fn moves_overlap_nothing(cues: [Cue], spans: [Span]) -> Bool {
 }
 
 // This is about the time that's written for the start, and the speech's own time in milliseconds.
-spec fn moves_keep_the_lead(cues: [Cue], spans: [Span], limits: Limits) -> Bool {
+pub spec fn moves_keep_the_lead(cues: [Cue], spans: [Span], limits: Limits) -> Bool {
   every at in 0..spans.size {
     if spans[at] != cues[at].caption.span and cues[at].speech_start_ms is some(spoken_ms) {
       spoken_ms - limits.rate.time_of(spans[at].start) <= limits.max_lead_ms
@@ -106,7 +106,7 @@ fn are_moves_within_lead(cues: [Cue], spans: [Span], limits: Limits) -> Bool {
   true
 }
 
-fn makes_nothing_worse(episode: Episode, spans: [Span]) -> Bool {
+pub fn makes_nothing_worse(episode: Episode, spans: [Span]) -> Bool {
   now = faults.slots(episode.spans())
   faults.slots(spans).all(slot => Fault.all.all(fault => {
     excess(episode, fault, slot) <= excess(episode, fault, now[slot.at])
