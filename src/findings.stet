@@ -21,45 +21,96 @@ pub table Need | verdict: Str                | total: Str {
 }
 
 // Returns whatever has a fault, in the order that it comes in the episode.
-pub fn of(episode: Episode, plan: Plan) -> List<Subject> {
-  var subjects = List<Subject>()
-  for slot in plan.present {
-    caption = episode.cues[slot.at].caption
-    lines = wording.visible_lines(caption.lines)
-    findings = timing_findings(episode, plan, slot) + layout_findings(episode, lines)
-    if findings.is_empty() { continue }
-    title = "Caption {caption.number}, {episode.limits.rate.range(slot.span)}: {lines.join(" / ")}"
-    subjects.push(Subject { start: slot.span.start, title, findings })
+pub fn of(plan: Plan) -> List<Subject> {
+  claim are_true_to(plan, result)
+
+  captions = plan.present.map(slot => caption_subject(plan, slot))
+  speech = plan.episode.matching.uncaptioned().map(missed => missing_caption(plan.episode, missed))
+  (captions.filter(subject => not subject.findings.is_empty()) + speech).sorted_by(
+    subject => subject.start
+  )
+}
+
+// Each caption that has a timing fault is there, and nothing else is told that retiming suffices.
+pub spec fn are_true_to(plan: Plan, subjects: [Subject]) -> Bool {
+  (every slot in plan.present {
+    faults_of(plan, slot).is_empty() or any subject in subjects { is_true_of(plan, slot, subject) }
+  })
+    and every subject in subjects {
+      promises_no_retiming(subject.findings)
+        or any slot in plan.present { is_true_of(plan, slot, subject) }
+    }
+}
+
+// The subject is this caption, and its findings begin with one for each of its timing faults.
+spec fn is_true_of(plan: Plan, slot: Slot, subject: Subject) -> Bool {
+  kinds = faults_of(plan, slot)
+  subject.title == caption_title(plan.episode, slot)
+    and kinds.size <= subject.findings.size
+    and (every at, fault in kinds { tells_of(plan, fault, slot, subject.findings[at]) })
+    and promises_no_retiming(subject.findings[kinds.size..])
+}
+
+spec fn faults_of(plan: Plan, slot: Slot) -> [Fault] {
+  Fault.all.filter(fault => excess(plan.episode, fault, slot) > 0)
+}
+
+spec fn tells_of(plan: Plan, fault: Fault, slot: Slot, finding: Finding) -> Bool {
+  is_mended = excess(plan.episode, fault, plan.suggested[slot.at]) == 0
+  finding.problem == timing_problem(plan.episode, fault, slot)
+    and (finding.need is :retiming) == is_mended
+}
+
+spec fn promises_no_retiming(findings: [Finding]) -> Bool {
+  every finding in findings { finding.need is not :retiming }
+}
+
+fn caption_subject(plan: Plan, slot: Slot) -> Subject {
+  claim is_true_of(plan, slot, result)
+
+  lines = wording.visible_lines(plan.episode.cues[slot.at].caption.lines)
+  Subject {
+    start: slot.span.start,
+    title: caption_title(plan.episode, slot),
+    findings: timing_findings(plan, slot) + layout_findings(plan.episode, lines),
+  }
+}
+
+fn timing_findings(plan: Plan, slot: Slot) -> List<Finding> {
+  claim result.size == faults_of(plan, slot).size
+  claim every at, fault in faults_of(plan, slot) { tells_of(plan, fault, slot, result[at]) }
+
+  kinds = Fault.all.filter(fault => excess(plan.episode, fault, slot) > 0)
+  prove kinds == faults_of(plan, slot)
+  kinds.map(fault => timing_finding(plan, fault, slot))
+}
+
+fn caption_title(episode: Episode, slot: Slot) -> Text {
+  caption = episode.cues[slot.at].caption
+  text = wording.visible_lines(caption.lines).join(" / ")
+  "Caption {caption.number}, {episode.limits.rate.range(slot.span)}: {text}"
+}
+
+fn timing_finding(plan: Plan, fault: Fault, slot: Slot) -> Finding {
+  claim tells_of(plan, fault, slot, result)
+  claim (result.need is :fewer_words) == (plan.remedy(fault, slot.at) is :shorten(_))
+
+  episode = plan.episode
+  (need, advice) = match plan.remedy(fault, slot.at) {
+    :retime => (Need.retiming, "see the suggested timings")
+    :shorten(trims) => (
+      Need.fewer_words,
+      "cut {trims.map(trim => trim_text(episode, trim)).join(" and ")}, and check again",
+    )
+    :edit_by_hand => (Need.editor, "{editors_advice(fault)}")
   }
 
-  subjects.append(
-    episode.matching.uncaptioned().map(utterance => missing_caption(episode, utterance))
-  )
-  subjects.sorted_by(subject => subject.start)
+  detail = if fault is :rushed | :too_short { some(spare_text(plan, slot.at)) } else { none }
+  Finding { problem: timing_problem(episode, fault, slot), detail, need, advice }
 }
 
-fn timing_findings(episode: Episode, plan: Plan, slot: Slot) -> List<Finding> {
-  Fault.all.filter(fault => excess(episode, fault, slot) > 0).map(fault => {
-    (need, advice) = match plan.remedy(fault, slot.at) {
-      :retime => (Need.retiming, "see the suggested timings")
-      :shorten(trims) => (
-        Need.fewer_words,
-        "cut {trims.map(trim => trim_text(episode, trim)).join(" and ")}, and check again",
-      )
-      :edit_by_hand => (Need.editor, "{editors_advice(fault)}")
-    }
-
-    detail = if fault is :rushed | :too_short {
-      some(spare_text(episode, plan, slot.at))
-    } else {
-      none
-    }
-
-    Finding { problem: timing_problem(episode, fault, slot), detail, need, advice }
-  })
-}
-
-fn spare_text(episode: Episode, plan: Plan, at: Int) -> Text {
+fn spare_text(plan: Plan, at: Int) -> Text {
+  episode = plan.episode
   offers = spare.offers(episode, plan.present, at)
   if offers.is_empty() { return "No neighbor is in its way." }
   offers
@@ -107,6 +158,8 @@ table editors_advice(fault: Fault) -> Str {
 }
 
 fn layout_findings(episode: Episode, lines: [Text]) -> List<Finding> {
+  claim promises_no_retiming(result)
+
   layout = episode.limits.layout
   flaws = breaks.flaws(lines, layout)
   if flaws.is_empty() { return [] }

@@ -3,7 +3,7 @@ import ./cuts { Cuts }
 import ./srt { Caption }
 
 fn said(episode: Episode) -> List<Text> {
-  of(episode, Plan(episode)).flat_map(subject => {
+  of(Plan(episode)).flat_map(subject => {
     subject.findings.map(finding => "{finding.problem} {finding.need.name}: {finding.advice}")
   })
 }
@@ -43,7 +43,7 @@ test "a bad break says whether any characters have to go" {
 
 test "uncaptioned speech comes in its place among the captions" {
   episode = scene([(0, 10, 1), (300, 310, 1)], [(100, 101)])
-  expect of(episode, Plan(episode)).map(subject => subject.title) == [
+  expect of(Plan(episode)).map(subject => subject.title) == [
     "Caption 1, 00:00:00,000 --> 00:00:00,400: x",
     "Speech, 00:00:04,000 --> 00:00:04,040",
     "Caption 2, 00:00:12,000 --> 00:00:12,400: x",

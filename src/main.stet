@@ -44,7 +44,7 @@ fn main() -> u8 {
     return print_and_exit(srt.write(plan.retimed_captions(), rate), 0)
   }
 
-  subjects = findings.of(episode, plan)
+  subjects = findings.of(plan)
   print_and_exit(report.write(episode, plan, subjects), if subjects.is_empty() { 0 } else { 1 })
 }
 
