@@ -37,7 +37,7 @@ fn read_advice(inputs: Inputs) -> List<Advice> {
   episode = inputs.episode()
   plan = Plan(episode)
   var advice = List.filled(inputs.captions.size, Advice {}), at = 0, fault: Fault? = none
-  for line in report.write(episode, plan, findings.of(plan)).lines() {
+  for line in report.write(plan, findings.of(plan)).lines() {
     if line.strip_prefix("Caption ") is some(rest) { at = position(inputs, rest.cut(',').0) }
     (verdict, some(rest)) = (line.strip_prefix("    ") else "").cut_text(": ") else {
       if not line.starts_with("    ") {

@@ -30,6 +30,22 @@ Options is cli.Cli { captions as "CAPTIONS", fps as "--fps RATE" }
 
 data BadFile { message: Text }
 
+// All that's printed is the report or the retimed subtitles, as was asked, of a plan for the
+// episode that was read.
+claim before io.write_stdout(output) {
+  any read_episode(options, _) returned episode {
+    plan = Plan(episode)
+    output
+      == if options.retimed {
+        srt.write(plan.retimed_captions(), episode.limits.rate).bytes
+      } else {
+        report.write(plan, findings.of(plan)).bytes
+      }
+  }
+}
+
+claim never uses Stdout except [io.write_stdout, cli.read, cli.report]
+
 fn main() -> u8 {
   options = cli.read<Options>("subcheck") catch e { return cli.report(e) }
   rate = Rate.read(options.fps) else return cli.report(
@@ -41,11 +57,11 @@ fn main() -> u8 {
 
   plan = Plan(episode)
   if options.retimed {
-    return print_and_exit(srt.write(plan.retimed_captions(), rate), 0)
+    return print_and_exit(srt.write(plan.retimed_captions(), episode.limits.rate), 0)
   }
 
   subjects = findings.of(plan)
-  print_and_exit(report.write(episode, plan, subjects), if subjects.is_empty() { 0 } else { 1 })
+  print_and_exit(report.write(plan, subjects), if subjects.is_empty() { 0 } else { 1 })
 }
 
 fn print_and_exit(output: Str, exit_code: u8) -> u8 {

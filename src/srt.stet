@@ -25,11 +25,17 @@ pub fn read(file: Str, rate: Rate) -> List<Caption> {
 }
 
 pub fn write(captions: [Caption], rate: Rate) -> Text {
-  captions
-    .map(caption => {
-      "{caption.number}\n{rate.range(caption.span)}\n{caption.lines.join("\n")}\n\n"
-    })
-    .join("")
+  claim result.bytes == captions.flat_map(caption => write_caption(caption, rate).bytes)
+
+  var file = ""
+  for caption in captions { file.add(write_caption(caption, rate)) }
+  file
+}
+
+fn write_caption(caption: Caption, rate: Rate) -> Text {
+  claim result.starts_with("{caption.number}\n{rate.range(caption.span)}\n")
+
+  "{caption.number}\n{rate.range(caption.span)}\n{caption.lines.join("\n")}\n\n"
 }
 
 fn read_caption(block: [Str], line: Int, rate: Rate) -> Caption {
