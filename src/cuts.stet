@@ -7,8 +7,13 @@ import ./limits { Limits }
 
 // Each cut is the first frame of a new shot.
 pub type Cuts { sorted: List<Int> }
+  claim @sorted.is_sorted()
 
-pub fn Cuts.new(cut_frames: [Int]) -> Cuts { Cuts { sorted: cut_frames.sorted() } }
+pub fn Cuts.new(cut_frames: [Int]) -> Cuts {
+  claim is_permutation(result.sorted, cut_frames)
+
+  Cuts { sorted: cut_frames.sorted() }
+}
 
 // Reads a time from each line. A # begins a comment.
 pub fn read(file: Str, rate: Rate) -> Cuts {
@@ -26,16 +31,30 @@ pub fn read(file: Str, rate: Rate) -> Cuts {
 
 // Returns the cut that a caption starting on this frame is too close to. It may start on a cut.
 pub fn Cuts.too_near_start(self, start: Int, limits: Limits) -> Int? {
+  claim (result is none) == (@sorted.has(start) or @is_clear(start, limits.cut_margin))
+
   @too_near(start, 0, limits.cut_margin)
 }
 
 // The same for an end. It may be on a cut, or up to the minimum gap before one, so that the next
 // caption can start on the cut.
 pub fn Cuts.too_near_end(self, end: Int, limits: Limits) -> Int? {
+  claim (result is none)
+    == ((any cut in @sorted { end <= cut <= end + limits.min_gap })
+      or @is_clear(end, limits.cut_margin))
+
   @too_near(end, limits.min_gap, limits.cut_margin)
 }
 
+spec fn Cuts.is_clear(self, frame: Int, margin: Int) -> Bool {
+  every cut in @sorted { (cut - frame).abs() >= margin }
+}
+
 fn Cuts.too_near(self, frame: Int, allowed_before: Int, margin: Int) -> Int? {
+  claim (result is none)
+    == ((any cut in @sorted { frame <= cut <= frame + allowed_before }) or @is_clear(frame, margin))
+  claim if result is some(cut) { @sorted.has(cut) and (cut - frame).abs() < margin }
+
   at = @sorted.partition_point(cut => cut < frame)
   next = @sorted.get(at)
   if next is some(cut) and cut - frame <= allowed_before { return none }

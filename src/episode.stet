@@ -27,13 +27,32 @@ data Share { utterance: Utterance, opens: Bool, closes: Bool }
 
 // The captions have to be in the order that they appear.
 pub fn Episode.new(captions: [Caption], speech: Speech, cuts: Cuts, limits: Limits) -> Episode {
+  claim result.cues.size == captions.size and identical(result.limits, limits)
+  claim every at, cue in result.cues {
+    cue.caption == captions[at]
+      and starts_with_speech(cue, result.matching.utterances_of[at], speech)
+  }
+
   matching = Matching(captions, speech, limits)
   var cues = List<Cue>()
   var last_to_carry_on = -1  // The last caption that shares an utterance with an earlier one.
   for at, caption in captions {
+    invariant cues.size == at and at <= matching.utterances_of.size
+    invariant every done, cue in cues {
+      cue.caption == captions[done]
+        and starts_with_speech(cue, matching.utterances_of[done], speech)
+    }
+
     follows_mid_speech = at <= last_to_carry_on
     var shares = List<Share>()
-    for position in matching.utterances_of[at] {
+    own = matching.utterances_of[at]
+    for count, position in own {
+      invariant shares.size == count
+      invariant if count > 0 {
+        0 <= own[0] < speech.utterances.size
+          and shares[0].utterance.start_ms == speech.utterances[own[0]].start_ms
+      }
+
       owners = matching.captions_of[position]
       last = owners[owners.size - 1]
       utterance = speech.utterances[position]
@@ -51,6 +70,12 @@ pub fn Episode.new(captions: [Caption], speech: Speech, cuts: Cuts, limits: Limi
   }
 
   Episode { cues, matching, cuts, limits }
+}
+
+// The lead is checked against this time, which is that of the caption's first utterance.
+spec fn starts_with_speech(cue: Cue, own: [Int], speech: Speech) -> Bool {
+  first = own.first() else return cue.speech_start_ms is none
+  speech.utterances.get(first) is some(utterance) and cue.speech_start_ms == utterance.start_ms
 }
 
 pub fn Episode.spans(self) -> List<Span> { @cues.map(cue => cue.caption.span) }

@@ -2,6 +2,7 @@
 
 import ./episode { Episode }
 import ./frames { Span }
+import ./limits { is_readable }
 
 // A fault in the gap between two captions belongs to the later one. A retimed caption never has a
 // fault that's forbidden, even if it had it before.
@@ -57,6 +58,13 @@ pub fn Slot.gap(self) -> Int? { @span.start - try @previous_end }
 // characters for a rushed caption, 1 for one that's near a cut, and otherwise in frames.
 pub fn excess(episode: Episode, fault: Fault, slot: Slot) -> Int {
   claim result >= 0
+  claim if fault is :rushed {
+    (result == 0) == is_readable(
+      episode.limits,
+      episode.cues[slot.at].characters,
+      slot.span.end - slot.span.start,
+    )
+  }
 
   Episode { cues, cuts, limits, .. } = episode
   cue = cues[slot.at]

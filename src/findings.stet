@@ -9,8 +9,8 @@ import ./spare
 import ./speech { Utterance }
 import ./wording
 
-// A caption or a stretch of speech, and what's wrong with it.
-pub data Subject { start: Int, title: Text, findings: List<Finding> }
+// A caption or a stretch of speech, and what's wrong with it. `at` is a caption's position.
+pub data Subject { at: Int?, start: Int, title: Text, findings: List<Finding> }
 pub data Finding { problem: Text, detail: Text? = none, need: Need, advice: Text }
 
 pub table Need | verdict: Str                | total: Str {
@@ -25,34 +25,42 @@ pub fn of(plan: Plan) -> List<Subject> {
   claim are_true_to(plan, result)
 
   captions = plan.present.map(slot => caption_subject(plan, slot))
-  speech = plan.episode.matching.uncaptioned().map(missed => missing_caption(plan.episode, missed))
-  (captions.filter(subject => not subject.findings.is_empty()) + speech).sorted_by(
-    subject => subject.start
-  )
+  faulty = captions.filter(subject => not subject.findings.is_empty())
+  prove every at, slot in plan.present {
+    is_well_timed(plan, slot) or (faulty.has(captions[at]) and captions[at].at == at)
+  }
+
+  (faulty + missing_captions(plan)).sorted_by(subject => subject.start)
 }
 
 // Each caption that has a timing fault is there, and nothing else is told that retiming suffices.
 pub spec fn are_true_to(plan: Plan, subjects: [Subject]) -> Bool {
   (every slot in plan.present {
-    faults_of(plan, slot).is_empty() or any subject in subjects { is_true_of(plan, slot, subject) }
+    is_well_timed(plan, slot) or any subject in subjects { subject.at == slot.at }
+  }) and every subject in subjects { is_true_to(plan, subject) }
+}
+
+spec fn is_well_timed(plan: Plan, slot: Slot) -> Bool {
+  every fault in Fault.all { excess(plan.episode, fault, slot) == 0 }
+}
+
+spec fn is_true_to(plan: Plan, subject: Subject) -> Bool {
+  opaque
+  at = subject.at else return promises_no_retiming(subject.findings)
+  plan.present.get(at) is some(slot)
+    and subject.title == caption_title(plan.episode, slot)
+    and cover(plan, Fault.all, slot, subject.findings)
+}
+
+// Each of these faults that the caption has gets a finding, and no other promises retiming.
+spec fn cover(plan: Plan, kinds: [Fault], slot: Slot, findings: [Finding]) -> Bool {
+  (every fault in kinds {
+    excess(plan.episode, fault, slot) == 0
+      or any finding in findings { tells_of(plan, fault, slot, finding) }
   })
-    and every subject in subjects {
-      promises_no_retiming(subject.findings)
-        or any slot in plan.present { is_true_of(plan, slot, subject) }
+    and every finding in findings {
+      finding.need is not :retiming or any fault in kinds { tells_of(plan, fault, slot, finding) }
     }
-}
-
-// The subject is this caption, and its findings begin with one for each of its timing faults.
-spec fn is_true_of(plan: Plan, slot: Slot, subject: Subject) -> Bool {
-  kinds = faults_of(plan, slot)
-  subject.title == caption_title(plan.episode, slot)
-    and kinds.size <= subject.findings.size
-    and (every at, fault in kinds { tells_of(plan, fault, slot, subject.findings[at]) })
-    and promises_no_retiming(subject.findings[kinds.size..])
-}
-
-spec fn faults_of(plan: Plan, slot: Slot) -> [Fault] {
-  Fault.all.filter(fault => excess(plan.episode, fault, slot) > 0)
 }
 
 spec fn tells_of(plan: Plan, fault: Fault, slot: Slot, finding: Finding) -> Bool {
@@ -66,10 +74,13 @@ spec fn promises_no_retiming(findings: [Finding]) -> Bool {
 }
 
 fn caption_subject(plan: Plan, slot: Slot) -> Subject {
-  claim is_true_of(plan, slot, result)
+  claim result.at == slot.at
+  claim if plan.present.get(slot.at) == slot { is_true_to(plan, result) }
+  claim is_well_timed(plan, slot) or not result.findings.is_empty()
 
   lines = wording.visible_lines(plan.episode.cues[slot.at].caption.lines)
   Subject {
+    at: slot.at,
     start: slot.span.start,
     title: caption_title(plan.episode, slot),
     findings: timing_findings(plan, slot) + layout_findings(plan.episode, lines),
@@ -77,12 +88,16 @@ fn caption_subject(plan: Plan, slot: Slot) -> Subject {
 }
 
 fn timing_findings(plan: Plan, slot: Slot) -> List<Finding> {
-  claim result.size == faults_of(plan, slot).size
-  claim every at, fault in faults_of(plan, slot) { tells_of(plan, fault, slot, result[at]) }
+  claim cover(plan, Fault.all, slot, result)
 
-  kinds = Fault.all.filter(fault => excess(plan.episode, fault, slot) > 0)
-  prove kinds == faults_of(plan, slot)
-  kinds.map(fault => timing_finding(plan, fault, slot))
+  var findings = List<Finding>()
+  for at, fault in Fault.all {
+    invariant cover(plan, Fault.all[..at], slot, findings)
+
+    if excess(plan.episode, fault, slot) > 0 { findings.push(timing_finding(plan, fault, slot)) }
+  }
+
+  findings
 }
 
 fn caption_title(episode: Episode, slot: Slot) -> Text {
@@ -188,9 +203,16 @@ fn layout_problem(episode: Episode, flaw: Flaw) -> Text {
   }
 }
 
+fn missing_captions(plan: Plan) -> List<Subject> {
+  claim every subject in result { is_true_to(plan, subject) }
+
+  plan.episode.matching.uncaptioned().map(utterance => missing_caption(plan.episode, utterance))
+}
+
 fn missing_caption(episode: Episode, utterance: Utterance) -> Subject {
   label = if utterance.label.is_empty() { "" } else { ": {utterance.label}" }
   Subject {
+    at: none,
     start: utterance.span.start,
     title: "Speech, {episode.limits.rate.range(utterance.span)}{label}",
     findings: [

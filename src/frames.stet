@@ -60,6 +60,12 @@ pub fn Rate.span(self, start: Ms, end: Ms) -> Span {
   Span { start: first, end: max(@nearest_frame(end), first + 1) }
 }
 
+// The claims above take `time_of` on trust. It's within half a millisecond of the exact time.
+pub proof fn written_time_is_nearest(rate: Rate, frame: Int) {
+  spec period_ms = if rate.is_pulled_down { 1001 } else { 1000 }
+  claim 2 * (rate.time_of(frame) * rate.nominal - frame * period_ms).abs() <= rate.nominal
+}
+
 // A suggested time, once it's rounded to a millisecond, still names the same frame.
 pub proof fn written_time_names_its_frame(rate: Rate, frame: Int) {
   claim rate.nearest_frame(rate.time_of(frame)) == frame
@@ -70,8 +76,28 @@ pub fn Rate.range(self, span: Span) -> Text { "{@clock(span.start)} --> {@clock(
 
 // Writes a time as SubRip does, such as 00:01:02,520.
 pub fn clock(ms: Int) -> Text {
+  claim if 0 <= ms < 100 * 3_600_000 { spells(result.bytes, ms) }
+
   minutes = ms / 60_000
+  proof number_reads_back(max(minutes / 60, 0), 2)
+  proof number_reads_back(max(minutes % 60, 0), 2)
+  proof number_reads_back(max(ms / 1000 % 60, 0), 2)
+  proof number_reads_back(max(ms % 1000, 0), 3)
   "{(minutes / 60).zero_pad(2)}:{(minutes % 60).zero_pad(2)}:{(ms / 1000 % 60).zero_pad(2)},{(ms % 1000).zero_pad(3)}"
+}
+
+spec fn spells(text: [u8], ms: Int) -> Bool {
+  text.size == 12
+    and text[2] == ':'
+    and text[5] == ':'
+    and text[8] == ','
+    and text[..2].parse_digits(10) is some(hours)
+    and text[3..5].parse_digits(10) is some(minutes)
+    and minutes < 60
+    and text[6..8].parse_digits(10) is some(seconds)
+    and seconds < 60
+    and text[9..].parse_digits(10) is some(thousandths)
+    and ms == ((hours * 60 + minutes) * 60 + seconds) * 1000 + thousandths
 }
 
 // Reads a time such as 00:01:02,520 or 00:01:02.52.
