@@ -1,16 +1,41 @@
 #!/usr/bin/env python3
-# Runs the built program on 3,000 crowded captions, and checks the retimed file against the
-# spec's rules in exact arithmetic, using none of the program's code.
+# Runs the built program on episodes of 3,000 crowded captions. It checks the report and the retimed
+# file against the rules in README.md and NOTES.md, in exact arithmetic, with none of the program's code.
+import bisect
+import itertools
 import json
+import math
 import os
 import random
+import re
 import subprocess
 import time
 import unicodedata
+from collections import Counter, namedtuple
 from fractions import Fraction
 
-COUNT, SPEED, LEAD_MS, GAP, MARGIN = 3000, 10, 250, 2, 8
+COUNT, SPEED, GAP, MARGIN = 3000, 10, 2, 8
+LEAD_MS, UNCAPTIONED_MS, LINGER_MS, SHORTEST_MS, LONGEST_MS = 250, 500, 1000, 1200, 7000
 WORDS = ["ọ̀rẹ́", "káàárọ̀", "ƙwallo", "Tọ́lá", "go", "mango"]
+
+# How the report words each fault. The group, if there is one, is how far it's past the limit.
+WORDINGS = {
+    "overlap": r"Overlap: it starts ([\d,]+)",
+    "tight": r"Tight gap: it starts ([\d,]+)",
+    "blank": r"Uncaptioned speech: the screen is blank before it for ([\d,]+)",
+    "early": r"Early: it appears ([\d,]+)",
+    "late": r"Uncaptioned speech: it appears ([\d,]+)",
+    "leaves": r"Uncaptioned speech: it leaves ([\d,]+)",
+    "lingers": r"Lingers: it stays ([\d,]+)",
+    "start": r"Near a cut: it starts",
+    "end": r"Near a cut: it ends",
+    "brief": r"Too brief:",
+    "long": r"Too long:",
+    "rushed": r"Rushed:",
+}
+
+Caption = namedtuple("Caption", "start end text")  # in frames
+Utterance = namedtuple("Utterance", "start end start_ms")
 
 
 def clock(ms):
@@ -27,98 +52,237 @@ def write(name, text):
         file.write(text)
 
 
-def run(captions, fps, *options):
-    write("in.srt", "".join(
-        f"{number}\n{clock(start)} --> {clock(end)}\n{text}\n\n"
-        for number, (start, end, text) in enumerate(captions, 1)))
-    began = time.time()
-    done = subprocess.run(
-        [os.environ["PROGRAM"], "in.srt", "--speech", "speech.csv", "--cuts", "cuts.txt",
-         "--limits", "limits.json", "--language", "yo", "--age", "4-6", "--fps", fps, *options],
-        capture_output=True, encoding="utf-8")
-    assert done.returncode == (0 if options else 1), done.stderr
-    print(f"{len(captions)} captions at {fps} took {time.time() - began:.1f} s")
-    return done.stdout
+def common(a, b):
+    return min(a.end, b.end) - max(a.start, b.start)
 
 
-def check(fps, rate):
-    def frame(ms): return int(ms * rate / 1000 + Fraction(1, 2))
-    def written(number): return int(number * 1000 / rate + Fraction(1, 2))
+def length(span):
+    return span.end - span.start
 
-    rng = random.Random(1)
-    captions, speech, cuts, now = [], [], set(), 1000
-    for _ in range(COUNT):
-        start, end = now, now + rng.randint(1500, 4000)
-        now = end + rng.choice([40, 100, 300, 1500])
-        words = " ".join(rng.choices(WORDS, k=rng.randint(1, (end - start) // 400)))
-        text = unicodedata.normalize(rng.choice(["NFC", "NFD"]), words)
-        shown = [written(frame(ms + rng.randint(-350, 350))) for ms in (start, end)]
-        captions.append((*shown, text))
-        speech.append((start, end))
-        if rng.random() < 0.4:
-            cuts.add(frame(start + rng.randint(-500, 500)))
 
-    write("speech.csv", "start,end\n" + "".join(f"{a / 1000},{b / 1000}\n" for a, b in speech))
-    write("cuts.txt", "".join(clock(written(cut)) + "\n" for cut in cuts))
+class Episode:
+    # In a mixed episode, captions may share speech, hold several utterances, miss theirs or have
+    # none, and some speech has no caption. Otherwise each has one utterance of its own.
+    def __init__(self, fps, rate, is_mixed):
+        self.fps, self.rate = fps, rate
+        self.uncaptioned, self.linger, self.longest = (
+            self.frames_within(ms) for ms in (UNCAPTIONED_MS, LINGER_MS, LONGEST_MS))
+        self.shortest = self.frames_within(SHORTEST_MS - 1) + 1
 
-    def is_near_cut(edge):
-        return any(cut in cuts for cut in range(edge - MARGIN + 1, edge + MARGIN))
+        rng = random.Random(1)
+        self.captions, said, self.cuts, now = [], [], set(), 3000
+        while len(self.captions) < COUNT:
+            kind = rng.choice(["plain"] * 6 + ["shared", "shared", "two", "sign", "sound", "missed",
+                                               "astray", "lengthy", "word"]) if is_mixed else "plain"
+            start = now
+            end = now + rng.randint(*{"lengthy": (6500, 8500), "word": (200, 900)}.get(kind, (1500, 4000)))
+            now = end + rng.choice([40, 100, 300, 1500])
+            if kind == "shared" and said:
+                said[-1] = (said[-1][0], end)
+            elif kind == "two":
+                said += [(start, start + 500), (start + 700, end)]
+            elif kind not in ("sign", "sound"):
+                said.append((start, end))
 
-    def faults(timing, at):
-        start_ms, end_ms, text = timing[at]
-        start, end = frame(start_ms), frame(end_ms)
-        letters = sum(not unicodedata.combining(c) for c in text)
-        gap = start - frame(timing[at - 1][1]) if at else GAP
-        return {name for name, holds in {
-            "rushed": letters * rate > SPEED * (end - start),
-            "early": speech[at][0] - start_ms > LEAD_MS,
-            "overlap": gap < 0,
-            "tight": 0 <= gap < GAP,
-            "brief": written(end - start) < 1200,
-            "start": is_near_cut(start) and start not in cuts,
-            "end": is_near_cut(end) and cuts.isdisjoint(range(end, end + GAP + 1)),
-        }.items() if holds}
+            words = " ".join(rng.choices(WORDS, k=rng.randint(1, max((end - start) // 400, 1))))
+            text = unicodedata.normalize(rng.choice(["NFC", "NFD"]), words)
+            slip = 1500 if kind in ("astray", "word") else 350
+            first, last = (self.frame(ms + rng.randint(-slip, slip)) for ms in (start, end))
+            if kind != "missed":
+                self.captions.append(
+                    Caption(first, max(last, first + 1), f"[{text}]" if kind == "sound" else text))
+            if rng.random() < 0.4:
+                self.cuts.add(self.frame(start + rng.randint(-500, 500)))
 
-    retimed = []
-    for block in run(captions, fps, "--retimed").strip().split("\n\n"):
-        _, times, text = block.split("\n")
-        retimed.append((*map(milliseconds, times.split(" --> ")), text))
+        self.captions.sort(key=lambda caption: caption[:2])
+        self.speech = [Utterance(self.frame(a), self.frame(b), a) for a, b in said]
+        write("speech.csv", "start,end\n" + "".join(f"{a / 1000},{b / 1000}\n" for a, b in said))
+        write("cuts.txt", "".join(clock(self.written(cut)) + "\n" for cut in self.cuts))
 
-    assert [text for _, _, text in retimed] == [text for _, _, text in captions]
-    for at, (start, end, _) in enumerate(retimed):
-        assert (written(frame(start)), written(frame(end))) == (start, end), at
-        assert faults(retimed, at) <= faults(captions, at), at
-        if retimed[at] != captions[at]:
-            assert not faults(retimed, at) & {"early", "overlap"}, at
-            assert at + 1 == COUNT or end <= retimed[at + 1][0], at
+    def frame(self, ms):
+        return math.floor(ms * self.rate / 1000 + Fraction(1, 2))
+
+    def written(self, frame):
+        return math.floor(frame * 1000 / self.rate + Fraction(1, 2))
+
+    def frames_within(self, ms):
+        return next(count for count in itertools.count() if self.written(count + 1) > ms)
+
+    def times(self, span):
+        return f"{clock(self.written(span.start))} --> {clock(self.written(span.end))}"
+
+    def run(self, captions, *options):
+        write("in.srt", "".join(f"{number}\n{self.times(caption)}\n{caption.text}\n\n"
+                                for number, caption in enumerate(captions, 1)))
+        began = time.time()
+        done = subprocess.run(
+            [os.environ["PROGRAM"], "in.srt", "--speech", "speech.csv", "--cuts", "cuts.txt", "--limits",
+             "limits.json", "--language", "yo", "--age", "4-6", "--fps", self.fps, *options],
+            capture_output=True, encoding="utf-8")
+        assert done.returncode == (0 if options else 1), done.stderr
+        print(f"{len(captions)} captions at {self.fps} took {time.time() - began:.1f} s")
+        return done.stdout
+
+    def retimed(self, captions):
+        found = []
+        for number, block in enumerate(self.run(captions, "--retimed").strip().split("\n\n"), 1):
+            label, times, text = block.split("\n")
+            found.append(Caption(*(self.frame(milliseconds(t)) for t in times.split(" --> ")), text))
+            assert (label, times) == (str(number), self.times(found[-1])), "not on whole frames"
+        return found
+
+    # Returns the positions of each caption's utterances. The speech here never overlaps itself.
+    def match(self, captions):
+        speech, second = self.speech, math.ceil(self.rate)
+        starts, ends = [said.start for said in speech], [said.end for said in speech]
+        own, taken = [[] for _ in captions], set()
+        for step in ("main", "covered", "nearest"):
+            for caption, mine in zip(captions, own):
+                if caption.text.startswith("["):
+                    continue
+                shares = {at: common(caption, speech[at]) for at in range(
+                    bisect.bisect_left(ends, caption.start - second),
+                    bisect.bisect_right(starts, caption.end + second))}
+                if step == "main":
+                    found = [at for at, share in shares.items() if share > self.uncaptioned
+                             or 2 * share >= min(length(caption), length(speech[at]))]
+                elif step == "covered":
+                    found = [at for at in shares if at not in taken and 2 * shares[at] > length(speech[at])]
+                else:
+                    found = [at for at in shares if at not in taken and not mine]
+                if step != "covered" and found:
+                    found = [max(found, key=shares.get)]
+                mine[:] = sorted(mine + found)
+                taken.update(found)
+        return own
+
+    def is_near_cut(self, edge, may_precede_by):
+        return (self.cuts.isdisjoint(range(edge, edge + may_precede_by + 1))
+                and not self.cuts.isdisjoint(range(edge - MARGIN + 1, edge + MARGIN)))
+
+    # Measures each fault that `timing` has, by the limits that the times in `given` set.
+    def faults(self, given, timing):
+        own, opener, closer = self.match(given), {}, {}
+        for at, mine in enumerate(own):
+            for said in mine:
+                opener.setdefault(said, at)
+                closer[said] = at
+        mid_speech = {at for said in opener for at in range(opener[said] + 1, closer[said] + 1)}
+
+        found, cleared = {}, None
+        for at, (was, caption, mine) in enumerate(zip(given, timing, own)):
+            start, end, text = caption
+            carries_on = any(opener[said] < at for said in mine)
+            finished = [self.speech[said].end for said in mine if closer[said] == at]
+            earliest = was.start if carries_on or not mine else 0
+            words_begin = due = was.start
+            if mine:
+                first = self.speech[mine[0]]
+                lead = self.frame(first.start_ms - LEAD_MS) - 1
+                while first.start_ms - self.written(lead) > LEAD_MS:
+                    lead += 1
+                earliest = max(earliest, lead)
+                words_begin = max(first.start, was.start) if carries_on else first.start
+                due = first.start if opener[mine[0]] == at else words_begin
+            words_end = max(finished + ([] if mine and len(finished) == len(mine) else [was.end]))
+            gap = GAP if cleared is None else start - cleared
+            cleared = max(cleared or 0, end)
+            letters = sum(not unicodedata.combining(c) for c in text)
+            found.update({(at, name): int(over) for name, over in {
+                "overlap": -gap,
+                "tight": GAP - gap if gap >= 0 else 0,
+                "blank": gap - self.uncaptioned if at in mid_speech else 0,
+                "early": earliest - start,
+                "late": start - due - self.uncaptioned,
+                "leaves": max(finished, default=0) - end - self.uncaptioned,
+                "lingers": end - max(words_end + self.linger, words_begin + self.shortest),
+                "start": self.is_near_cut(start, 0),
+                "end": self.is_near_cut(end, GAP),
+                "brief": self.shortest - length(caption),
+                "long": length(caption) - self.longest,
+                "rushed": math.ceil(letters - SPEED * length(caption) / self.rate),
+            }.items() if over > 0})
+        return found
+
+
+# Returns each timing fault's stated size and its verdict, the speech that has no caption, and the
+# suggested timings.
+def read_report(report):
+    findings, missed, suggested = {}, [], {}
+    for line in report.splitlines():
+        if title := re.match(r"Caption (\d+),", line):
+            at = int(title[1]) - 1
+        elif title := re.match(r"Speech, (.*)", line):
+            missed.append(title[1])
+        elif timing := re.match(r"  Caption (\d+): (.* --> \S*), frames (\d+) to (\d+) ", line):
+            suggested[int(timing[1]) - 1] = (timing[2], int(timing[3]), int(timing[4]))
+        elif re.match(r"  \S", line):
+            name, size = next(((name, found.lastindex and int(found[1].replace(",", ""))) for name in WORDINGS
+                               if (found := re.match(WORDINGS[name], line[2:]))), (None, None))
+        elif line.startswith("    ") and ": " in line and name:
+            assert (at, name) not in findings, line
+            findings[at, name] = (size, line.strip())
+    return findings, missed, suggested
+
+
+# Returns the retimed captions, and the faults that they had and have.
+def check(episode, captions):
+    retimed = episode.retimed(captions)
+    own = episode.match(captions)
+    before, after = episode.faults(captions, captions), episode.faults(captions, retimed)
+    assert [caption.text for caption in retimed] == [caption.text for caption in captions]
+    assert episode.match(retimed) == own
+    for fault, over in after.items():
+        assert over <= before.get(fault, 0), fault
+    for fault, over in episode.faults(retimed, retimed).items():
+        assert over <= after.get(fault, 0), fault
+
+    moved = [at for at in range(COUNT) if retimed[at] != captions[at]]
+    for at in moved:
+        assert (at, "early") not in after and (at, "overlap") not in after, at
+        assert at + 1 == COUNT or retimed[at].end <= retimed[at + 1].start, at
+        if own[at]:
+            first_word_ms = min(episode.speech[said].start_ms for said in own[at])
+            assert first_word_ms - episode.written(retimed[at].start) <= LEAD_MS, at
 
     # The report has just the faults that are found here, and says rightly which retiming mends.
-    titles = {"Rushed:": "rushed", "Early:": "early", "Overlap:": "overlap", "Tight gap:": "tight",
-              "Too brief:": "brief", "Near a cut: it starts": "start", "Near a cut: it ends": "end"}
-    reported, mended = set(), set()
-    for line in run(captions, fps).splitlines():
-        if line.startswith("Caption "):
-            at = int(line.split()[1].rstrip(",")) - 1
-        elif line.startswith("    Retiming suffices") and name:
-            mended.add((at, name))
-        elif line.startswith("  ") and not line.startswith("    "):
-            name = next((titles[title] for title in titles if line[2:].startswith(title)), None)
-            if name:
-                reported.add((at, name))
+    findings, missed, suggested = read_report(episode.run(captions))
+    assert findings.keys() == before.keys(), findings.keys() ^ before.keys()
+    for (at, name), (size, verdict) in findings.items():
+        assert size in (None, before[at, name]), (at, name)
+        assert verdict.startswith("Retiming suffices") == ((at, name) not in after), (at, name)
+        if name == "rushed" and (cut := re.match(r"Needs fewer words: cut (\d+)", verdict)):
+            assert int(cut[1]) >= after[at, name], at
 
-    assert reported == {(at, name) for at in range(COUNT) for name in faults(captions, at)}
-    assert reported - mended == {(at, name) for at in range(COUNT) for name in faults(retimed, at)}
-    assert len(mended) > len(reported) / 2
-    print(f"retiming mended {len(mended)} of {len(reported)} faults")
-
-    # A mistyped hour makes one caption cover all the rest.
-    run([(captions[0][0], 10 * 3600000, "Oops")] + captions[1:], fps)
+    taken = {said for mine in own for said in mine}
+    assert missed == [episode.times(said) for at, said in enumerate(episode.speech) if at not in taken]
+    assert suggested == {at: (episode.times(retimed[at]), *retimed[at][:2]) for at in moved}
+    print(f"retiming mended {len(before) - len(after)} of {len(before)} faults")
+    return retimed, before, after
 
 
 write("limits.json", json.dumps({"yo": {"ages": {"4-6": {
     "characters_per_second": SPEED, "characters_per_line": 30, "max_lines": 2,
-    "min_duration_ms": 1200, "max_duration_ms": 7000, "max_lead_ms": LEAD_MS,
-    "max_uncaptioned_ms": 500, "max_linger_ms": 1000,
+    "min_duration_ms": SHORTEST_MS, "max_duration_ms": LONGEST_MS, "max_lead_ms": LEAD_MS,
+    "max_uncaptioned_ms": UNCAPTIONED_MS, "max_linger_ms": LINGER_MS,
     "min_gap_frames": GAP, "cut_margin_frames": MARGIN}}}}))
-check("25", Fraction(25))
-check("23.976", Fraction(24000, 1001))
+RATES = {"25": Fraction(25), "23.976": Fraction(24000, 1001), "29.97": Fraction(30000, 1001),
+         "59.94": Fraction(60000, 1001)}
+
+for fps in ("25", "23.976"):
+    episode = Episode(fps, RATES[fps], is_mixed=False)
+    retimed, before, after = check(episode, episode.captions)
+    assert len(after) < len(before) / 2
+    assert episode.retimed(retimed) == retimed, "a second round moved something"
+
+    # A mistyped hour makes one caption cover all the rest.
+    check(episode, [Caption(episode.captions[0].start, episode.frame(10 * 3600000), "Oops")]
+          + episode.captions[1:])
+
+for fps in ("25", "29.97", "59.94"):
+    episode = Episode(fps, RATES[fps], is_mixed=True)
+    _, before, after = check(episode, episode.captions)
+
+    # Every kind of fault comes up and is mended somewhere, and most kinds are also left somewhere.
+    had, left = (Counter(name for _, name in faults) for faults in (before, after))
+    assert all(had[name] > left[name] for name in WORDINGS) and len(left) >= 10, (had, left)
