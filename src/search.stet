@@ -128,6 +128,10 @@ fn Mover.routes_if_moved(self, before: [Route]) -> List<Route> {
     for end in ends {
       span = Span { start, end }
       if end <= start or span == @slot.span { continue }
+
+      // Measuring the faults is most of the work, and the move alone often costs too much.
+      least = cost_so_far.plus(Cost { frames_moved: @frames_moved(span) })
+      if best.get(end) is some(rival) and rival.cost <= least { continue }
       cost = cost_so_far.plus(@own_cost(span) else continue)
       if best.get(end) is some(rival) and rival.cost <= cost { continue }
       if @matching.survives_move(@slot.at, span) {
@@ -204,8 +208,11 @@ fn Mover.gap_cost(self, previous_end: Int?, start: Int, is_either_moved: Bool) -
 // Returns the cost of the caption's other faults, or none if one of them would get worse.
 fn Mover.own_cost(self, span: Span) -> Cost? {
   cost = try @cost_of(own_faults, Slot { ..@slot, span })
-  frames_moved = (span.start - @slot.span.start).abs() + (span.end - @slot.span.end).abs()
-  Cost { ..cost, frames_moved }
+  Cost { ..cost, frames_moved: @frames_moved(span) }
+}
+
+fn Mover.frames_moved(self, span: Span) -> Int {
+  (span.start - @slot.span.start).abs() + (span.end - @slot.span.end).abs()
 }
 
 const gap_faults: List<Fault> = Fault.all.filter(fault => fault.is_in_gap)
