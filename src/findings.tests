@@ -33,6 +33,8 @@ test "a fault in a gap names the other caption" {
 test "a bad break says whether any characters have to go" {
   expect said(laid_out(["We all went to the", "market"]))
     == [`Awkward break: line 1 ends with "the". new_breaks: We all went / to the market`]
+  expect said(laid_out(["An ele-", "phant"]))
+    == ["Awkward break: line 1 ends inside a word. new_breaks: An ele-phant"]
   expect said(laid_out(["x".repeat(22)])) == [
     "Long line: line 1 has 22 characters, and the limit is 20. fewer_words: cut 2 characters, and break it as: {"x".repeat(22)}",
   ]

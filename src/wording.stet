@@ -11,14 +11,16 @@ pub fn visible_lines(lines: [Text]) -> List<Text> {
 
 // Counts characters as a reader does, so a letter with its tone marks is one.
 pub fn character_count(text: Str) -> Int {
-  unicode.graphemes(text).list().count(grapheme => not is_invisible(grapheme))
+  unicode.graphemes(text).list().count(grapheme => not takes_no_room(grapheme))
 }
 
 // A line break counts as the space that it stands for, so moving it doesn't change the count.
 pub fn characters_to_read(lines: [Text]) -> Int { character_count(lines.join(" ")) }
 
-fn is_invisible(grapheme: Str) -> Bool {
-  grapheme.char_list().all(c => unicode.is_default_ignorable(c))
+// A mark is a grapheme by itself if an invisible character was typed between it and its letter.
+fn takes_no_room(grapheme: Str) -> Bool {
+  grapheme.char_list()
+    .all(c => unicode.is_default_ignorable(c) or unicode.category(c) is :nonspacing_mark)
 }
 
 fn without_markup(line: Str) -> Text {

@@ -37,6 +37,11 @@ test "marks never add to the count" (letters: List<(Letter, List<Mark>)>) {
   expect character_count(unicode.nfc(text)) == letters.size
 }
 
+test "an invisible character doesn't part a letter from its mark" {
+  invisible = each("\u{200b}", "\u{200d}", "\u{200e}", "\u{ad}", "\u{2060}", "\u{feff}")
+  expect character_count("o{invisible}\u{323}{invisible}\u{300}") == 1
+}
+
 test "markup, extra spaces and invisible characters aren't read" {
   expect visible_lines([`{\an8}<I>Look</I>  <font color="red">out!</font> `, "<i></i>"])
     == ["Look out!"]
