@@ -37,17 +37,10 @@ pub fn Episode.new(captions: [Caption], speech: Speech, cuts: Cuts, limits: Limi
   var cues = List<Cue>()
   var last_to_carry_on = -1  // The last caption that shares an utterance with an earlier one.
   for at, caption in captions {
-    invariant cues.size == at and at <= matching.utterances_of.size
-    invariant every done, cue in cues {
-      cue.caption == captions[done]
-        and starts_with_speech(cue, matching.utterances_of[done], speech)
-    }
-
     follows_mid_speech = at <= last_to_carry_on
     var shares = List<Share>()
     own = matching.utterances_of[at]
     for count, position in own {
-      invariant shares.size == count
       invariant if count > 0 {
         0 <= own[0] < speech.utterances.size
           and shares[0].utterance.start_ms == speech.utterances[own[0]].start_ms

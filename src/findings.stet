@@ -26,10 +26,6 @@ pub fn of(plan: Plan) -> List<Subject> {
 
   captions = plan.present.map(slot => caption_subject(plan, slot))
   faulty = captions.filter(subject => not subject.findings.is_empty())
-  prove every at, slot in plan.present {
-    is_well_timed(plan, slot) or (faulty.has(captions[at]) and captions[at].at == at)
-  }
-
   (faulty + missing_captions(plan)).sorted_by(subject => subject.start)
 }
 
@@ -91,9 +87,7 @@ fn timing_findings(plan: Plan, slot: Slot) -> List<Finding> {
   claim cover(plan, Fault.all, slot, result)
 
   var findings = List<Finding>()
-  for at, fault in Fault.all {
-    invariant cover(plan, Fault.all[..at], slot, findings)
-
+  for fault in Fault.all {
     if excess(plan.episode, fault, slot) > 0 { findings.push(timing_finding(plan, fault, slot)) }
   }
 

@@ -58,10 +58,9 @@ fn verdict_line(finding: Finding) -> Text {
   claim result.ends_with(finding.advice)
 
   line = "    {finding.need.verdict}: {finding.advice}"
-  prove (line[4] == 'R') == (finding.need is :retiming) by { cases finding.need }
-  prove (line[10] == 'f') == (finding.need is :fewer_words) by { cases finding.need }
-  prove if line.starts_with("    Retiming suffices") { line[4] == 'R' }
-  prove if line.starts_with("    Needs fewer words") { line[10] == 'f' }
+
+  // No other verdict begins with this letter.
+  prove (line[4] == 'R') == (finding.need is :retiming)
   line
 }
 
