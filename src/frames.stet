@@ -72,7 +72,18 @@ pub proof fn written_time_names_its_frame(rate: Rate, frame: Int) {
 }
 
 pub fn Rate.clock(self, frame: Int) -> Text { clock(@time_of(frame)) }
-pub fn Rate.range(self, span: Span) -> Text { "{@clock(span.start)} --> {@clock(span.end)}" }
+
+pub fn Rate.range(self, span: Span) -> Text {
+  spec start_ms = @time_of(span.start)
+  spec end_ms = @time_of(span.end)
+  claim if 0 <= start_ms <= end_ms < 100 * 3_600_000 {
+    result.size == 29
+      and spells(result.bytes[..12], start_ms)
+      and spells(result.bytes[17..], end_ms)
+  }
+
+  "{@clock(span.start)} --> {@clock(span.end)}"
+}
 
 // Writes a time as SubRip does, such as 00:01:02,520.
 pub fn clock(ms: Int) -> Text {
