@@ -33,8 +33,8 @@
 - A caption that's wholly in square brackets describes a sound, and captions no speech.
 - An utterance with no caption is reported however short it is.
 - Retiming keeps each caption's order and speech, and takes no more of an uncaptioned utterance's time.
-  It never moves a caption off its speech, or to where it would take another caption's speech. It
-  counts on that one being moved onto its speech only if that's worth doing anyway.
+  A caption that's on its speech is never moved off it. One that has missed its speech isn't moved
+  onto it just so that a neighbor can come near that speech without taking it.
 - An edge is moved back by more than a minute only to come near one of that caption's own limits.
 - A caption on a brief word doesn't linger until it has had the minimum duration.
 - A caption may cross a cut. It may end on a cut or up to the minimum gap before it. An edge that's
