@@ -55,3 +55,14 @@ test "uncaptioned speech comes in its place among the captions" {
 test "every fault of a crowded episode can be put into words" {
   expect said(crowded(each(0..500), 8)).all(text => not text.contains("cut , "))
 }
+
+test "speech is uncaptioned while only a sound's caption is shown" {
+  shown = [
+    Caption { number: 1, span: span(25, 75), lines: ["I think that"] },
+    Caption { number: 2, span: span(77, 173), lines: ["[door slams]"] },
+    Caption { number: 3, span: span(175, 225), lines: ["it rolled away."] },
+  ]
+  expect said(Episode(shown, spoken([(25, 225)]), Cuts([]), studio())) == [
+    "Uncaptioned speech: it leaves 90 frames too soon, while the speech goes on. editor: it can't cover the speech within the limits, so split it or add a caption",
+  ]
+}
