@@ -212,3 +212,33 @@ test "a caption that's both rushed and too wide needs only the larger of its two
   after = retimed(edited(inputs, advice) else panic("it has the characters to lose"))
   expect fits(after) and faults_left(Model(after), after.spans()).is_empty()
 }
+
+// Returns the most frames on end for which an utterance has none of its own captions on screen.
+fn longest_uncaptioned(heard: Span, shown: [Span]) -> Int {
+  var longest = 0, run = 0
+  for frame in heard.start..heard.end {
+    run = if shown.any(span => span.start <= frame < span.end) { 0 } else { run + 1 }
+    longest = max(longest, run)
+  }
+
+  longest
+}
+
+// This looks at the screen frame by frame, and uses no fault's measure.
+test "speech never goes too long without its captions, unless one of them has a finding for it" {
+  set_time_limit(120s)
+  given = any_inputs(each(0..3000), 5)
+  inputs = if each(false, true) { retimed(given) } else { given }
+  (model, advice) = (Model(inputs), read_advice(inputs))
+
+  // A caption may wait a frame for speech that begins between two.
+  allowed = max(max(inputs.limits.max_uncaptioned, inputs.limits.min_gap), 1)
+  for at, utterance in inputs.speech {
+    owners = model.captions_of(at)
+    shown = owners.map(owner => inputs.captions[owner].span)
+    if owners.is_empty() or longest_uncaptioned(utterance.span, shown) <= allowed { continue }
+    expect owners.any(owner => advice[owner].verdicts.any(((fault, _)) => {
+      fault is :late | :gap_in_speech | :leaves_early | :overlap
+    }))
+  }
+}
