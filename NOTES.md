@@ -31,6 +31,8 @@
   any other that it covers most of, if no caption has that. Failing those, it takes the nearest
   uncaptioned one within a second.
 - A caption that's wholly in square brackets describes a sound, and captions no speech.
+- Speech is uncaptioned while only some other caption is shown, such as a sound's. The caption that
+  takes it up again isn't delayed, and the finding goes under the one before.
 - An utterance with no caption is reported however short it is.
 - Retiming keeps each caption's order and speech, and takes no more of an uncaptioned utterance's time.
   A caption that's on its speech is never moved off it. One that has missed its speech isn't moved

@@ -16,14 +16,21 @@ pub data Cue {
   characters: Int,
   speech_start_ms: Ms?,
   window: Window,
-  follows_mid_speech: Bool,  // An utterance runs on across the gap before this caption.
+  follows_mid_speech: Bool,  // It carries on an utterance from the caption just before.
 }
 
 // The frames on which a caption may start and end. Each bound is itself allowed.
 pub data Window { earliest_start: Int, latest_start: Int, earliest_end: Int, latest_end: Int }
 
-// One of a caption's utterances, and whether it's the first and the last caption to have it.
-data Share { utterance: Utterance, opens: Bool, closes: Bool }
+// One of a caption's utterances, and whether it's the first and the last caption to have it. Some
+// other caption, such as a sound's, may interrupt the ones that share it.
+data Share {
+  utterance: Utterance,
+  opens: Bool,
+  closes: Bool,
+  resumes: Bool = false,    // This caption takes it up after an interruption.
+  resumed_at: Int? = none,  // One follows this caption, and lasts until this frame.
+}
 
 // The captions have to be in the order that they appear.
 pub fn Episode.new(captions: [Caption], speech: Speech, cuts: Cuts, limits: Limits) -> Episode {
@@ -35,9 +42,7 @@ pub fn Episode.new(captions: [Caption], speech: Speech, cuts: Cuts, limits: Limi
 
   matching = Matching(captions, speech, limits)
   var cues = List<Cue>()
-  var last_to_carry_on = -1  // The last caption that shares an utterance with an earlier one.
   for at, caption in captions {
-    follows_mid_speech = at <= last_to_carry_on
     var shares = List<Share>()
     own = matching.utterances_of[at]
     for count, position in own {
@@ -47,10 +52,7 @@ pub fn Episode.new(captions: [Caption], speech: Speech, cuts: Cuts, limits: Limi
       }
 
       owners = matching.captions_of[position]
-      last = owners[owners.size - 1]
-      utterance = speech.utterances[position]
-      shares.push(Share { utterance, opens: owners[0] == at, closes: last == at })
-      last_to_carry_on = max(last_to_carry_on, last)
+      shares.push(Share(speech.utterances[position], owners, at, captions))
     }
 
     cues.push(Cue {
@@ -58,11 +60,28 @@ pub fn Episode.new(captions: [Caption], speech: Speech, cuts: Cuts, limits: Limi
       characters: wording.characters_to_read(wording.visible_lines(caption.lines)),
       speech_start_ms: shares.first().map(share => share.utterance.start_ms),
       window: window(caption.span, shares, limits),
-      follows_mid_speech,
+      follows_mid_speech: shares.any(share => not share.opens and not share.resumes),
     })
   }
 
   Episode { cues, matching, cuts, limits }
+}
+
+// `owners` has the positions of the utterance's captions, in order, and `at` is one of them.
+fn Share.new(utterance: Utterance, owners: [Int], at: Int, captions: [Caption]) -> Share {
+  turn = owners.partition_point(owner => owner < at)
+  (previous, next) = (owners.get(turn - 1), owners.get(turn + 1))
+  Share {
+    utterance,
+    opens: previous is none,
+    closes: next is none,
+    resumes: previous is some(owner) and owner < at - 1,
+    resumed_at: if next is some(owner) and owner > at + 1 {
+      captions[owner].span.start
+    } else {
+      none
+    },
+  }
 }
 
 // The lead is checked against this time, which is that of the caption's first utterance.
@@ -99,12 +118,17 @@ fn window(span: Span, shares: [Share], limits: Limits) -> Window {
     spoken = share.utterance.span
     if share.opens { must_show_from = min(must_show_from, spoken.start) }
     if share.closes { must_show_until = max(must_show_until, spoken.end) }
+    if share.resumed_at is some(frame) { must_show_until = max(must_show_until, frame) }
     words_end = max(words_end, if share.closes { spoken.end } else { span.end })
   }
 
+  // The caption before an interruption is held to this one's present start, so that can't be later.
+  var due = must_show_from + limits.max_uncaptioned
+  if shares.any(share => share.resumes) { due = min(due, span.start) }
+
   Window {
     earliest_start: if opens_all { lead_in } else { max(lead_in, span.start) },
-    latest_start: max(must_show_from + limits.max_uncaptioned, lead_in),
+    latest_start: max(due, lead_in),
     earliest_end: must_show_until - limits.max_uncaptioned,
     // Even the briefest word may stay for the minimum duration.
     latest_end: max(words_end + limits.max_linger, words_start + limits.min_duration),

@@ -82,8 +82,11 @@ pub fn Model.excess(self, timing: [Span], at: Int, fault: Fault) -> Int {
       0
     }
     :early => @frames_early(at, start)
-    :late => start - max(@words_begin(at) + limits.max_uncaptioned, @first_frame_in_lead(at))
-    :leaves_early => (@speech_it_finishes(at).max() else 0) - end - limits.max_uncaptioned
+    :late => start - max(@start_is_due(at), @first_frame_in_lead(at))
+    :leaves_early => {
+      stretches = @speech_it_finishes(at) + @interruptions_after(at)
+      (stretches.max() else 0) - end - limits.max_uncaptioned
+    }
     :lingers => @frames_lingering(at, end)
     :starts_near_cut => @near_cut(start, 0)
     :ends_near_cut => @near_cut(end, limits.min_gap)
@@ -99,11 +102,26 @@ pub fn Model.excess(self, timing: [Span], at: Int, fault: Fault) -> Int {
   max(over, 0)
 }
 
-// Tells whether an utterance has captions on both sides of the blank before this one.
+// Tells whether the captions on both sides of the blank before this one share an utterance.
 fn Model.is_mid_speech(self, at: Int) -> Bool {
-  @speech_of[..at].any(earlier => earlier.any(utterance => {
-    @speech_of[at..].any(later => later.has(utterance))
-  }))
+  at > 0 and @speech_of[at - 1].any(utterance => @speech_of[at].has(utterance))
+}
+
+// Returns when each of a caption's utterances is taken up again, if other captions come first.
+fn Model.interruptions_after(self, at: Int) -> List<Int> {
+  @speech_of[at].filter_map(utterance => {
+    next = try @captions_of(utterance).first_where(owner => owner > at)
+    if next == at + 1 { none } else { @inputs.captions[next].span.start }
+  })
+}
+
+fn Model.start_is_due(self, at: Int) -> Int {
+  due = @words_begin(at) + @inputs.limits.max_uncaptioned
+  resumes = @speech_of[at].any(utterance => {
+    @carries_on(at, utterance) and not @speech_of[at - 1].has(utterance)
+  })
+
+  if resumes { min(due, @inputs.captions[at].span.start) } else { due }
 }
 
 fn Model.carries_on(self, at: Int, utterance: Int) -> Bool {

@@ -163,11 +163,16 @@ class Episode:
     # Measures each fault that `timing` has, by the limits that the times in `given` set.
     def faults(self, given, timing):
         own, opener, closer = self.match(given), {}, {}
+        mid_speech, resumers, resumed_at = set(), set(), {}
         for at, mine in enumerate(own):
             for said in mine:
+                if closer.get(said) == at - 1:
+                    mid_speech.add(at)
+                elif said in closer:
+                    resumers.add(at)
+                    resumed_at[closer[said]] = given[at].start
                 opener.setdefault(said, at)
                 closer[said] = at
-        mid_speech = {at for said in opener for at in range(opener[said] + 1, closer[said] + 1)}
 
         found, cleared = {}, None
         for at, (was, caption, mine) in enumerate(zip(given, timing, own)):
@@ -193,8 +198,8 @@ class Episode:
                 "tight": GAP - gap if gap >= 0 else 0,
                 "blank": gap - self.uncaptioned if at in mid_speech else 0,
                 "early": earliest - start,
-                "late": start - due - self.uncaptioned,
-                "leaves": max(finished, default=0) - end - self.uncaptioned,
+                "late": start - min(due + self.uncaptioned, max(was.start, lead) if at in resumers else math.inf),
+                "leaves": max(finished + [resumed_at.get(at, 0)]) - end - self.uncaptioned,
                 "lingers": end - max(words_end + self.linger, words_begin + self.shortest),
                 "start": self.is_near_cut(start, 0),
                 "end": self.is_near_cut(end, GAP),
