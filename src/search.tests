@@ -61,3 +61,8 @@ test "a sign is extended toward speech whose own caption is moved onto it" {
   expect episode.matching.utterances_of[0].is_empty()
   expect best_timing(episode)[0] == span(40, 84)
 }
+
+test "a caption on a line that talks over another isn't moved ahead of that line" {
+  episode = scene([(75, 112, 12)], [(25, 120), (75, 112)])
+  expect best_timing(episode) == episode.spans()
+}
