@@ -193,3 +193,20 @@ test "a second round changes nothing, where each caption has speech of its own" 
   suggested = suggest(inputs.episode())
   expect suggest(inputs.with_spans(suggested).episode()) == suggested
 }
+
+// The words could be those of either line, so this doesn't go by the one that was chosen.
+test "where two speak at once, no move makes a caption early for a line that it was in time for" {
+  set_time_limit(120s)
+  inputs = any_inputs(each(0..6000), 4)
+  (model, suggested) = (Model(inputs), suggest(inputs.episode()))
+  for at, caption in inputs.captions {
+    lines = model.speech_of[at].map(position => inputs.speech[position])
+    for count, line in lines {
+      if lines[..count].all(earlier => earlier.span.end <= line.span.start) { continue }
+      allowed_ms = line.start_ms - inputs.limits.max_lead_ms
+      if inputs.limits.rate.time_of(caption.span.start) >= allowed_ms {
+        expect inputs.limits.rate.time_of(suggested[at].start) >= allowed_ms
+      }
+    }
+  }
+}
