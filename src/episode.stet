@@ -110,7 +110,7 @@ fn window(span: Span, shares: [Share], limits: Limits) -> Window {
     latest_end: max(span.end + limits.max_linger, span.start + limits.min_duration),
   }
 
-  lead_in = max(limits.rate.first_frame_from(first.utterance.start_ms - limits.max_lead_ms), 0)
+  lead_in = first_frame_in_lead(first.utterance, limits)
   opens_all = shares.all(share => share.opens)
   words_start = max(first.utterance.span.start, if opens_all { 0 } else { span.start })
   var must_show_from = words_start, must_show_until = 0, words_end = 0
@@ -126,11 +126,34 @@ fn window(span: Span, shares: [Share], limits: Limits) -> Window {
   var due = must_show_from + limits.max_uncaptioned
   if shares.any(share => share.resumes) { due = min(due, span.start) }
 
+  held_from = if opens_all { lead_on_talking_over(span.start, shares, limits) } else { span.start }
   Window {
-    earliest_start: if opens_all { lead_in } else { max(lead_in, span.start) },
+    earliest_start: max(lead_in, held_from),
     latest_start: max(due, lead_in),
     earliest_end: must_show_until - limits.max_uncaptioned,
     // Even the briefest word may stay for the minimum duration.
     latest_end: max(words_end + limits.max_linger, words_start + limits.min_duration),
   }
+}
+
+// Where two speak at once, the words may be only the later speaker's. So a caption that starts
+// nearer to that line can't be moved ahead of its lead, or further ahead. Returns 0 if none holds
+// it.
+fn lead_on_talking_over(start: Int, shares: [Share], limits: Limits) -> Int {
+  first_lead = first_frame_in_lead(shares[0].utterance, limits)
+  var held_from = 0, spoken_until = 0
+  for share in shares {
+    lead = first_frame_in_lead(share.utterance, limits)
+    if share.utterance.span.start < spoken_until and lead - start <= start - first_lead {
+      held_from = min(lead, start)
+    }
+
+    spoken_until = max(spoken_until, share.utterance.span.end)
+  }
+
+  held_from
+}
+
+fn first_frame_in_lead(utterance: Utterance, limits: Limits) -> Int {
+  max(limits.rate.first_frame_from(utterance.start_ms - limits.max_lead_ms), 0)
 }

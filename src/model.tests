@@ -138,10 +138,13 @@ fn Model.begins_unheard(self, at: Int) -> Bool {
 }
 
 fn Model.first_frame_in_lead(self, at: Int) -> Int {
-  first = @speech_of[at].first() else return 0
+  @lead_on(@speech_of[at].first() else return 0)
+}
+
+fn Model.lead_on(self, utterance: Int) -> Int {
   limits = @inputs.limits
   var frame = 0
-  while @inputs.speech[first].start_ms - written_ms(frame, limits) > limits.max_lead_ms {
+  while @inputs.speech[utterance].start_ms - written_ms(frame, limits) > limits.max_lead_ms {
     frame += 1
   }
 
@@ -149,8 +152,22 @@ fn Model.first_frame_in_lead(self, at: Int) -> Int {
 }
 
 fn Model.frames_early(self, at: Int, start: Int) -> Int {
-  moved_up = if @begins_unheard(at) { @inputs.captions[at].span.start - start } else { 0 }
-  max(@first_frame_in_lead(at) - start, moved_up)
+  present = @inputs.captions[at].span.start
+  var bounds: List<Int> = [@first_frame_in_lead(at)]
+  if @begins_unheard(at) { bounds.push(present) }
+  for utterance in @speech_of[at] {
+    is_nearer = 2 * present >= @lead_on(utterance) + @first_frame_in_lead(at)
+    if is_nearer and @talks_over(at, utterance) { bounds.push(min(@lead_on(utterance), present)) }
+  }
+
+  (bounds.max() else panic("it has one")) - start
+}
+
+// Tells whether an utterance begins while an earlier one of the same caption is still going on.
+fn Model.talks_over(self, at: Int, utterance: Int) -> Bool {
+  @speech_of[at].any(other => {
+    other < utterance and @inputs.speech[other].span.end > @inputs.speech[utterance].span.start
+  })
 }
 
 fn Model.words_begin(self, at: Int) -> Int {

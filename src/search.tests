@@ -63,6 +63,10 @@ test "a sign is extended toward speech whose own caption is moved onto it" {
 }
 
 test "a caption on a line that talks over another isn't moved ahead of that line" {
-  episode = scene([(75, 112, 12)], [(25, 120), (75, 112)])
+  episode = scene([(each(75, 60), 112, 12)], [(25, 120), (75, 112)])
   expect best_timing(episode) == episode.spans()
+}
+
+test "a caption that starts with the first of two speakers still takes the lead on that one" {
+  expect best_timing(scene([(25, 112, 59)], [(25, 80), (75, 112)]))[0].start == 20
 }
