@@ -66,3 +66,12 @@ test "speech is uncaptioned while only a sound's caption is shown" {
     "Uncaptioned speech: it leaves 90 frames too soon, while the speech goes on. editor: it can't cover the speech within the limits, so split it or add a caption",
   ]
 }
+
+test "a mistyped end doesn't cost the captions under it any words" {
+  episode = scene(
+    [(25, 9000, 9), (125, 175, 19), (225, 255, 18)],
+    [(25, 75), (125, 175), (225, 255), (325, 350)],
+  )
+  expect said(episode).last()
+    == "Rushed: reading 18 characters at 12.5 a second takes 36 frames, and it has 30. editor: it can't be retimed while it overlaps another or starts early, so mend that and check again"
+}
