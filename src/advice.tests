@@ -242,3 +242,32 @@ test "speech never goes too long without its captions, unless one of them has a 
     }))
   }
 }
+
+// Other captions' cuts may free time too, so this takes episodes where only rushed ones are asked.
+test "no rushed caption is asked for characters that a longer stay would save" {
+  set_time_limit(120s)
+  inputs = any_inputs(each(0..4000), 4)
+  (model, advice, timing) = (Model(inputs), read_advice(inputs), retimed(inputs).spans())
+  asked = faults_told(advice, "Needs fewer words")
+  if asked.any(((_, fault)) => fault is not :rushed) { return }
+  if any at in 0..inputs.speech.size { model.captions_of(at).is_empty() } { return }
+  if any at in 0..timing.size { not model.is_on_speech(at, inputs.captions[at].span) } { return }
+  for (at, _) in asked {
+    for extra in 1..=3 {
+      var longer = copy timing
+      longer[at].end += extra
+      if model.excess(longer, at, :ends_near_cut) > 0 or not is_harmless(model, timing, longer) {
+        continue
+      }
+
+      expect model.excess(longer, at, :rushed) == model.excess(timing, at, :rushed)
+    }
+  }
+}
+
+fn is_harmless(model: Model, before: [Span], after: [Span]) -> Bool {
+  Model(model.inputs.with_spans(after)).speech_of == model.speech_of
+    and every at in 0..before.size {
+      Fault.all.all(fault => model.excess(after, at, fault) <= model.excess(before, at, fault))
+    }
+}
