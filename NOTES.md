@@ -10,7 +10,8 @@
 - **What if neither retiming nor fewer words would help?** The spec names only those two. A missing
   caption, or one that has to be split, is reported as needing an editor.
 - **What if an overlap or an early start can't be mended without a new fault?** Then no timing is
-  suggested for that caption, and its finding says what it needs. `--retimed` leaves it as it was.
+  suggested for that caption, and its finding says what it needs. If that's an editor, its other timing
+  faults wait for the editor too. `--retimed` leaves it as it was.
 - **What if a cut frees time that two faults could use?** The number is enough for the fault that asked
   for it. But each run plans afresh, so while a fault nearby still needs an editor, the next run may give
   that one the time instead, if that leaves no more wrong. Doing the editor's work first avoids this.

@@ -112,6 +112,10 @@ fn timing_finding(plan: Plan, fault: Fault, slot: Slot) -> Finding {
       "cut {trims.map(trim => trim_text(episode, trim)).join(" and ")}, and check again",
     )
     :edit_by_hand => (Need.editor, "{editors_advice(fault)}")
+    :free_it_first => (
+      Need.editor,
+      "it can't be retimed while it overlaps another or starts early, so mend that and check again",
+    )
   }
 
   detail = if fault is :rushed | :too_short { some(spare_text(plan, slot.at)) } else { none }

@@ -24,7 +24,7 @@ pub type Plan {
   claim retime.makes_nothing_worse(@episode, @timing)
   claim retime.costs_only_words(@episode, @suggested, @with_fewer_words)
 
-pub type Remedy = retime | shorten(List<Trim>) | edit_by_hand
+pub type Remedy = retime | shorten(List<Trim>) | edit_by_hand | free_it_first
 
 // The number of characters that have to go from the caption at a position.
 pub data Trim { at: Int, characters: Int }
@@ -65,7 +65,21 @@ pub fn Plan.remedy(self, fault: Fault, at: Int) -> Remedy {
       }
   }
 
+  // An editor is asked only where cutting can't mend it, or the caption is stuck.
+  claim if result is :edit_by_hand and fault is :rushed {
+    shown = min(@timing[at].length(), @with_fewer_words[at].span.length())
+    not is_readable(@episode.limits, 1, shown)
+  }
+
+  claim if result is :edit_by_hand | :free_it_first and fault is not :rushed {
+    excess(@episode, fault, @with_fewer_words[at]) > 0
+  }
+
+  claim if result is :free_it_first { @is_stuck(at) }
+
   if excess(@episode, fault, @suggested[at]) == 0 { return :retime }
+  is_left = excess(@episode, fault, @with_fewer_words[at]) > 0
+  if is_left and not fault.is_forbidden and @is_stuck(at) { return :free_it_first }
   if fault is :rushed {
     trim = @trim(at)
     return if trim.characters < @episode.cues[at].characters {
@@ -75,8 +89,15 @@ pub fn Plan.remedy(self, fault: Fault, at: Int) -> Remedy {
     }
   }
 
-  if excess(@episode, fault, @with_fewer_words[at]) > 0 { return :edit_by_hand }
-  :shorten(@trims_around(at))
+  if is_left { :edit_by_hand } else { :shorten(@trims_around(at)) }
+}
+
+// A caption that keeps an overlap or an early start is never moved, so the plan can't tell what
+// retiming would do for its other faults.
+fn Plan.is_stuck(self, at: Int) -> Bool {
+  slot = @with_fewer_words[at]
+  Fault.all.any(fault => fault.is_forbidden and excess(@episode, fault, slot) > 0)
+    or (@with_fewer_words.get(at + 1) is some(next) and next.span.start < slot.span.end)
 }
 
 // Some of the caption is left, and can be read in both timings. With one more character it

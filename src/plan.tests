@@ -34,7 +34,7 @@ test "cutting what's asked is enough, and a character less is not" {
     for fault in Fault.all.filter(fault => excess(episode, fault, slot) > 0) {
       match plan.remedy(fault, slot.at) {
         :retime => expect excess(episode, fault, plan.suggested[slot.at]) == 0
-        :edit_by_hand => needs_editor = true
+        :edit_by_hand | :free_it_first => needs_editor = true
         :shorten(asked) => {
           expect not asked.is_empty() and asked.all(trim => trim.characters > 0)
           for trim in asked { trims.push_unique(trim) }
