@@ -49,3 +49,8 @@ test "a caption that's off its speech may be moved, while that's still the neare
 test "a caption that's on its speech isn't moved off it" {
   expect not matched([(100, 130)], [(100, 104)]).survives_move(0, span(105, 135))
 }
+
+test "a caption of two sounds doesn't hide uncaptioned speech" {
+  caption = Caption { number: 1, span: span(0, 50), lines: ["[door slams]", "[dog barks]"] }
+  expect Matching([caption], spoken([(0, 50)]), studio()).uncaptioned().size == 1
+}
