@@ -54,3 +54,20 @@ test "a caption of two sounds doesn't hide uncaptioned speech" {
   caption = Caption { number: 1, span: span(0, 50), lines: ["[door slams]", "[dog barks]"] }
   expect Matching([caption], spoken([(0, 50)]), studio()).uncaptioned().size == 1
 }
+
+table Piece | text: Str {
+  sound     | "[door slams]"
+  name      | "<i>[Tọ́lá]</i>"
+  dash      | "- "
+  notes     | " ♪ "
+  new_line  | "|"
+  word      | "Ƙwallo"
+  number    | "3"
+}
+
+test "a caption that has sounds captions speech just if it also has words" (pieces: List<Piece>) {
+  text = (pieces + [:sound]).map(piece => piece.text).join("")
+  caption = Caption { number: 1, span: span(0, 50), lines: text.split('|').map(line => "{line}") }
+  has_words = pieces.any(piece => piece is :word | :number)
+  expect Matching([caption], spoken([(0, 50)]), studio()).uncaptioned().is_empty() == has_words
+}
