@@ -31,7 +31,7 @@
 - A caption belongs to the utterance that it overlaps most, unless it barely touches it. It also takes
   any other that it covers most of, if no caption has that. Failing those, it takes the nearest
   uncaptioned one within a second.
-- A caption that's wholly in square brackets describes a sound, and captions no speech.
+- A caption whose words are all in square brackets describes sounds, and captions no speech.
 - Speech is uncaptioned while only some other caption is shown, such as a sound's. The caption that
   takes it up again isn't delayed, and the finding goes under the one before.
 - An utterance with no caption is reported however short it is.

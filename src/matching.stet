@@ -3,9 +3,10 @@
 //    captions may share a long utterance in this way.
 // 2. An utterance that's left goes to a caption that covers most of it.
 // 3. A caption that still has none takes the nearest one that's left, up to a second away.
-// The first two are firm matches. A caption in square brackets describes a sound, and has no
-// speech.
+// The first two are firm matches. A caption whose words are all in square brackets describes
+// sounds, and has no speech.
 
+import unicode
 import ./frames { Span }
 import ./limits { Limits }
 import ./speech { Speech, Utterance }
@@ -147,5 +148,12 @@ fn Matching.overlap(self, utterance: Int, span: Span) -> Int {
 
 fn describes_sound(caption: Caption) -> Bool {
   text = wording.visible_lines(caption.lines).join(" ")
-  text.starts_with("[") and text.find(']') == text.size - 1
+  var depth = 0
+  for c in text.chars {
+    if c == '[' { depth += 1 }
+    if c == ']' { depth -= 1 }
+    if depth <= 0 and (unicode.is_letter(c) or unicode.is_digit(c)) { return false }
+  }
+
+  text.has('[') and depth == 0
 }
