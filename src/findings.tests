@@ -75,3 +75,10 @@ test "a mistyped end doesn't cost the captions under it any words" {
   expect said(episode).last()
     == "Rushed: reading 18 characters at 12.5 a second takes 36 frames, and it has 30. editor: it can't be retimed while it overlaps another or starts early, so mend that and check again"
 }
+
+test "an invisible character or a no-break space hides no bad break, and merges no speakers" {
+  expect said(laid_out([each("Where is the\u{200b}", "Where is\u{a0}the"), "ball?"])).size == 1
+  expect said(laid_out(["\u{200e}- Hi", "\u{200e}- Where are you going?"])) == [
+    "Long line: line 2 has 22 characters, and the limit is 20. fewer_words: cut 2 characters, and break it as: - Hi / - Where are you going?",
+  ]
+}
