@@ -82,3 +82,27 @@ test "an invisible character or a no-break space hides no bad break, and merges 
     "Long line: line 2 has 22 characters, and the limit is 20. fewer_words: cut 2 characters, and break it as: - Hi / - Where are you going?",
   ]
 }
+
+test "nothing that a viewer can't see changes the findings, wherever it's typed" {
+  text = each(
+    "- Hi|- Where are you going?",
+    "We all went to the|market",
+    "Wannan kare|ne! Kai,|ne",
+    "An ele-|phant wa\u{300} ni\u{301}|ile\u{301}",
+    "[door slams]",
+  )
+  letters = text.char_list().map(c => "{c}")
+  at = each(0..=letters.size)
+  (before, after) = (letters[..at].join(""), letters[at..].join(""))
+  unseen =
+    each("\u{200b}", "\u{200c}", "\u{200d}", "\u{200e}", "\u{ad}", "\u{feff}", "<b>", " ", "\u{a0}")
+  is_by_a_space = ["|", " "].any(gap => "|{before}".ends_with(gap) or "{after}|".starts_with(gap))
+  if (unseen == " " or unseen == "\u{a0}") and not is_by_a_space { return }
+  expect said_of("{before}{unseen}{after}") == said_of(text)
+}
+
+// The caption is over speech, and is brief enough that its count of characters is reported.
+fn said_of(text: Str) -> List<Text> {
+  caption = Caption { number: 1, span: span(0, 20), lines: text.split('|').map(line => "{line}") }
+  said(Episode([caption], spoken([(0, 20)]), Cuts([]), studio()))
+}
