@@ -48,6 +48,7 @@
 - A line that starts with a dash is a new speaker, and keeps its own line.
 - A break after a hyphen and before a small letter is inside a word. Rejoining it keeps the hyphen.
 - Listed words match in any case, but their tone marks count. An apostrophe is part of a word.
-- Repeated spaces count once, and invisible characters not at all.
+- Repeated spaces of any kind count once. Invisible characters change no finding, and the report
+  leaves them out. No new break is put at a no-break space.
 - Captions may be in any order in their file. One with no text, or that doesn't end after it starts,
   is bad input.

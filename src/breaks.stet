@@ -115,8 +115,8 @@ fn phrases_of(lines: [Text], layout: Layout) -> List<Phrase> {
 
 // Says what would be wrong with a line break between two stretches of text.
 fn awkwardness(before: Str, after: Str, layout: Layout) -> Awkwardness? {
-  last = before.words().last() else panic("a visible line has a word")
-  first = after.words().first() else panic("a visible line has a word")
+  last = unicode.words(before).last() else panic("a visible line has a word")
+  first = unicode.words(after).first() else panic("a visible line has a word")
   goes_on = first.char_list().first() is some(c) and unicode.is_lower(c)
   if goes_on and last.strip_suffix("-") is some(stem) and not ends_clause(stem) {
     return :inside_word

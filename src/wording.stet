@@ -2,10 +2,11 @@
 
 import unicode
 
-// Returns the lines as they're shown: with no markup, no empty lines and single spaces.
+// Returns the lines as they're shown: with no markup, invisible characters, empty lines or repeated
+// spaces.
 pub fn visible_lines(lines: [Text]) -> List<Text> {
   lines
-    .map(line => without_markup(line).words().list().join(" "))
+    .map(line => single_spaced(without_invisibles(without_markup(line))))
     .filter(line => not line.is_empty())
 }
 
@@ -16,6 +17,29 @@ pub fn character_count(text: Str) -> Int {
 
 // A line break counts as the space that it stands for, so moving it doesn't change the count.
 pub fn characters_to_read(lines: [Text]) -> Int { character_count(lines.join(" ")) }
+
+// A no-break space between two words still holds them together.
+fn single_spaced(line: Str) -> Text {
+  line.words()
+    .map(held => unicode.words(held).join("\u{a0}"))
+    .filter(held => not held.is_empty())
+    .join(" ")
+}
+
+// Those that join several emoji into one are kept.
+fn without_invisibles(line: Str) -> Text {
+  var shown = ""
+  for grapheme in unicode.graphemes(line) {
+    var bare = ""
+    for c in grapheme.chars {
+      if not unicode.is_default_ignorable(c) { bare.push_char(c) }
+    }
+
+    shown.add(if unicode.grapheme_count(bare) > 1 { grapheme } else { bare })
+  }
+
+  shown
+}
 
 // A mark is a grapheme by itself if an invisible character was typed between it and its letter.
 fn takes_no_room(grapheme: Str) -> Bool {

@@ -50,6 +50,11 @@ test "markup, extra spaces and invisible characters aren't read" {
   expect characters_to_read(visible_lines(["<i>e</i>\u{301}"])) == 1
 }
 
+test "a joined emoji stays one character, and a no-break space stays between its words" {
+  expect characters_to_read(visible_lines(["\u{1f469}\u{200d}\u{1f467}"])) == 1
+  expect visible_lines(["\u{a0}Mr.\u{a0}\u{a0}Bello \u{a0}ran"]) == ["Mr.\u{a0}Bello ran"]
+}
+
 test "a line break counts as a space" { expect characters_to_read(["Look", "out!"]) == 9 }
 
 test "no text makes the count panic" (lines: List<Text>) {
