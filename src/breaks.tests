@@ -73,3 +73,8 @@ test "no text makes it panic" (text: List<Text>) {
   _ = flaws(lines, studio().layout)
   _ = rearrange(lines, studio().layout)
 }
+
+test "a second speaker on the same line keeps their dash" {
+  expect rearranged("- Where to? - To the market.") == ("- Where to?|- To the market.", 0)
+  expect flaws_in("- Where to? -|To the market.") == [:awkward_break(1, :after_word("-"))]
+}
