@@ -78,3 +78,25 @@ test "a second speaker on the same line keeps their dash" {
   expect rearranged("- Where to? - To the market.") == ("- Where to?|- To the market.", 0)
   expect flaws_in("- Where to? -|To the market.") == [:awkward_break(1, :after_word("-"))]
 }
+
+table Saying | text: Str {
+  short      | "- Hi."
+  question   | "- Where are you going?"
+  unspaced   | "-Look out!"
+  trailing   | "– Well…"
+  aside      | "- Tola - come!"
+}
+
+test "each speaker is given a line, however they were typed" (
+  first: Saying,
+  rest: List<(Bool, Saying)>,
+) {
+  var typed = "{first.text}"
+  for (is_on_new_line, saying) in rest {
+    typed.add("{if is_on_new_line { "|" } else { " " }}{saying.text}")
+  }
+
+  sayings = ([first] + rest.map(((_, saying)) => saying)).map(saying => "{saying.text}")
+  layout = Layout { ..studio().layout, max_lines: min(sayings.size, 9) }
+  expect rearrange(lines_in(typed), layout)?.lines == if sayings.size > 9 { none } else { sayings }
+}
