@@ -45,7 +45,8 @@
 - A caption may cross a cut. It may end on a cut or up to the minimum gap before it. An edge that's
   moved never lands too near a cut.
 - What a neighbor "could spare by itself" moves no third caption, so the plan may find more.
-- A line that starts with a dash is a new speaker, and keeps its own line.
+- A dash that starts a line or follows a sentence is a new speaker. If the breaks have to move, each
+  speaker gets a line.
 - A break after a hyphen and before a small letter is inside a word. Rejoining it keeps the hyphen.
 - Listed words match in any case, but their tone marks count. An apostrophe is part of a word.
 - Repeated spaces of any kind count once. Invisible characters change no finding, and the report

@@ -93,8 +93,9 @@ fn Draft.with_line(self, start: Int, width: Int, last: Phrase, layout: Layout) -
 fn phrases_of(lines: [Text], layout: Layout) -> List<Phrase> {
   var phrases = List<Phrase>()
   for line in lines {
-    for at, word in line.words().list() {
-      is_new_speaker = at == 0 and starts_with_dash(word)
+    words = line.words().list()
+    for at, word in words {
+      is_new_speaker = starts_with_dash(word) and (at == 0 or ends_sentence(words[at - 1]))
       if not is_new_speaker and edit phrases.last() is some(phrase) {
         reason = awkwardness(phrase.text, word, layout)
 
@@ -126,7 +127,10 @@ fn awkwardness(before: Str, after: Str, layout: Layout) -> Awkwardness? {
   (_, last_word) = unicode.split_prefix_where(last, c => is_punctuation(c))
   (first_word, _) = unicode.split_suffix_where(first, c => is_punctuation(c))
   if layout.no_break_after.has(unicode.name_key(last_word)) { return :after_word(last_word) }
-  if dashes.has(before) { return :after_word(before) }
+  if dashes.has(last) and ends_sentence(unicode.trim(before.trim_suffix(last))) {
+    return :after_word(last)
+  }
+
   if not ends_clause(last) and layout.no_break_before.has(unicode.name_key(first_word)) {
     return :before_word(first_word)
   }
@@ -137,6 +141,10 @@ fn awkwardness(before: Str, after: Str, layout: Layout) -> Awkwardness? {
 const dashes: List<Text> = ["-", "–", "—"]
 
 fn starts_with_dash(text: Str) -> Bool { dashes.any(dash => text.starts_with(dash)) }
+
+fn ends_sentence(text: Str) -> Bool {
+  (text.char_list().last() else return true) is '.' | '?' | '!' | '…'
+}
 
 fn ends_clause(text: Str) -> Bool { is_punctuation(text.char_list().last() else return true) }
 
