@@ -100,3 +100,9 @@ test "each speaker is given a line, however they were typed" (
   layout = Layout { ..studio().layout, max_lines: min(sayings.size, 9) }
   expect rearrange(lines_in(typed), layout)?.lines == if sayings.size > 9 { none } else { sayings }
 }
+
+test "a curly apostrophe is an apostrophe, and a closing quote hides no full stop" {
+  layout = Layout { ..studio().layout, no_break_after: Set.of(["'yan"]) }
+  expect flaws(["Ga ’yan", "mata"], layout) == [:awkward_break(1, :after_word("’yan"))]
+  expect flaws_in("Ya ce ‘Zo.’|Ne").is_empty()
+}
