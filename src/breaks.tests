@@ -106,3 +106,9 @@ test "a curly apostrophe is an apostrophe, and a closing quote hides no full sto
   expect flaws(["Ga ’yan", "mata"], layout) == [:awkward_break(1, :after_word("’yan"))]
   expect flaws_in("Ya ce ‘Zo.’|Ne").is_empty()
 }
+
+test "a quote that closes after punctuation changes no break" {
+  (mark, quote) = (each(".", ",", "?", "!"), each("'", "’", "\"", "”"))
+  expect flaws_in("Zo{mark}{quote}|ne").is_empty()
+  expect flaws_in("Kare|ne{mark}{quote}") == [:awkward_break(1, :before_word("ne"))]
+}

@@ -161,3 +161,25 @@ test "each round of --retimed grants that delay afresh" with scenarios {
     expect check("two.srt").exit_code == 0
   })
 }
+
+test "a listed word is found whichever apostrophe the limits and the caption have" with scenarios {
+  (listed, typed) = (each("'", "’", "‘", "ʼ"), each("'", "’", "‘", "ʼ"))
+  (text, is_awkward) = each(
+    ("Ga {typed}yan\nmata", true),
+    ("Ga (Jama{typed}a\nnan)", true),
+    ("Ga su\n{typed}ya!", true),
+    ("Ga yan\nya", false),
+  )
+
+  with_example(() => {
+    write_file(
+      "limits.json",
+      (scenarios.read_file("limits.json") else panic("it's in the example"))
+        .replace(`"zuwa"`, "\"{listed}yan\", \"jama{listed}a\"")
+        .replace(`"ce"`, "\"{listed}ya\""),
+    )
+    write_file("one.srt", "1\n00:00:01,000 --> 00:00:03,000\n{text}\n")
+    report = check("one.srt", "--language ha --age 4-6 --fps 25").stdout
+    expect report.contains("Awkward break") == is_awkward
+  })
+}
