@@ -48,7 +48,8 @@
 - A dash that starts a line or follows a sentence is a new speaker. If the breaks have to move, each
   speaker gets a line.
 - A break after a hyphen and before a small letter is inside a word. Rejoining it keeps the hyphen.
-- Listed words match in any case, but their tone marks count. An apostrophe is part of a word.
+- Listed words match in any case, but their tone marks count. An apostrophe is part of a word,
+  whether it's straight or curly, unless it follows punctuation.
 - Repeated spaces of any kind count once. Invisible characters change no finding, and the report
   leaves them out. No new break is put at a no-break space.
 - Captions may be in any order in their file. One with no text, or that doesn't end after it starts,

@@ -2,7 +2,7 @@
 
 import unicode
 import ./limits { Layout }
-import ./wording { character_count }
+import ./wording { character_count, word_key }
 
 // Lines are numbered from 1, and an awkward break comes at the end of its line.
 pub type Flaw =
@@ -123,15 +123,20 @@ fn awkwardness(before: Str, after: Str, layout: Layout) -> Awkwardness? {
     return :inside_word
   }
 
-  // Punctuation between the two words is kept, so "for," isn't the "for" in the list.
+  // Punctuation between the two words is kept, so "for," isn't the "for" in the list. A ‘ may open
+  // a quote, or be an apostrophe that a word processor has curled.
   (_, last_word) = unicode.split_prefix_where(last, c => is_punctuation(c))
-  (first_word, _) = unicode.split_suffix_where(first, c => is_punctuation(c))
-  if layout.no_break_after.has(unicode.name_key(last_word)) { return :after_word(last_word) }
+  (_, with_apostrophe) = unicode.split_prefix_where(last, c => is_punctuation(c) and c != '‘')
+  for word in [with_apostrophe, last_word] {
+    if layout.no_break_after.has(word_key(word)) { return :after_word(word) }
+  }
+
   if dashes.has(last) and ends_sentence(unicode.trim(before.trim_suffix(last))) {
     return :after_word(last)
   }
 
-  if not ends_clause(last) and layout.no_break_before.has(unicode.name_key(first_word)) {
+  (first_word, _) = unicode.split_suffix_where(without_closing_quote(first), c => is_punctuation(c))
+  if not ends_clause(last) and layout.no_break_before.has(word_key(first_word)) {
     return :before_word(first_word)
   }
 
@@ -146,7 +151,16 @@ fn ends_sentence(text: Str) -> Bool {
   (text.char_list().last() else return true) is '.' | '?' | '!' | '…'
 }
 
-fn ends_clause(text: Str) -> Bool { is_punctuation(text.char_list().last() else return true) }
+fn ends_clause(text: Str) -> Bool {
+  is_punctuation(without_closing_quote(text).char_list().last() else return true)
+}
+
+// What looks like an apostrophe closes a quote if it comes after punctuation.
+fn without_closing_quote(text: Str) -> Str {
+  (rest, _) = unicode.split_suffix_where(text, c => is_apostrophe(c))
+  if rest.char_list().last() is some(c) and is_punctuation(c) { rest } else { text }
+}
 
 // An apostrophe is a letter in Hausa, as in 'yan and jama'a.
-fn is_punctuation(c: Char) -> Bool { unicode.is_punctuation_or_symbol(c) and c is not '\'' | '’' }
+fn is_punctuation(c: Char) -> Bool { unicode.is_punctuation_or_symbol(c) and not is_apostrophe(c) }
+fn is_apostrophe(c: Char) -> Bool { c is '\'' | '’' }

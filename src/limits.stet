@@ -1,8 +1,8 @@
 // The studio's limits for each language and age group.
 
 import json { Json }
-import unicode
 import ./frames { Rate }
+import ./wording
 
 // The limits for one episode. Lengths of time are in frames, apart from the lead, which is kept
 // exact because it's measured from a speech time that may fall between two frames.
@@ -19,7 +19,7 @@ pub data Limits {
   layout: Layout,
 }
 
-// The words are held as their `unicode.name_key`.
+// The words are held as their `wording.word_key`.
 pub data Layout {
   characters_per_line: Count,
   max_lines: Count,
@@ -92,8 +92,8 @@ pub fn read(file: Str, language_name: Str, age: Str, rate: Rate) -> Limits {
     layout: Layout {
       characters_per_line: group.characters_per_line,
       max_lines: group.max_lines,
-      no_break_after: Set.of(language.no_break_after.map(word => unicode.name_key(word))),
-      no_break_before: Set.of(language.no_break_before.map(word => unicode.name_key(word))),
+      no_break_after: Set.of(language.no_break_after.map(word => wording.word_key(word))),
+      no_break_before: Set.of(language.no_break_before.map(word => wording.word_key(word))),
     },
   }
 }

@@ -18,6 +18,11 @@ pub fn character_count(text: Str) -> Int {
 // A line break counts as the space that it stands for, so moving it doesn't change the count.
 pub fn characters_to_read(lines: [Text]) -> Int { character_count(lines.join(" ")) }
 
+// Two spellings of a word have the same key if they differ only in case or in how they were typed.
+pub fn word_key(word: Str) -> Text {
+  unicode.name_key(word).replace("’", "'").replace("‘", "'").replace("ʼ", "'")
+}
+
 // A no-break space between two words still holds them together.
 fn single_spaced(line: Str) -> Text {
   line.words()
