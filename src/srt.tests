@@ -42,3 +42,11 @@ test "what's written reads back, at any frame rate" (rate: Rate, start: u16, len
   captions = [Caption { number: 7, span, lines: ["<i>Ẹ káàárọ̀</i>", " ɓoye "] }]
   expect read(write(captions, rate), rate) == captions
 }
+
+test "a number that's used twice is refused" {
+  file = "1\n00:00:01,000 --> 00:00:02,000\nHi\n\n01\n00:00:05,000 --> 00:00:06,000\nHo\n"
+  expect read(file, pal) fails BadLine {
+    line: 5,
+    problem: "line 1 already has caption 1, so give this one a number of its own",
+  }
+}
