@@ -9,6 +9,11 @@ pub data Caption { number: Int, span: Span, lines: List<Text> }
 
 // Returns the captions in the order that they appear on screen.
 pub fn read(file: Str, rate: Rate) -> List<Caption> {
+  // The report's "caption 2" names just one of them.
+  claim if succeeds {
+    every caption in result { result.count(other => other.number == caption.number) == 1 }
+  }
+
   lines = input.lines_of(file)
   var captions = List<Caption>(), first = 0
   while first < lines.size {
