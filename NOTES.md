@@ -52,5 +52,5 @@
   whether it's straight or curly, unless it follows punctuation.
 - Repeated spaces of any kind count once. Invisible characters change no finding, and the report
   leaves them out. No new break is put at a no-break space.
-- Captions may be in any order in their file. One with no text, or that doesn't end after it starts,
-  is bad input.
+- Captions may be in any order in their file. One with no text, with another's number, or that doesn't
+  end after it starts, is bad input.

@@ -16,10 +16,24 @@ pub fn read(file: Str, rate: Rate) -> List<Caption> {
 
   lines = input.lines_of(file)
   var captions = List<Caption>(), first = 0
+  var line_of = Map<Int, Int>()  // by a caption's number
   while first < lines.size {
+    invariant every caption in captions {
+      line_of.has(caption.number) and captions.count(other => other.number == caption.number) == 1
+    }
+
     size = lines[first..].find_where(line => line.is_blank()) else (lines.size - first)
     if size > 0 {
-      captions.push(read_caption(lines[first..first + size], first + 1, rate))
+      caption = read_caption(lines[first..first + size], first + 1, rate)
+      if line_of.get(caption.number) is some(earlier) {
+        fail BadLine {
+          line: first + 1,
+          problem: "line {earlier} already has caption {caption.number}, so give this one a number of its own",
+        }
+      }
+
+      line_of[caption.number] = first + 1
+      captions.push(caption)
     }
 
     first += size + 1
