@@ -190,3 +190,19 @@ test "a caption isn't extended past the last time that a file can hold" with sce
     expect check("one.srt --retimed").stdout == "1\n99:59:59,000 --> 99:59:59,400\nThe end\n\n"
   })
 }
+
+test "whatever --retimed writes can be checked again, up to the last millisecond" with scenarios {
+  choices = "--language en --age 4-6 --fps {each("1", "25", "29.97", "120")}"
+  start = "99:59:{each("57,000", "58,900", "59,990")}"
+  end = "99:59:{each("59,991", "59,999")}"
+  speech = each("", "{start.replace(",", ".")},{end.replace(",", ".")}\n")
+  with_example(() => {
+    write_file("cuts.txt", "")
+    write_file("speech.csv", "start,end\n{speech}")
+    write_file("one.srt", "1\n{start} --> {end}\nAnd that is the end.\n")
+    retimed = check("one.srt --retimed", choices)
+    expect retimed.exit_code == 0
+    write_file("one.srt", retimed.stdout)
+    expect check("one.srt", choices).stderr == ""
+  })
+}
