@@ -107,7 +107,7 @@ fn window(span: Span, shares: [Share], limits: Limits) -> Window {
     earliest_start: span.start,
     latest_start: span.start + limits.max_uncaptioned,
     earliest_end: 0,
-    latest_end: max(span.end + limits.max_linger, span.start + limits.min_duration),
+    latest_end: latest_end(span.start, span.end, limits),
   }
 
   lead_in = first_frame_in_lead(first.utterance, limits)
@@ -131,9 +131,14 @@ fn window(span: Span, shares: [Share], limits: Limits) -> Window {
     earliest_start: max(lead_in, held_from),
     latest_start: max(due, lead_in),
     earliest_end: must_show_until - limits.max_uncaptioned,
-    // Even the briefest word may stay for the minimum duration.
-    latest_end: max(words_end + limits.max_linger, words_start + limits.min_duration),
+    latest_end: latest_end(words_start, words_end, limits),
   }
+}
+
+// Even the briefest word may stay for the minimum duration, if a file can hold that time.
+fn latest_end(words_start: Int, words_end: Int, limits: Limits) -> Int {
+  wanted = max(words_end + limits.max_linger, words_start + limits.min_duration)
+  min(wanted, limits.rate.last_frame())
 }
 
 // Where two speak at once, the words may be only the later speaker's. So a caption that starts

@@ -52,12 +52,16 @@ pub fn Rate.last_frame_by(self, ms: Int) -> Int {
   @first_frame_from(ms + 1) - 1
 }
 
-// Moves both times to the nearest frames. Whatever is shown or heard at all lasts for a frame.
-pub fn Rate.span(self, start: Ms, end: Ms) -> Span {
-  claim result.start < result.end
+// Returns the last frame whose time a subtitle file can hold.
+pub fn Rate.last_frame(self) -> Int { @last_frame_by(100 * 3_600_000 - 1) }
 
-  first = @nearest_frame(start)
-  Span { start: first, end: max(@nearest_frame(end), first + 1) }
+// Moves both times to the nearest frames that a file can hold. Whatever is shown or heard at all
+// lasts for a frame.
+pub fn Rate.span(self, start: Ms, end: Ms) -> Span {
+  claim result.start < result.end and @time_of(result.end) < 100 * 3_600_000
+
+  first = min(@nearest_frame(start), @last_frame() - 1)
+  Span { start: first, end: @nearest_frame(end).clamp(first + 1, @last_frame()) }
 }
 
 // The claims above take `time_of` on trust. It's within half a millisecond of the exact time.

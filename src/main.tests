@@ -187,7 +187,7 @@ test "a listed word is found whichever apostrophe the limits and the caption hav
 test "a caption isn't extended past the last time that a file can hold" with scenarios {
   with_example(() => {
     write_file("one.srt", "1\n99:59:59,000 --> 99:59:59,400\nThe end\n")
-    expect check("one.srt --retimed").stdout == "1\n99:59:59,000 --> 99:59:59,400\nThe end\n\n"
+    expect check("one.srt --retimed").stdout == "1\n99:59:59,000 --> 99:59:59,720\nThe end\n\n"
   })
 }
 
