@@ -20,3 +20,10 @@ test "being on one cut excuses being near another" {
   expect Cuts([100, 103]).too_near_start(each(100, 103), studio()) is none
   expect Cuts([]).too_near_start(0, studio()) is none
 }
+
+test "a comment doesn't swallow the cuts of a file whose lines end in CR alone" {
+  expect read("# cuts\r8\r16\r", studio().rate) fails BadLine {
+    line: 1,
+    problem: "a CR isn't followed by an LF",
+  }
+}
