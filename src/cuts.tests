@@ -27,3 +27,18 @@ test "a comment doesn't swallow the cuts of a file whose lines end in CR alone" 
     problem: "a CR isn't followed by an LF",
   }
 }
+
+test "no cut is dropped without a word, however each line ends" (rows: List<(u8?, u8)>) {
+  var file = ""
+  for (second, ending) in rows {
+    file.add(if second is some(time) { "{time} # shot" } else { "# reel" })
+    file.add(["\n", "\r\n", "\r\r\n", "\r"][ending % 4])
+  }
+
+  cuts = read(file, studio().rate) catch _ {
+    expect rows.any(((_, ending)) => ending % 4 == 3)
+    return
+  }
+
+  expect cuts.sorted == rows.filter_map(((second, _)) => Int(try second) * 25).sorted()
+}
