@@ -52,5 +52,6 @@
   whether it's straight or curly, unless it follows punctuation.
 - Repeated spaces of any kind count once. Invisible characters change no finding, and the report
   leaves them out. No new break is put at a no-break space.
+- Lines end in LF or CR LF. A file whose lines end in CR alone is bad input.
 - Captions may be in any order in their file. One with no text, with another's number, or that doesn't
   end after it starts, is bad input.

@@ -3,4 +3,12 @@
 // A mistake in an input file. Lines are numbered from 1.
 pub data BadLine { line: Int, problem: Text }
 
-pub fn lines_of(file: Str) -> List<Str> { file.trim_prefix("\u{feff}").lines() }
+// A CR within a line is refused, since what follows it was meant as another line.
+pub fn lines_of(file: Str) -> List<Str> {
+  lines = file.trim_prefix("\u{feff}").lines()
+  if lines.find_where(line => line.trim().has('\r')) is some(at) {
+    fail BadLine { line: at + 1, problem: "a CR isn't followed by an LF" }
+  }
+
+  lines
+}

@@ -30,6 +30,7 @@ test "a mistake is reported with its line" {
     problem: "the caption has no text",
   }
 
+  expect read("1\n{times}\nHi\rHo", pal) fails BadLine { line: 3, .. }
   expect read("1\n{times}\nHi\n2\n{times}\nHo", pal) fails BadLine { line: 5, .. }
 }
 
