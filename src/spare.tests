@@ -21,3 +21,8 @@ test "a distant neighbor isn't asked" {
   episode = scene([(0, 50, 5), (100, 150, 40), (177, 250, 5)], [(0, 50), (100, 150), (177, 250)])
   expect offers(episode, faults.slots(episode.spans()), 1).is_empty()
 }
+
+test "the neighbor in the way may be several captions back" {
+  episode = scene([(25, 300, 5), (50, 85, 5), (200, 230, 24)], [])
+  expect offers(episode, faults.slots(episode.spans()), 2).map(offer => offer.neighbor) == [0]
+}
