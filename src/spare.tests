@@ -1,4 +1,4 @@
-import ./samples { scene }
+import ./samples { any_inputs, scene }
 
 // Three captions in a row, of which the middle one is rushed, and then any others.
 fn offered(first_size: Int, last_size: Int, others: List<(Int, Int, Int)> = []) -> List<Int> {
@@ -25,4 +25,14 @@ test "a distant neighbor isn't asked" {
 test "the neighbor in the way may be several captions back" {
   episode = scene([(25, 300, 5), (50, 85, 5), (200, 230, 24)], [])
   expect offers(episode, faults.slots(episode.spans()), 2).map(offer => offer.neighbor) == [0]
+}
+
+test "where no neighbor is in its way, a caption could fill its window and touch no other" {
+  episode = any_inputs(each(0..1000), 5).episode()
+  (spans, gap) = (episode.spans(), episode.limits.min_gap)
+  for at, cue in episode.cues {
+    if not offers(episode, faults.slots(spans), at).is_empty() { continue }
+    expect spans[..at].all(earlier => earlier.end + gap <= cue.window.earliest_start)
+    expect spans[at + 1..].all(later => cue.window.latest_end + gap <= later.start)
+  }
 }
