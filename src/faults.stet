@@ -54,6 +54,12 @@ pub spec fn is_latest_end(end: Int?, spans: [Span], count: Int) -> Bool {
 // Returns the frames since the screen was last cleared, which is negative in an overlap.
 pub fn Slot.gap(self) -> Int? { @span.start - try @previous_end }
 
+// Returns the position of the caption that a present gap is measured from. It may be several back.
+pub fn last_to_leave(episode: Episode, slot: Slot) -> Int {
+  episode.cues[..slot.at].find_last_where(cue => cue.caption.span.end == slot.previous_end)
+    else panic("a caption with a gap follows another")
+}
+
 // Returns how far a caption is past the limit, or 0 if it doesn't have this fault. That's in
 // characters for a rushed caption, 1 for one that's near a cut, and otherwise in frames.
 pub fn excess(episode: Episode, fault: Fault, slot: Slot) -> Int {

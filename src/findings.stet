@@ -128,8 +128,12 @@ fn spare_text(plan: Plan, at: Int) -> Text {
   if offers.is_empty() { return "No neighbor is in its way." }
   offers
     .map(offer => {
-      amount = if offer.frames == 0 { "no time" } else { frame_count(offer.frames) }
-      "Caption {episode.cues[offer.neighbor].caption.number} could spare {amount} by itself."
+      neighbor = "Caption {episode.cues[offer.neighbor].caption.number}"
+      match offer.frames {
+        none => "{neighbor} is in its way."
+        some(0) => "{neighbor} could spare no time by itself."
+        some(count) => "{neighbor} could spare {frame_count(count)} by itself."
+      }
     })
     .join(" ")
 }
@@ -141,8 +145,9 @@ fn timing_problem(episode: Episode, fault: Fault, slot: Slot) -> Text {
   over = frame_count(excess(episode, fault, slot))
   shown = frame_count(span.length())
   match fault {
-    :overlap => "Overlap: it starts {over} before caption {last_to_leave(cues, slot)} ends."
-    :tight_gap => "Tight gap: it starts {over} too soon after caption {last_to_leave(cues, slot)}."
+    :overlap => "Overlap: it starts {over} before caption {number_before(episode, slot)} ends."
+    :tight_gap =>
+      "Tight gap: it starts {over} too soon after caption {number_before(episode, slot)}."
     :gap_in_speech => "Uncaptioned speech: the screen is blank before it for {over} too long."
     :early => "Early: it appears {over} before the allowed lead on {speech_text(cue)}."
     :late => "Uncaptioned speech: it appears {over} too late for {speech_text(cue)}."
@@ -227,11 +232,8 @@ fn trim_text(episode: Episode, trim: Trim) -> Text {
   "{character_count(trim.characters)} from caption {episode.cues[trim.at].caption.number}"
 }
 
-// Returns the number of the caption that the gap is measured from, which may be several back.
-fn last_to_leave(cues: [Cue], slot: Slot) -> Int {
-  cue = cues[..slot.at].last_where(cue => cue.caption.span.end == slot.previous_end)
-    else panic("a caption with a fault in its gap follows another")
-  cue.caption.number
+fn number_before(episode: Episode, slot: Slot) -> Int {
+  episode.cues[faults.last_to_leave(episode, slot)].caption.number
 }
 
 fn speech_text(cue: Cue) -> Text {

@@ -5,15 +5,23 @@ import ./episode { Episode }
 import ./faults { Fault, Slot, excess }
 import ./search
 
-pub data Offer { neighbor: Int, frames: Int }
+// `frames` is none for a caption that's several back, since it has to clear those between first.
+pub data Offer { neighbor: Int, frames: Int? }
 
 // Leaves out a neighbor that's further off than the caption's speech would let it stretch.
 pub fn offers(episode: Episode, slots: [Slot], at: Int) -> List<Offer> {
   window = episode.cues[at].window
   gap = episode.limits.min_gap
   var found = List<Offer>()
-  if slots.get(at - 1) is some(previous) and previous.span.end + gap > window.earliest_start {
-    found.push(Offer { neighbor: previous.at, frames: by_leaving_sooner(episode, previous) })
+  if slots[at].previous_end is some(end) and end + gap > window.earliest_start {
+    neighbor = faults.last_to_leave(episode, slots[at])
+    frames = if neighbor == at - 1 {
+      some(by_leaving_sooner(episode, slots[neighbor]))
+    } else {
+      none
+    }
+
+    found.push(Offer { neighbor, frames })
   }
 
   if slots.get(at + 1) is some(next) and next.span.start - gap < window.latest_end {

@@ -1,7 +1,7 @@
 import ./samples { any_inputs, scene }
 
 // Three captions in a row, of which the middle one is rushed, and then any others.
-fn offered(first_size: Int, last_size: Int, others: List<(Int, Int, Int)> = []) -> List<Int> {
+fn offered(first_size: Int, last_size: Int, others: List<(Int, Int, Int)> = []) -> List<Int?> {
   shapes: List<(Int, Int, Int)> = [(100, 150, first_size), (152, 192, 30), (194, 244, last_size)]
   episode = scene(shapes + others, [(100, 150), (152, 192), (194, 244)])
   offers(episode, faults.slots(episode.spans()), 1).map(offer => offer.frames)
