@@ -70,3 +70,9 @@ test "a caption on a line that talks over another isn't moved ahead of that line
 test "a caption that starts with the first of two speakers still takes the lead on that one" {
   expect best_timing(scene([(25, 112, 59)], [(25, 80), (75, 112)]))[0].start == 20
 }
+
+test "a caption is held by a line that talks over its own, even if it is not matched with it" {
+  episode = scene([(75, 100, 4), (102, 133, 6)], [(25, 133), (75, 133)])
+  expect episode.matching.utterances_of[0] == [0]
+  expect best_timing(episode)[0].start == 75
+}
