@@ -200,9 +200,9 @@ test "where two speak at once, no move makes a caption early for a line that it 
   inputs = any_inputs(each(0..6000), 4)
   (model, suggested) = (Model(inputs), suggest(inputs.episode()))
   for at, caption in inputs.captions {
-    lines = model.speech_of[at].map(position => inputs.speech[position])
-    for count, line in lines {
-      if lines[..count].all(earlier => earlier.span.end <= line.span.start) { continue }
+    for position, line in inputs.speech {
+      earlier = model.speech_of[at].filter(own => own < position).map(own => inputs.speech[own])
+      if earlier.all(own => own.span.end <= line.span.start) { continue }
       allowed_ms = line.start_ms - inputs.limits.max_lead_ms
       if inputs.limits.rate.time_of(caption.span.start) >= allowed_ms {
         expect inputs.limits.rate.time_of(suggested[at].start) >= allowed_ms
