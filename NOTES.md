@@ -38,7 +38,7 @@
 - Retiming keeps each caption's order and speech, and takes no more of an uncaptioned utterance's time.
   A caption that's on its speech is never moved off it. One that has missed its speech isn't moved
   onto it just so that a neighbor can come near that speech without taking it.
-- Where a caption has two lines that are spoken at once, and starts nearer to the later one, it isn't
+- Where another line talks over a caption's speech, and the caption starts nearer to that one, it isn't
   moved ahead of the lead on that line, or further ahead. If that leaves it late, it needs an editor.
 - An edge is moved back by more than a minute only to come near one of that caption's own limits.
 - A caption on a brief word doesn't linger until it has had the minimum duration.

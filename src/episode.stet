@@ -55,11 +55,12 @@ pub fn Episode.new(captions: [Caption], speech: Speech, cuts: Cuts, limits: Limi
       shares.push(Share(speech.utterances[position], owners, at, captions))
     }
 
+    held_from = lead_on_talking_over(caption.span.start, own, speech, limits)
     cues.push(Cue {
       caption,
       characters: wording.characters_to_read(wording.visible_lines(caption.lines)),
       speech_start_ms: shares.first().map(share => share.utterance.start_ms),
-      window: window(caption.span, shares, limits),
+      window: window(caption.span, shares, limits, held_from),
       follows_mid_speech: shares.any(share => not share.opens and not share.resumes),
     })
   }
@@ -94,7 +95,7 @@ pub fn Episode.spans(self) -> List<Span> { @cues.map(cue => cue.caption.span) }
 
 // Where the speech times don't say when a caption's words begin or end, its present timing stands
 // in for them. Such a caption is given no lead, since the subtitler may have used it already.
-fn window(span: Span, shares: [Share], limits: Limits) -> Window {
+fn window(span: Span, shares: [Share], limits: Limits, held_from: Int = 0) -> Window {
   claim if shares.first() is some(first) {
     limits.rate.time_of(result.earliest_start) >= first.utterance.start_ms - limits.max_lead_ms
   }
@@ -126,9 +127,8 @@ fn window(span: Span, shares: [Share], limits: Limits) -> Window {
   var due = must_show_from + limits.max_uncaptioned
   if shares.any(share => share.resumes) { due = min(due, span.start) }
 
-  held_from = if opens_all { lead_on_talking_over(span.start, shares, limits) } else { span.start }
   Window {
-    earliest_start: max(lead_in, held_from),
+    earliest_start: max(lead_in, if opens_all { held_from } else { span.start }),
     latest_start: max(due, lead_in),
     earliest_end: must_show_until - limits.max_uncaptioned,
     latest_end: latest_end(words_start, words_end, limits),
@@ -141,19 +141,18 @@ fn latest_end(words_start: Int, words_end: Int, limits: Limits) -> Int {
   min(wanted, limits.rate.last_frame())
 }
 
-// Where two speak at once, the words may be only the later speaker's. So a caption that starts
-// nearer to that line can't be moved ahead of its lead, or further ahead. Returns 0 if none holds
-// it.
-fn lead_on_talking_over(start: Int, shares: [Share], limits: Limits) -> Int {
-  first_lead = first_frame_in_lead(shares[0].utterance, limits)
-  var held_from = 0, spoken_until = 0
-  for share in shares {
-    lead = first_frame_in_lead(share.utterance, limits)
-    if share.utterance.span.start < spoken_until and lead - start <= start - first_lead {
-      held_from = min(lead, start)
+// Where another line talks over a caption's speech, the words may be that line's. So a caption that
+// starts nearer to it can't be moved ahead of its lead, or further ahead. Returns that bound, or 0.
+fn lead_on_talking_over(start: Int, own: [Int], speech: Speech, limits: Limits) -> Int {
+  first_lead = first_frame_in_lead(speech.utterances[own.first() else return 0], limits)
+  var held_from = 0
+  for position in own {
+    for other in speech.utterances[position + 1..] {
+      lead = first_frame_in_lead(other, limits)
+      is_nearer = lead - start <= start - first_lead
+      if other.span.start >= speech.utterances[position].span.end or not is_nearer { break }
+      held_from = max(held_from, min(lead, start))
     }
-
-    spoken_until = max(spoken_until, share.utterance.span.end)
   }
 
   held_from

@@ -155,15 +155,17 @@ fn Model.frames_early(self, at: Int, start: Int) -> Int {
   present = @inputs.captions[at].span.start
   var bounds: List<Int> = [@first_frame_in_lead(at)]
   if @begins_unheard(at) { bounds.push(present) }
-  for utterance in @speech_of[at] {
-    is_nearer = 2 * present >= @lead_on(utterance) + @first_frame_in_lead(at)
-    if is_nearer and @talks_over(at, utterance) { bounds.push(min(@lead_on(utterance), present)) }
+  for utterance in 0..@inputs.speech.size {
+    if not @talks_over(at, utterance) { continue }
+    if 2 * present >= @lead_on(utterance) + @first_frame_in_lead(at) {
+      bounds.push(min(@lead_on(utterance), present))
+    }
   }
 
   (bounds.max() else panic("it has one")) - start
 }
 
-// Tells whether an utterance begins while an earlier one of the same caption is still going on.
+// Tells whether an utterance begins while one of the caption's own is going on.
 fn Model.talks_over(self, at: Int, utterance: Int) -> Bool {
   @speech_of[at].any(other => {
     other < utterance and @inputs.speech[other].span.end > @inputs.speech[utterance].span.start
