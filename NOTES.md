@@ -2,7 +2,9 @@
 
 ## Open questions
 - **Which speech is a caption's?** The spec gives speech times and no words, so the two are matched
-  by time. A caption that sits on somebody else's line is taken to be that line's.
+  by time. A caption that sits on somebody else's line is taken to be that line's. So if "Hi!" stays on
+  into the next sentence, that sentence's own caption can be late and get no finding. Word times, or a
+  caption's number in each row of speech, would settle it.
 - **Where do the words of a caption begin, if it carries on a line from an earlier caption?** The
   speech times don't say, so its present start stands in. Such a caption is never moved earlier, and is
   delayed by `max_uncaptioned_ms` at most. The same goes for one that has no speech, such as a sign.
@@ -11,10 +13,16 @@
   caption, or one that has to be split, is reported as needing an editor.
 - **What if an overlap or an early start can't be mended without a new fault?** Then no timing is
   suggested for that caption, and its finding says what it needs. If that's an editor, its other timing
-  faults wait for the editor too. `--retimed` leaves it as it was.
+  faults wait for the editor too. `--retimed` leaves it as it was, and still exits with 0 and no warning.
 - **What if a cut frees time that two faults could use?** The number is enough for the fault that asked
   for it. But each run plans afresh, so while a fault nearby still needs an editor, the next run may give
   that one the time instead, if that leaves no more wrong. Doing the editor's work first avoids this.
+- **Should one caption's number count on another's cut?** It doesn't, so that each can be made alone.
+  Where one cut frees time for a neighbor, the neighbor is then asked for more than it has to lose.
+- **Should cuts that miss the whole episode be refused?** They aren't. If they're frame numbers, which
+  are read as seconds, or timecodes from 10:00:00:00, no caption is near one and nothing is said.
+- **Do round brackets mark a sound?** Not here, since they can mark a whisper. So "(door slams)" passes
+  for the caption of any speech under it.
 
 ## Rules that must always hold
 1. A letter with its tone marks counts as one character, however it was typed.
