@@ -246,7 +246,9 @@ test "speech never goes too long without its captions, unless one of them has a 
 // Other captions' cuts may free time too, so this takes episodes where only rushed ones are asked.
 test "no rushed caption is asked for characters that a longer stay would save" {
   set_time_limit(120s)
-  inputs = any_inputs(each(0..4000), 4)
+
+  // In the last, a longer stay would take a caption off its speech.
+  inputs = any_inputs(each(each(0..4000), 211_048), 4)
   (model, advice, timing) = (Model(inputs), read_advice(inputs), retimed(inputs).spans())
   asked = faults_told(advice, "Needs fewer words")
   if asked.any(((_, fault)) => fault is not :rushed) { return }
@@ -256,10 +258,9 @@ test "no rushed caption is asked for characters that a longer stay would save" {
     for extra in 1..=3 {
       var longer = copy timing
       longer[at].end += extra
-      if model.excess(longer, at, :ends_near_cut) > 0 or not is_harmless(model, timing, longer) {
-        continue
-      }
-
+      may_end_there =
+        model.excess(longer, at, :ends_near_cut) == 0 and model.is_on_speech(at, longer[at])
+      if not may_end_there or not is_harmless(model, timing, longer) { continue }
       expect model.excess(longer, at, :rushed) == model.excess(timing, at, :rushed)
     }
   }
