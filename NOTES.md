@@ -1,28 +1,7 @@
 # Notes
 
 ## Open questions
-- **Which speech is a caption's?** The spec gives speech times and no words, so the two are matched
-  by time. A caption that sits on somebody else's line is taken to be that line's. So if "Hi!" stays on
-  into the next sentence, that sentence's own caption can be late and get no finding. Word times, or a
-  caption's number in each row of speech, would settle it.
-- **Where do the words of a caption begin, if it carries on a line from an earlier caption?** The
-  speech times don't say, so its present start stands in. Such a caption is never moved earlier, and is
-  delayed by `max_uncaptioned_ms` at most. The same goes for one that has no speech, such as a sign.
-  A run can't tell that a file was retimed before, so each round of `--retimed` grants that afresh.
-- **What if neither retiming nor fewer words would help?** The spec names only those two. A missing
-  caption, or one that has to be split, is reported as needing an editor.
-- **What if an overlap or an early start can't be mended without a new fault?** Then no timing is
-  suggested for that caption, and its finding says what it needs. If that's an editor, its other timing
-  faults wait for the editor too. `--retimed` leaves it as it was, and still exits with 0 and no warning.
-- **What if a cut frees time that two faults could use?** The number is enough for the fault that asked
-  for it. But each run plans afresh, so while a fault nearby still needs an editor, the next run may give
-  that one the time instead, if that leaves no more wrong. Doing the editor's work first avoids this.
-- **Should one caption's number count on another's cut?** It doesn't, so that each can be made alone.
-  Where one cut frees time for a neighbor, the neighbor is then asked for more than it has to lose.
-- **Should cuts that miss the whole episode be refused?** They aren't. If they're frame numbers, which
-  are read as seconds, or timecodes from 10:00:00:00, no caption is near one and nothing is said.
-- **Do round brackets mark a sound?** Not here, since they can mark a whisper. So "(door slams)" passes
-  for the caption of any speech under it.
+None.
 
 ## Rules that must always hold
 1. A letter with its tone marks counts as one character, however it was typed.
@@ -36,10 +15,14 @@
 7. Where each caption has speech of its own, retiming the retimed subtitles changes nothing.
 
 ## Other rules
+- Captions and speech are matched by time alone. A caption that sits on somebody else's line is taken
+  to be that line's. So if "Hi!" stays on into the next sentence, that sentence's own caption can be
+  late and get no finding.
 - A caption belongs to the utterance that it overlaps most, unless it barely touches it. It also takes
   any other that it covers most of, if no caption has that. Failing those, it takes the nearest
   uncaptioned one within a second.
-- A caption whose words are all in square brackets describes sounds, and captions no speech.
+- A caption whose words are all in square brackets describes sounds, and captions no speech. Round
+  brackets can mark a whisper, so "(door slams)" passes for the caption of any speech under it.
 - Speech is uncaptioned while only some other caption is shown, such as a sound's. The caption that
   takes it up again isn't delayed, and the finding goes under the one before.
 - An utterance with no caption is reported however short it is.
@@ -48,10 +31,21 @@
   onto it just so that a neighbor can come near that speech without taking it.
 - Where another line talks over a caption's speech, and the caption starts nearer to that one, it isn't
   moved ahead of the lead on that line, or further ahead. If that leaves it late, it needs an editor.
+- A caption that carries on a line from an earlier one, or has no speech, is never moved earlier, and
+  is delayed by `max_uncaptioned_ms` at most. Each round of `--retimed` grants that afresh.
 - An edge is moved back by more than a minute only to come near one of that caption's own limits.
 - A caption on a brief word doesn't linger until it has had the minimum duration.
 - A caption may cross a cut. It may end on a cut or up to the minimum gap before it. An edge that's
   moved never lands too near a cut.
+- What neither retiming nor fewer words would help, such as a missing caption or one that has to be
+  split, needs an editor.
+- If an overlap or an early start can't be mended without a new fault, no timing is suggested for that
+  caption, and `--retimed` leaves it as it was. Its finding says what it needs. If that's an editor, its
+  other timing faults wait for the editor too.
+- A number to cut is enough for the fault that asked for it. But each run plans afresh, so it may give
+  the time that was freed to a fault nearby that still needs an editor, if that leaves no more wrong.
+- No caption's number counts on another's cut, so that each can be made alone. Where one cut frees time
+  for a neighbor, the neighbor is asked for more than it then has to lose.
 - What a neighbor "could spare by itself" moves no third caption, so the plan may find more.
 - A dash that starts a line or follows a sentence is a new speaker. If the breaks have to move, each
   speaker gets a line.
