@@ -206,3 +206,31 @@ test "whatever --retimed writes can be checked again, up to the last millisecond
     expect check("one.srt", choices).stderr == ""
   })
 }
+
+test "a row of speech that lasts more than 10 minutes is refused" with scenarios {
+  with_example(() => {
+    write_file("cuts.txt", "")
+    write_file("speech.csv", "start,end\n1.0,4.0\n8.1,{each("608.14", "608.101", "3610.4")}\n")
+    expect check(each("en.srt", "en.srt --retimed"))
+      == refusal("speech.csv: line 3: the speech lasts more than 10 minutes, so check its times")
+  })
+}
+
+test "a row of speech may last exactly 10 minutes" with scenarios {
+  with_example(() => {
+    write_file("cuts.txt", "")
+    write_file("speech.csv", "start,end\n1.0,4.0\n20.0,620.0\n")
+    write_file("one.srt", "1\n00:00:01,000 --> 00:00:04,000\nHello, Tola!\n")
+    expect check("one.srt") == CommandResult {
+      exit_code: 1,
+      stdout: """
+        Speech, 00:00:20,000 --> 00:10:20,000
+          Uncaptioned speech: it has no caption.
+            Needs an editor: retiming can't supply the words, so add a caption
+
+        1 finding in 1 caption: 1 needs an editor.
+
+        """,
+    }
+  })
+}
