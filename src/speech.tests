@@ -33,3 +33,27 @@ test "near finds what a plain search does" (times: List<(u8, u8)>, start: u8, di
 
   expect speech.near(span(start, Int(start) + 9), distance) == expected
 }
+
+// A row's start, and how many milliseconds it lasts beyond 0, 10 or 20 minutes.
+data Row { start_ms: u16, tens_of_minutes: Tens, extra_ms: i8 }
+type Tens = Int where 0 <= it <= 2
+
+test "the first row that doesn't last from a millisecond to 10 minutes is refused, at any rate" (
+  rate: Rate,
+  rows: List<Row>,
+) {
+  lengths = rows.map(row => row.tens_of_minutes * 600_000 + Int(row.extra_ms))
+  var file = "start,end\n"
+  for at, row in rows {
+    start_ms = 1000 + Int(row.start_ms)
+    file.add("\"{frames.clock(start_ms)}\",\"{frames.clock(start_ms + lengths[at])}\"\n")
+  }
+
+  bad_row = lengths.find_where(ms => not (1 <= ms <= 600_000))
+  speech = read(file, rate) catch e {
+    expect e.line - 2 == bad_row
+    return
+  }
+
+  expect bad_row is none and speech.utterances.size == rows.size
+}
