@@ -35,6 +35,8 @@ pub fn Speech.near(self, span: Span, distance: Int) -> List<Int> {
   found
 }
 
+const max_row_minutes = 10  // A longer row is taken for a mistyped time.
+
 // Reads a CSV file with the columns start and end, and optionally speaker and text.
 pub fn read(file: Str, rate: Rate) -> Speech {
   var utterances = List<Utterance>()
@@ -58,6 +60,13 @@ fn read_row(row: csv.Reader, rate: Rate) -> Utterance {
   end_ms = read_time(row, "end", rate)
   if end_ms <= start_ms {
     fail BadLine { line: row.line, problem: "the speech has to end after it starts" }
+  }
+
+  if end_ms - start_ms > max_row_minutes * 60_000 {
+    fail BadLine {
+      line: row.line,
+      problem: "the speech lasts more than {max_row_minutes} minutes, so check its times",
+    }
   }
 
   var label = List<Text>()
