@@ -234,3 +234,72 @@ test "a row of speech may last exactly 10 minutes" with scenarios {
     }
   })
 }
+
+const two_captions = """
+  1
+  00:00:01,000 --> 00:00:04,000
+  Hello, Tola!
+
+  2
+  00:00:08,120 --> 00:00:10,600
+  Where is it?
+  """
+
+const about_cuts = "Cuts are times, not frame numbers, counted from the same zero as the captions"
+
+fn stray_cut(line: Int) -> CommandResult {
+  refusal(
+    "cuts.txt: line {line}: the cut is more than 30 minutes outside the episode. {about_cuts}"
+  )
+}
+
+test "a cut may be 30 minutes after the episode, and no more" with scenarios {
+  with_example(() => {
+    write_file("two.srt", two_captions)
+    write_file("speech.csv", "start,end\n1.0,4.0\n8.1,10.4\n")
+    write_file("cuts.txt", "00:00:08:00\n00:30:10:15\n")
+    expect check("two.srt") == CommandResult {
+      exit_code: 1,
+      stdout: """
+        Caption 2, 00:00:08,120 --> 00:00:10,600: Where is it?
+          Near a cut: it starts 3 frames after the cut at 00:00:08,000.
+            Retiming suffices: see the suggested timings
+
+        Suggested timings, to be applied together:
+          Caption 2: 00:00:08,000 --> 00:00:10,600, frames 200 to 265 (start -3)
+
+        1 finding in 2 captions: 1 needs only retiming.
+
+        """,
+    }
+
+    write_file("cuts.txt", "00:00:08:00\n{each("00:30:10:16", "10:00:08:00", "2000")}\n9000\n")
+    expect check(each("two.srt", "two.srt --retimed")) == stray_cut(2)
+  })
+}
+
+test "cuts that are counted from another zero are refused" with scenarios {
+  with_example(() => {
+    write_file("two.srt", two_captions.replace("00:00:", "10:00:"))
+    write_file("speech.csv", "start,end\n36001.0,36004.0\n36008.1,36010.4\n")
+    write_file("cuts.txt", "00:00:08:00\n")
+    expect check(each("two.srt", "two.srt --retimed")) == stray_cut(1)
+  })
+}
+
+test "a frame number that's too large to pass for a time gets the same advice" with scenarios {
+  with_example(() => {
+    write_file("cuts.txt", "900200\n")
+    expect check("en.srt")
+      == refusal("cuts.txt: line 1: expected {frames.time_forms}. {about_cuts}")
+  })
+}
+
+test "with no captions and no speech, no cut is refused" with scenarios {
+  with_example(() => {
+    write_file("none.srt", "")
+    write_file("speech.csv", "start,end\n")
+    write_file("cuts.txt", "0\n99:00:00:00\n")
+    expect check("none.srt") == CommandResult { stdout: "No findings in 0 captions.\n" }
+  })
+}
