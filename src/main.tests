@@ -1,4 +1,5 @@
 // These tests run the real main on a simulated machine.
+import random
 import server/scenarios { CommandResult, run_command, write_file }
 
 const example = embed "../example/"
@@ -301,5 +302,49 @@ test "with no captions and no speech, no cut is refused" with scenarios {
     write_file("speech.csv", "start,end\n")
     write_file("cuts.txt", "0\n99:00:00:00\n")
     expect check("none.srt") == CommandResult { stdout: "No findings in 0 captions.\n" }
+  })
+}
+
+// Up to three stretches of the second hour, in no order, and mostly between frames.
+fn drawn_times(edit rng: random.Rng) -> List<(Int, Int)> {
+  var times = List<(Int, Int)>()
+  for _ in 0..rng.below(4) {
+    start = 3_600_000 + rng.below(20_000)
+    times.push((start, start + 1 + rng.below(9000)))
+  }
+
+  times
+}
+
+test "the first cut that's over 30 minutes from the episode is refused, to the millisecond"
+    with scenarios {
+  var rng = random.new(u64(each(0..300)))
+  (shown, heard) = (drawn_times(edit rng), drawn_times(edit rng))
+  times = shown + heard
+  (start, end) =
+    (times.map(time => time.0).min() else return, times.map(time => time.1).max() else return)
+  allowed = [start - 1_800_000, start, end + 1_800_000]
+  refused = [0, start - 1_800_001, end + 1_800_001, end + 36_000_000]
+  var cut_times = List<Int>()
+  for _ in 0..3 {
+    cut_times.push(if rng.below(3) == 0 { refused[rng.below(4)] } else { allowed[rng.below(3)] })
+  }
+
+  var captions = ""
+  for at, (from, to) in shown {
+    captions.add("{at + 1}\n{frames.clock(from)} --> {frames.clock(to)}\nHi\n\n")
+  }
+
+  rows = heard.map(((from, to)) => "\"{frames.clock(from)}\",\"{frames.clock(to)}\"\n")
+  fps = ["1", "23.976", "25", "29.97"][rng.below(4)]
+  with_example(() => {
+    write_file("some.srt", captions)
+    write_file("speech.csv", "start,end\n{rows.join("")}")
+    write_file("cuts.txt", "# reel 1\n{cut_times.map(ms => frames.clock(ms)).join("\n")}")
+    outcome = check("some.srt", "--language en --age 4-6 --fps {fps}")
+    match cut_times.find_where(ms => refused.has(ms)) {
+      some(at) => expect outcome == stray_cut(at + 2)
+      none => expect outcome.stderr == "" and outcome.stdout != ""
+    }
   })
 }
