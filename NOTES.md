@@ -54,6 +54,8 @@ None.
   whether it's straight or curly, unless it follows punctuation.
 - Repeated spaces of any kind count once. Invisible characters change no finding, and the report
   leaves them out. No new break is put at a no-break space.
+- The 10 minutes for a row of speech and the 30 for a cut go by the times as they're written, to the
+  millisecond. With no captions and no speech, no cut is too far off.
 - Lines end in LF or CR LF. A file whose lines end in CR alone is bad input.
 - Captions may be in any order in their file. One with no text, with another's number, or that doesn't
   end after it starts, is bad input.

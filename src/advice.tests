@@ -105,7 +105,7 @@ fn retimed(inputs: Inputs) -> Inputs {
   rate = inputs.limits.rate
   Inputs {
     ..inputs,
-    captions: srt.read(srt.write(Plan(inputs.episode()).retimed_captions(), rate), rate),
+    captions: srt.read(srt.write(Plan(inputs.episode()).retimed_captions(), rate), rate).content,
   }
 }
 

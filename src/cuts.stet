@@ -1,7 +1,7 @@
 // Picture cuts. A caption that changes just before or after one makes the picture seem to flicker,
 // so it should change with the cut or well clear of it.
 
-import ./frames { Rate }
+import ./frames { Ms, Rate }
 import ./input { BadLine }
 import ./limits { Limits }
 
@@ -15,18 +15,37 @@ pub fn Cuts.new(cut_frames: [Int]) -> Cuts {
   Cuts { sorted: cut_frames.sorted() }
 }
 
-// Reads a time from each line. A # begins a comment.
-pub fn read(file: Str, rate: Rate) -> Cuts {
+const max_stray_minutes = 30  // A cut that's further from the episode is taken for a mistake.
+const advice = "Cuts are times, not frame numbers, counted from the same zero as the captions"
+
+// Reads a time from each line. A # begins a comment. The episode runs from the earliest of its
+// times to the latest.
+pub fn read(file: Str, rate: Rate, episode_times: [Ms]) -> Cuts {
+  (earliest, latest) = (episode_times.min(), episode_times.max())
   var cut_frames = List<Int>()
   for at, line in input.lines_of(file) {
     text = line.cut('#').0.trim()
     if text.is_empty() { continue }
-    time = rate.read_time(text)
-      else fail BadLine { line: at + 1, problem: "expected {frames.time_forms}" }
+    time = rate.read_time(text) else fail BadLine { line: at + 1, problem: not_a_time(text) }
+    if earliest is some(start)
+        and latest is some(end)
+        and max(start - time, time - end) > max_stray_minutes * 60_000 {
+      fail BadLine {
+        line: at + 1,
+        problem: "the cut is more than {max_stray_minutes} minutes outside the episode. {advice}",
+      }
+    }
+
     cut_frames.push(rate.nearest_frame(time))
   }
 
   Cuts(cut_frames)
+}
+
+// A frame number may be too large to pass for seconds.
+fn not_a_time(text: Str) -> Text {
+  expected = "expected {frames.time_forms}"
+  if text.parse_digits(10) is none { expected } else { "{expected}. {advice}" }
 }
 
 // Returns the cut that a caption starting on this frame is too close to. It may start on a cut.

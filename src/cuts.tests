@@ -1,9 +1,9 @@
 import ./samples { studio }
 
 test "cuts are read in any order and any form, with comments" {
-  cuts = read("# reel 1\n00:00:08:05\n\n4  # the door\r\n00:00:06.010\n", studio().rate)
+  cuts = read("# reel 1\n00:00:08:05\n\n4  # the door\r\n00:00:06.010\n", studio().rate, [])
   expect cuts.sorted == [100, 150, 205]
-  expect read("4\nfour", studio().rate) fails BadLine { line: 2, .. }
+  expect read("4\nfour", studio().rate, []) fails BadLine { line: 2, .. }
 }
 
 test "a caption starts on a cut or clear of it" {
@@ -22,7 +22,7 @@ test "being on one cut excuses being near another" {
 }
 
 test "a comment doesn't swallow the cuts of a file whose lines end in CR alone" {
-  expect read("# cuts\r8\r16\r", studio().rate) fails BadLine {
+  expect read("# cuts\r8\r16\r", studio().rate, []) fails BadLine {
     line: 1,
     problem: "a CR isn't followed by an LF",
   }
@@ -35,7 +35,7 @@ test "no cut is dropped without a word, however each line ends" (rows: List<(u8?
     file.add(["\n", "\r\n", "\r\r\n", "\r"][ending % 4])
   }
 
-  cuts = read(file, studio().rate) catch _ {
+  cuts = read(file, studio().rate, []) catch _ {
     expect rows.any(((_, ending)) => ending % 4 == 3)
     return
   }

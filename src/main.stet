@@ -73,10 +73,12 @@ fn print_and_exit(output: Str, exit_code: u8) -> u8 {
 }
 
 fn read_episode(options: Options, rate: Rate) -> Episode {
+  shown = read_lines(options.captions, text => srt.read(text, rate))
+  heard = read_lines(options.speech, text => speech.read(text, rate))
   Episode(
-    read_lines(options.captions, text => srt.read(text, rate)),
-    read_lines(options.speech, text => speech.read(text, rate)),
-    read_lines(options.cuts, text => cuts.read(text, rate)),
+    shown.content,
+    heard.content,
+    read_lines(options.cuts, text => cuts.read(text, rate, shown.times + heard.times)),
     limits.read(read_text(options.limits), options.language, options.age, rate) catch BadLimits(e) {
       fail BadFile { message: "{options.limits.text()}: {e.problem}" }
     },

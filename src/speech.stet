@@ -2,7 +2,7 @@
 
 import csv
 import ./frames { Ms, Rate, Span }
-import ./input { BadLine }
+import ./input { BadLine, Timed }
 
 // One sentence or phrase. `label` is the speaker and the words, if the file has them.
 pub data Utterance { start_ms: Ms, span: Span, label: Text = "" }
@@ -38,8 +38,8 @@ pub fn Speech.near(self, span: Span, distance: Int) -> List<Int> {
 const max_row_minutes = 10  // A longer row is taken for a mistyped time.
 
 // Reads a CSV file with the columns start and end, and optionally speaker and text.
-pub fn read(file: Str, rate: Rate) -> Speech {
-  var utterances = List<Utterance>()
+pub fn read(file: Str, rate: Rate) -> Timed<Speech> {
+  var utterances = List<Utterance>(), times = List<Ms>()
   {
     var rows = csv.named_reader(file, ',')
     rows.rename_columns(name => name.trim().lower_ascii())
@@ -47,15 +47,15 @@ pub fn read(file: Str, rate: Rate) -> Speech {
       fail BadLine { line: 1, problem: "expected a header with the columns start and end" }
     }
 
-    while rows.next() { utterances.push(read_row(rows, rate)) }
+    while rows.next() { utterances.push(read_row(rows, rate, edit times)) }
   } catch csv.ParseError(e) {
     fail BadLine { line: e.line, problem: "{e.kind.message()}" }
   }
 
-  Speech(utterances)
+  Timed { content: Speech(utterances), times }
 }
 
-fn read_row(row: csv.Reader, rate: Rate) -> Utterance {
+fn read_row(row: csv.Reader, rate: Rate, edit times: List<Ms>) -> Utterance {
   start_ms = read_time(row, "start", rate)
   end_ms = read_time(row, "end", rate)
   if end_ms <= start_ms {
@@ -76,6 +76,7 @@ fn read_row(row: csv.Reader, rate: Rate) -> Utterance {
     }
   }
 
+  times.extend([start_ms, end_ms])
   Utterance { start_ms, span: rate.span(start_ms, end_ms), label: label.join(": ") }
 }
 

@@ -2,7 +2,7 @@ import ./samples { span, studio }
 
 test "utterances are read in order, with whatever labels they have" {
   file = "\u{feff}Speaker, Start,End,Text\nTola,4,00:00:05:00,\"Wait, Musa!\"\n,1.01, 2,\n"
-  expect read(file, studio().rate).utterances == [
+  expect read(file, studio().rate).content.utterances == [
     Utterance { start_ms: 1010, span: span(25, 50) },
     Utterance { start_ms: 4000, span: span(100, 125), label: "Tola: Wait, Musa!" },
   ]
@@ -55,5 +55,5 @@ test "the first row that doesn't last from a millisecond to 10 minutes is refuse
     return
   }
 
-  expect bad_row is none and speech.utterances.size == rows.size
+  expect bad_row is none and speech.content.utterances.size == rows.size
 }

@@ -1,21 +1,23 @@
 // Captions, and the SubRip (.srt) files that hold them.
 
 import ./frames { Ms, Rate, Span }
-import ./input { BadLine }
+import ./input { BadLine, Timed }
 import ./wording
 
 // `number` is the caption's label in its file, and `lines` is its text as written, with any markup.
 pub data Caption { number: Int, span: Span, lines: List<Text> }
 
 // Returns the captions in the order that they appear on screen.
-pub fn read(file: Str, rate: Rate) -> List<Caption> {
+pub fn read(file: Str, rate: Rate) -> Timed<List<Caption>> {
   // The report's "caption 2" names just one of them.
   claim if succeeds {
-    every caption in result { result.count(other => other.number == caption.number) == 1 }
+    every caption in result.content {
+      result.content.count(other => other.number == caption.number) == 1
+    }
   }
 
   lines = input.lines_of(file)
-  var captions = List<Caption>(), first = 0
+  var captions = List<Caption>(), times = List<Ms>(), first = 0
   var line_of = Map<Int, Int>()  // by a caption's number
   while first < lines.size {
     invariant every caption in captions {
@@ -24,7 +26,7 @@ pub fn read(file: Str, rate: Rate) -> List<Caption> {
 
     size = lines[first..].find_where(line => line.is_blank()) else (lines.size - first)
     if size > 0 {
-      caption = read_caption(lines[first..first + size], first + 1, rate)
+      caption = read_caption(lines[first..first + size], first + 1, rate, edit times)
       if line_of.get(caption.number) is some(earlier) {
         fail BadLine {
           line: first + 1,
@@ -40,7 +42,7 @@ pub fn read(file: Str, rate: Rate) -> List<Caption> {
   }
 
   captions.sort_by(caption => (caption.span.start, caption.span.end))
-  captions
+  Timed { content: captions, times }
 }
 
 pub fn write(captions: [Caption], rate: Rate) -> Text {
@@ -57,7 +59,7 @@ fn write_caption(caption: Caption, rate: Rate) -> Text {
   "{caption.number}\n{rate.range(caption.span)}\n{caption.lines.join("\n")}\n\n"
 }
 
-fn read_caption(block: [Str], line: Int, rate: Rate) -> Caption {
+fn read_caption(block: [Str], line: Int, rate: Rate, edit times: List<Ms>) -> Caption {
   number = block[0].trim().parse_digits(10)
     else fail BadLine { line, problem: "expected a caption's number" }
   (start, end) = read_times(block.get(1) else "") else fail BadLine {
@@ -82,6 +84,7 @@ fn read_caption(block: [Str], line: Int, rate: Rate) -> Caption {
     fail BadLine { line, problem: "the caption has no text" }
   }
 
+  times.extend([start, end])
   Caption { number, span: rate.span(start, end), lines }
 }
 

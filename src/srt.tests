@@ -12,13 +12,13 @@ test "captions are read in screen order, whatever the line endings" {
     00:00:01,000 --> 00:00:02,000
     One
     """
-  expect read(each(file, "\u{feff}{file.replace("\n", "\r\n")}\r\n\r\n"), pal) == [
+  expect read(each(file, "\u{feff}{file.replace("\n", "\r\n")}\r\n\r\n"), pal).content == [
     Caption { number: 1, span: Span { start: 25, end: 50 }, lines: ["One"] },
     Caption { number: 2, span: Span { start: 75, end: 100 }, lines: ["<i>Two</i>", "lines"] },
   ]
 }
 
-expect read("", pal).is_empty()
+expect read("", pal).content.is_empty()
 
 test "a mistake is reported with its line" {
   times = "00:00:01,000 --> 00:00:02,000"
@@ -41,7 +41,7 @@ test "no text makes the reader panic" (before: Text, after: Text) {
 test "what's written reads back, at any frame rate" (rate: Rate, start: u16, length: u8) {
   span = Span { start, end: Int(start) + length + 1 }
   captions = [Caption { number: 7, span, lines: ["<i>Ẹ káàárọ̀</i>", " ɓoye "] }]
-  expect read(write(captions, rate), rate) == captions
+  expect read(write(captions, rate), rate).content == captions
 }
 
 test "a number that's used twice is refused" {
