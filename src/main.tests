@@ -348,3 +348,53 @@ test "the first cut that's over 30 minutes from the episode is refused, to the m
     }
   })
 }
+
+fn change_limits(before: Str, after: Str) {
+  limits_file = scenarios.read_file("limits.json") else panic("it's in the example")
+  write_file("limits.json", limits_file.replace(before, after))
+}
+
+test "a listed word is found beside an unspaced dash or an ellipsis" with scenarios {
+  texts = [
+    "He ran—the\ndog ran too.",
+    "He ran...the\ndog ran too.",
+    "Mo rí ilé\nnáà—ó dára.",
+    "We play pick-a\nBoo today.",
+    "He said 'the\ndog ran too.'",
+    "Look at the—\noh, it's gone!",
+  ]
+  var captions = "", rows = "start,end\n"
+  for at, text in texts {
+    (start, end) = (5 * at + 1, 5 * at + 4)
+    captions.add(
+      "{at + 1}\n{frames.clock(start * 1000)} --> {frames.clock(end * 1000)}\n{text}\n\n"
+    )
+    rows.add("{start},{end}\n")
+  }
+
+  with_example(() => {
+    change_limits(`"no_break_before": []`, `"no_break_before": ["náà"]`)
+    write_file("six.srt", captions)
+    write_file("speech.csv", rows)
+    write_file("cuts.txt", "")
+    expect check("six.srt") == CommandResult {
+      exit_code: 1,
+      stdout: """
+        Caption 1, 00:00:01,000 --> 00:00:04,000: He ran—the / dog ran too.
+          Awkward break: line 1 ends with "the".
+            Only the breaks must move: He ran—the dog ran too.
+
+        Caption 2, 00:00:06,000 --> 00:00:09,000: He ran...the / dog ran too.
+          Awkward break: line 1 ends with "the".
+            Only the breaks must move: He ran...the dog ran too.
+
+        Caption 3, 00:00:11,000 --> 00:00:14,000: Mo rí ilé / náà—ó dára.
+          Awkward break: line 2 starts with "náà".
+            Only the breaks must move: Mo rí ilé náà—ó dára.
+
+        3 findings in 6 captions: 3 need new line breaks.
+
+        """,
+    }
+  })
+}
