@@ -112,3 +112,34 @@ test "a quote that closes after punctuation changes no break" {
   expect flaws_in("Zo{mark}{quote}|ne").is_empty()
   expect flaws_in("Kare|ne{mark}{quote}") == [:awkward_break(1, :before_word("ne"))]
 }
+
+test "a dash or an ellipsis parts two words as a space does, and a hyphen doesn't" {
+  mark = each("–", "—", "--", "---", "…", "...", "....", "?—", "-")
+  joint = "{each("", " ")}{mark}{each("", " ")}"
+  is_parted = joint != "-"
+  word = each("the", "Mr.", "ni\u{301}")
+  expect flaws_in("He ran{joint}{word}|Dog")
+    == if is_parted { [:awkward_break(1, :after_word(word))] } else { [] }
+  expect flaws_in("Kare|ne{joint}ko")
+    == if is_parted { [:awkward_break(1, :before_word("ne"))] } else { [] }
+
+  // A suggested break keeps the word with its neighbor, and isn't put at an unspaced mark.
+  (suggested, _) =
+    rearranged("Every dog{mark}the|other dogs too") else panic("there is one speaker")
+  expect suggested.replace("|", " ") == "Every dog{mark}the other dogs too"
+  expect suggested.contains("the|") == (mark == "-")
+}
+
+test "a dash or an ellipsis between a listed word and the break makes it fair" {
+  mark = each("–", "—", "--", "…", "...")
+  expect flaws_in(
+    each("Ran{mark}the{mark}|dog", "Ran{mark}the,|dog", "Kare|{mark}ne{mark}ko", "Kare{mark}|ne")
+  ).is_empty()
+}
+
+test "a straight apostrophe after a dash or an ellipsis is part of the next word" {
+  mark = each("–", "—", "--", "…", "...")
+  layout = Layout { ..studio().layout, no_break_after: Set.of(["'yan", "ya"]) }
+  expect flaws(["Ga{mark}'yan", "mata"], layout) == [:awkward_break(1, :after_word("'yan"))]
+  expect flaws(["Ga{mark}'ya", "mata"], layout).is_empty()
+}
