@@ -13,6 +13,7 @@ None.
    words where retiming would have done. That means one round of retiming, from the times in my file,
    within the limits on a move that README.md and the rules below give.
 7. Where each caption has speech of its own, retiming the retimed subtitles changes nothing.
+8. No suggested line break would itself be reported as awkward.
 
 ## Other rules
 - Captions and speech are matched by time alone. A caption that sits on somebody else's line is taken
@@ -51,7 +52,10 @@ None.
   speaker gets a line.
 - A break after a hyphen and before a small letter is inside a word. Rejoining it keeps the hyphen.
 - Listed words match in any case, but their tone marks count. An apostrophe is part of a word,
-  whether it's straight or curly, unless it follows punctuation.
+  whether it's straight or curly, unless it closes a quote after punctuation.
+- A list's entry that has a dash or an ellipsis in it still matches that whole text.
+- A suggested break falls only at a space or where there was a break, never at an unspaced dash or
+  ellipsis.
 - Repeated spaces of any kind count once. Invisible characters change no finding, and the report
   leaves them out. No new break is put at a no-break space.
 - The 10 minutes for a row of speech and the 30 for a cut go by the times as they're written, to the

@@ -123,24 +123,42 @@ fn awkwardness(before: Str, after: Str, layout: Layout) -> Awkwardness? {
     return :inside_word
   }
 
-  // Punctuation between the two words is kept, so "for," isn't the "for" in the list. A ‘ may open
-  // a quote, or be an apostrophe that a word processor has curled.
-  (_, last_word) = unicode.split_prefix_where(last, c => is_punctuation(c))
-  (_, with_apostrophe) = unicode.split_prefix_where(last, c => is_punctuation(c) and c != '‘')
-  for word in [with_apostrophe, last_word] {
-    if layout.no_break_after.has(word_key(word)) { return :after_word(word) }
+  // Each side is tried whole too, since the list may have an entry with a dash in it.
+  for ending in [last, parted(last).last() else panic("a text has a part")] {
+    if listed_ending(ending, layout) is some(word) { return :after_word(word) }
   }
 
   if dashes.has(last) and ends_sentence(unicode.trim(before.trim_suffix(last))) {
     return :after_word(last)
   }
 
-  (first_word, _) = unicode.split_suffix_where(without_closing_quote(first), c => is_punctuation(c))
-  if not ends_clause(last) and layout.no_break_before.has(word_key(first_word)) {
-    return :before_word(first_word)
+  if ends_clause(last) { return none }
+  for opening in [first, parted(first)[0]] {
+    (word, _) = unicode.split_suffix_where(without_closing_quote(opening), c => is_punctuation(c))
+    if is_listed(word, layout.no_break_before) { return :before_word(word) }
   }
 
   none
+}
+
+// Punctuation between the two words is kept, so "for," isn't the "for" in the list. A ‘ may open a
+// quote, or be an apostrophe that a word processor has curled.
+fn listed_ending(text: Str, layout: Layout) -> Str? {
+  (_, word) = unicode.split_prefix_where(text, c => is_punctuation(c))
+  (_, with_apostrophe) = unicode.split_prefix_where(text, c => is_punctuation(c) and c != '‘')
+  if is_listed(with_apostrophe, layout.no_break_after) { return with_apostrophe }
+  if is_listed(word, layout.no_break_after) { word } else { none }
+}
+
+fn is_listed(word: Str, keys: Set<Text>) -> Bool {
+  not word.is_empty() and keys.has(word_key(word))
+}
+
+// Splits text at each dash or ellipsis. One at either end leaves an empty part there.
+fn parted(text: Str) -> List<Str> {
+  var parts: List<Str> = [text]
+  for mark in ["–", "—", "--", "…", "..."] { parts = parts.flat_map(part => part.split_text(mark)) }
+  parts
 }
 
 const dashes: List<Text> = ["-", "–", "—"]

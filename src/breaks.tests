@@ -143,3 +143,11 @@ test "a straight apostrophe after a dash or an ellipsis is part of the next word
   expect flaws(["Ga{mark}'yan", "mata"], layout) == [:awkward_break(1, :after_word("'yan"))]
   expect flaws(["Ga{mark}'ya", "mata"], layout).is_empty()
 }
+
+test "a list's entry may have a dash in it, and a blank one matches nothing" {
+  entries: Set<Text> = Set.of(["kano–jos", ""])
+  layout = Layout { ..studio().layout, no_break_after: entries, no_break_before: entries }
+  expect flaws(["The Kano–Jos", "road"], layout) == [:awkward_break(1, :after_word("Kano–Jos"))]
+  expect flaws(["Go", "Kano–Jos"], layout) == [:awkward_break(1, :before_word("Kano–Jos"))]
+  expect flaws(each(["Wait—", "no"], ["Wait", "…no"]), layout).is_empty()
+}
