@@ -151,3 +151,9 @@ test "a list's entry may have a dash in it, and a blank one matches nothing" {
   expect flaws(["Go", "Kano–Jos"], layout) == [:awkward_break(1, :before_word("Kano–Jos"))]
   expect flaws(each(["Wait—", "no"], ["Wait", "…no"]), layout).is_empty()
 }
+
+test "a word that's rejoined doesn't come to start a line, if it's listed" {
+  layout = Layout { ..studio().layout, no_break_before: Set.of(["guje-guje"]) }
+  expect rearrange(lines_in("Yara suna guje-|guje a gida"), layout)?.lines
+    == ["Yara suna guje-guje", "a gida"]
+}
