@@ -1,3 +1,4 @@
+import random
 import ./samples { studio }
 
 fn flaws_in(text: Str) -> List<Flaw> { flaws(lines_in(text), studio().layout) }
@@ -156,4 +157,27 @@ test "a word that's rejoined doesn't come to start a line, if it's listed" {
   layout = Layout { ..studio().layout, no_break_before: Set.of(["guje-guje"]) }
   expect rearrange(lines_in("Yara suna guje-|guje a gida"), layout)?.lines
     == ["Yara suna guje-guje", "a gida"]
+}
+
+test "no suggested break would itself be reported as awkward" {
+  var rng = random.new(u64(each(0..20_000)))
+  words = ["the", "ne", "ne", "Mr.", "dog", "Tola", "'a"]
+  joints = [
+    " ", " ", "|", "-", "-|", "-|", "- ", "—", " – ", "--|", "...", "… ", ", ", ".' ", "|- ",
+  ]
+  var text = "{words[rng.below(words.size)]}"
+  for _ in 0..rng.below(8) {
+    text.add("{joints[rng.below(joints.size)]}{words[rng.below(words.size)]}")
+  }
+
+  layout = Layout {
+    characters_per_line: 1 + rng.below(20),
+    max_lines: 2 + rng.below(3),
+    no_break_after: Set.of(["the", "mr.", "dog-the"]),
+    no_break_before: Set.of(["ne", "dog-ne", "the-dog"]),
+  }
+
+  best = rearrange(lines_in(text), layout) else return
+  expect flaws(best.lines, layout).all(flaw => flaw is :long_line(_, _))
+  expect best.lines.join("").replace(" ", "") == text.replace("|", "").replace(" ", "")
 }
