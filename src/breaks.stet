@@ -67,6 +67,11 @@ pub fn rearrange(lines: [Text], layout: Layout) -> Arrangement? {
 // Words that have to stay on one line.
 data Phrase { text: Text, characters: Int, is_new_speaker: Bool }
 
+fn Phrase.add(edit self, text: Str) {
+  @text.add(text)
+  @characters = character_count(@text)
+}
+
 // A field counts only if those above it are equal.
 data Draft {
   overflow: Int = 0,
@@ -101,8 +106,7 @@ fn phrases_of(lines: [Text], layout: Layout) -> List<Phrase> {
 
         // A dash mustn't come to start a line, since it would look like another speaker.
         if reason is not none or starts_with_dash(word) {
-          phrase.text.add(if at == 0 and reason == :inside_word { "{word}" } else { " {word}" })
-          phrase.characters = character_count(phrase.text)
+          phrase.add(if at == 0 and reason == :inside_word { "{word}" } else { " {word}" })
           continue
         }
       }
@@ -111,7 +115,23 @@ fn phrases_of(lines: [Text], layout: Layout) -> List<Phrase> {
     }
   }
 
-  phrases
+  without_awkward_starts(phrases, layout)
+}
+
+// A word that's been rejoined may be a listed one, though its first half wasn't.
+fn without_awkward_starts(take phrases: List<Phrase>, layout: Layout) -> List<Phrase> {
+  var joined = List<Phrase>()
+  for phrase in take phrases {
+    if not phrase.is_new_speaker
+        and edit joined.last() is some(previous)
+        and awkwardness(previous.text, phrase.text, layout) is not none {
+      previous.add(" {phrase.text}")
+    } else {
+      joined.push(phrase)
+    }
+  }
+
+  joined
 }
 
 // Says what would be wrong with a line break between two stretches of text.
