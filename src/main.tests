@@ -398,3 +398,21 @@ test "a listed word is found beside an unspaced dash or an ellipsis" with scenar
     }
   })
 }
+
+test "a caption is moved onto its speech so that a sign before it can stay" with scenarios {
+  with_example(() => {
+    change_limits(`"max_linger_ms": 1000`, `"max_linger_ms": 1500`)
+    write_file("cuts.txt", "")
+    write_file("speech.csv", "start,end\n3.4,3.6\n")
+    write_file(
+      "two.srt",
+      "1\n00:00:01,000 --> 00:00:02,200\nTOLA'S MANGO SHOP\n\n2\n00:00:03,640 --> 00:00:04,840\nOh!\n",
+    )
+    expect check("two.srt").stdout.ends_with("1 finding in 2 captions: 1 needs only retiming.\n")
+
+    retimed = "1\n00:00:01,000 --> 00:00:02,720\nTOLA'S MANGO SHOP\n\n2\n00:00:03,480 --> 00:00:04,840\nOh!\n\n"
+    expect check("two.srt --retimed") == CommandResult { stdout: retimed }
+    write_file("two.srt", retimed)
+    expect check("two.srt") == CommandResult { stdout: "No findings in 2 captions.\n" }
+  })
+}
