@@ -8,7 +8,7 @@ import ./limits { Layout }
 import ./model { Model }
 import ./plan { Plan }
 import ./report
-import ./samples { Inputs, any_inputs, span, spoken, studio }
+import ./samples { Inputs, any_inputs, astray_inputs, span, spoken, studio }
 import ./srt { Caption }
 
 // What the report says about one caption.
@@ -248,18 +248,19 @@ test "no rushed caption is asked for characters that a longer stay would save" {
   set_time_limit(120s)
 
   // In the last, a longer stay would take a caption off its speech.
-  inputs = any_inputs(each(each(0..4000), 211_048), 4)
+  seed = each(each(0..4000), 211_048)
+  inputs = if each(false, true) { astray_inputs(seed, 4) } else { any_inputs(seed, 4) }
   (model, advice, timing) = (Model(inputs), read_advice(inputs), retimed(inputs).spans())
   asked = faults_told(advice, "Needs fewer words")
   if asked.any(((_, fault)) => fault is not :rushed) { return }
   if any at in 0..inputs.speech.size { model.captions_of(at).is_empty() } { return }
-  if any at in 0..timing.size { not model.is_on_speech(at, inputs.captions[at].span) } { return }
   for (at, _) in asked {
     for extra in 1..=3 {
       var longer = copy timing
       longer[at].end += extra
-      may_end_there =
-        model.excess(longer, at, :ends_near_cut) == 0 and model.is_on_speech(at, longer[at])
+      is_moved_off =
+        model.is_on_speech(at, inputs.captions[at].span) and not model.is_on_speech(at, longer[at])
+      may_end_there = model.excess(longer, at, :ends_near_cut) == 0 and not is_moved_off
       if not may_end_there or not is_harmless(model, timing, longer) { continue }
       expect model.excess(longer, at, :rushed) == model.excess(timing, at, :rushed)
     }

@@ -1,5 +1,5 @@
 import ./model { Model }
-import ./samples { any_inputs, scene, span }
+import ./samples { Inputs, any_inputs, astray_inputs, scene, span }
 
 test "the check accepts a fair timing, and refuses each kind of wrong one" {
   episode = scene([(100, 140, 23), (150, 190, 20)], [(100, 140), (150, 190)])
@@ -132,21 +132,7 @@ fn score_of(model: Model, chosen: [Choice]) -> List<Int>? {
   score
 }
 
-// Each caption has to keep its speech, even if the others that are off theirs stayed as they are.
 fn keeps_speech(model: Model, timing: [Span]) -> Bool {
-  present = model.inputs.spans()
-  for at in 0..timing.size {
-    unaided = List.filled_by(timing.size, other => {
-      if other == at or model.is_on_speech(other, present[other]) {
-        timing[other]
-      } else {
-        present[other]
-      }
-    })
-
-    if Model(model.inputs.with_spans(unaided)).speech_of[at] != model.speech_of[at] { return false }
-  }
-
   Model(model.inputs.with_spans(timing)).speech_of == model.speech_of
 }
 
@@ -165,17 +151,26 @@ fn better_timing(model: Model, all: [List<Choice>], chosen: [Choice], bar: [Int]
   none
 }
 
-test "the model allows the suggested timing of three captions, and none that's better" {
-  set_time_limit(120s)
-  inputs = any_inputs(each(0..2000), 3)
+fn expect_the_best_timing(inputs: Inputs) {
   (model, suggested) = (Model(inputs), suggest(inputs.episode()))
-  all = List.filled_by(3, at => choices(model, at))
-  chosen = List.filled_by(3, at => {
+  expect keeps_speech(model, suggested)
+  all = List.filled_by(suggested.size, at => choices(model, at))
+  chosen = List.filled_by(suggested.size, at => {
     all[at].first_where(choice => choice.span == suggested[at]) else panic("it isn't allowed")
   })
 
   score = score_of(model, chosen) else panic("a gap isn't allowed")
   expect better_timing(model, all, [], score) is none
+}
+
+test "the model allows the suggested timing of three captions, and none that's better" {
+  set_time_limit(120s)
+  expect_the_best_timing(any_inputs(each(0..2000), 3))
+}
+
+test "nor is there a better timing where captions have missed their speech" {
+  set_time_limit(120s)
+  expect_the_best_timing(astray_inputs(each(0..3000), 3))
 }
 
 fn has_speech_of_its_own(model: Model, at: Int) -> Bool {

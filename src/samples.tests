@@ -151,6 +151,31 @@ pub fn unruly_inputs(seed: Int, caption_count: Int) -> Inputs {
   Inputs { captions: made, speech: Speech(said).utterances, cut_frames, limits }
 }
 
+// Makes an unruly episode of signs, sounds and brief words, whose captions have often missed them.
+// So whether one caption keeps its speech often depends on where another goes.
+pub fn astray_inputs(seed: Int, caption_count: Int) -> Inputs {
+  var rng = random.new(u64(seed))
+  limits = Limits { ..small_limits(edit rng), max_linger: 2 + rng.below(6) }
+  var made = List<Caption>(), said = List<Utterance>(), cut_frames = List<Int>(), now = rng.below(5)
+  while made.size < caption_count {
+    shown = span(now, now + 1 + rng.below(5))
+    now = shown.end + rng.below(9)
+    if rng.below(6) == 0 { cut_frames.push(shown.start + rng.below(7)) }
+    text = words(shown.length() + rng.below(7) - 2, edit rng)
+    kind = rng.below(10)
+    lines = if kind == 0 { lines_of("[{text}]") } else { lines_of(text) }
+    made.push(Caption { number: made.size + 1, span: shown, lines })
+    if kind <= 2 { continue }
+
+    length = 1 + rng.below(if rng.below(3) == 0 { 9 } else { 3 })
+    starts = [shown.start - length - rng.below(3), shown.end + rng.below(3), shown.start]
+    start = max(starts[rng.below(3)], 0)
+    said.push(utterance(span(start, start + length), limits.rate, edit rng))
+  }
+
+  Inputs { captions: made, speech: Speech(said).utterances, cut_frames, limits }
+}
+
 fn small_limits(edit rng: random.Rng) -> Limits {
   speeds: List<Speed> = [3.5, 5, 5, 7.25]
   Limits {
