@@ -28,8 +28,7 @@ None.
   takes it up again isn't delayed, and the finding goes under the one before.
 - An utterance with no caption is reported however short it is.
 - Retiming keeps each caption's order and speech, and takes no more of an uncaptioned utterance's time.
-  A caption that's on its speech is never moved off it. One that has missed its speech isn't moved
-  onto it just so that a neighbor can come near that speech without taking it.
+  A caption that's on its speech is never moved off it.
 - Where another line talks over a caption's speech, and the caption starts nearer to that one, it isn't
   moved ahead of the lead on that line, or further ahead. If that leaves it late, it needs an editor.
 - A caption that carries on a line from an earlier one, or has no speech, is never moved earlier, and

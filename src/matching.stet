@@ -52,42 +52,95 @@ pub fn Matching.uncaptioned(self) -> List<Utterance> {
   missed
 }
 
-// Tells whether a caption would be matched with the same speech if it were moved to `span`, and
-// would take no more of the time of an utterance that's waiting for a caption of its own.
+// Tells whether a caption could be moved to `span` with no help from the others. It has to be
+// matched with the same speech, and take no more of the time of an utterance that has no caption.
 pub fn Matching.survives_move(self, caption: Int, span: Span) -> Bool {
-  if @takes_uncaptioned_time(@spans[caption], span) { return false }
-  if @is_sound[caption] { return true }
-
-  near = @speech.near(span, @one_second)
-  own = @utterances_of[caption]
-  main = @main_utterance(near, span) else return @keeps_nearest(caption, near, span)
-  own.has(main)
-    and own.all(at => at == main or (@captions_of[at].size == 1 and @is_mostly_covered(at, span)))
-    and near.all(at => own.has(at) or @is_firm[at] or not @is_mostly_covered(at, span))
+  @would_take(caption, span) is some([])
 }
 
-// Marks as firm each match whose caption has been moved onto its speech, and tells whether there
-// were any. No other caption can take that speech now, so they're freer to move.
-pub fn Matching.make_firm(edit self, spans: [Span]) -> Bool {
-  var is_changed = false
-  for at in 0..@is_firm.size {
-    if not @is_firm[at] and @captions_of[at].any(owner => @overlaps_firmly(at, spans[owner])) {
-      @is_firm[at] = true
-      is_changed = true
+// The same for one caption after another, where they may help each other. An utterance is lost if
+// its own caption is off it, and another comes near enough to take it. It's at risk from when the
+// earlier of those two does its part. Returns those that are at risk once this caption is shown for
+// `span`, or none if it can't be.
+pub fn Matching.risks_after(self, caption: Int, span: Span, at_risk: [Int]) -> List<Int>? {
+  var risks = copy at_risk
+  for at in try @would_take(caption, span) {
+    if @owner(at) > caption { risks.push_unique(at) } else if at_risk.has(at) { return none }
+  }
+
+  for at in @utterances_of[caption] {
+    if @is_firm[at] { continue }
+    if @overlaps_firmly(at, span) {
+      risks.retain(other => other != at)
+    } else if at_risk.has(at) {
+      return none
+    } else {
+      risks.push(at)
     }
   }
 
-  is_changed
+  // Later captions have only the frames that follow this one, to reach speech or to take it.
+  rest = Span { start: span.end, end: Int.max_value() }
+  if risks.any(at => @owner(at) > caption and @overlap(at, rest) <= 0) { return none }
+  risks.retain(at => @owner(at) > caption or @is_mostly_covered(at, rest))
+  risks
 }
 
-// Tells whether step 3 would give a caption the speech that it has, or none if it has none. What an
-// earlier caption took in that step is gone by its turn.
-fn Matching.keeps_nearest(self, caption: Int, near: [Int], span: Span) -> Bool {
-  own = @utterances_of[caption]
-  left = near.filter(at => not @is_firm[at] and @captions_of[at].all(owner => owner >= caption))
-  nearest = left.min_by(at => -@overlap(at, span)) else return own.is_empty()
-  own == [nearest]
+// Returns the captions that `timing` leaves off their speech, and that have to be moved onto it
+// before this one can be shown for `span`.
+pub fn Matching.helpers(self, caption: Int, span: Span, timing: [Span]) -> List<Int> {
+  taken = @would_take(caption, span) else panic("the search allowed this span")
+  taken.filter(at => not @overlaps_firmly(at, timing[@owner(at)])).map(at => @owner(at))
 }
+
+// Marks as firm each match whose caption has been moved onto its speech, so that it stays there.
+pub fn Matching.make_firm(edit self, spans: [Span]) {
+  for at in 0..@is_firm.size {
+    if @captions_of[at].any(owner => @overlaps_firmly(at, spans[owner])) { @is_firm[at] = true }
+  }
+}
+
+// Returns the utterances that a caption at `span` would take from captions that have missed them,
+// unless those were moved onto them. It's none if even that wouldn't make the move a fair one.
+fn Matching.would_take(self, caption: Int, span: Span) -> List<Int>? {
+  if @takes_uncaptioned_time(@spans[caption], span) { return none }
+  if @is_sound[caption] { return [] }
+
+  near = @speech.near(span, @one_second)
+  taken = try match @main_utterance(near, span) {
+    some(main) => @covered_besides_own(caption, main, near, span)
+    none => @nearer_than_own(caption, near, span)
+  }
+
+  if taken.any(at => @captions_of[at].is_empty()) { none } else { taken }
+}
+
+// Returns what else step 2 would give a caption, or none if steps 1 and 2 wouldn't give it its own.
+fn Matching.covered_besides_own(
+  self,
+  caption: Int,
+  main: Int,
+  near: [Int],
+  span: Span,
+) -> List<Int>? {
+  own = @utterances_of[caption]
+  keeps_own = own.has(main)
+    and own.all(at => at == main or (@captions_of[at].size == 1 and @is_mostly_covered(at, span)))
+  if not keeps_own { return none }
+  near.filter(at => not own.has(at) and not @is_firm[at] and @is_mostly_covered(at, span))
+}
+
+// Returns what step 3 would give a caption sooner than its own speech, or none if it would never
+// give it that. What an earlier caption took in that step is gone by its turn.
+fn Matching.nearer_than_own(self, caption: Int, near: [Int], span: Span) -> List<Int>? {
+  var left = near.filter(at => not @is_firm[at] and @captions_of[at].all(owner => owner >= caption))
+  left.sort_by(at => -@overlap(at, span))
+  if @utterances_of[caption].first() is some(own) { left.truncate(try left.find(own)) }
+  left
+}
+
+// An utterance that was matched in step 3 has just one caption.
+fn Matching.owner(self, utterance: Int) -> Int { @captions_of[utterance][0] }
 
 // Only the frames that are gained are searched, since a caption may cover a great deal of speech.
 fn Matching.takes_uncaptioned_time(self, before: Span, after: Span) -> Bool {

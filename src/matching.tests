@@ -71,3 +71,19 @@ test "a caption that has sounds captions speech just if it also has words" (piec
   has_words = pieces.any(piece => piece is :word | :number)
   expect Matching([caption], spoken([(0, 50)]), studio()).uncaptioned().is_empty() == has_words
 }
+
+test "a sign may come near speech only if the caption that missed it is then moved onto it" {
+  matching = matched([(25, 55), (91, 121)], [(85, 90)])
+  expect matching.risks_after(0, span(25, 59), []) == []
+  expect matching.risks_after(0, span(25, 68), []) == [0]
+  expect matching.risks_after(1, span(87, 121), [0]) == []
+  expect matching.risks_after(1, span(88, 121), [0]) is none
+}
+
+test "a caption may cover most of the speech before its own only if that has its caption on it" {
+  matching = matched([(70, 96), (140, 200)], [(100, 140), (140, 200)])
+  expect matching.risks_after(0, span(95, 111), []) == []
+  expect matching.risks_after(0, span(85, 109), []) == [0]
+  expect matching.risks_after(1, span(115, 200), []) == []
+  expect matching.risks_after(1, span(115, 200), [0]) is none
+}

@@ -127,17 +127,26 @@ fn Plan.trim(self, at: Int) -> Trim {
 fn Plan.trims_around(self, at: Int) -> List<Trim> {
   claim every trim in result { @is_just_enough(trim) }
 
-  var first = at, last = at
-  while @moves_with_previous(first) { first -= 1 }
-  while last + 1 < @suggested.size and @moves_with_previous(last + 1) { last += 1 }
-
   var trims = List<Trim>()
-  for member in first..=last {
+  for member in @moving_with(at) {
     trim = @trim(member)
     if trim.characters > excess(@episode, :rushed, @suggested[member]) { trims.push(trim) }
   }
 
   trims
+}
+
+// Returns, in order, a caption and all that have to take the timing for fewer words along with it.
+fn Plan.moving_with(self, at: Int) -> List<Int> {
+  var members = Set<Int>(), waiting: List<Int> = [at]
+  while waiting.pop() is some(member) {
+    if not members.add(member) { continue }
+    if @moves_with_previous(member) { waiting.push(member - 1) }
+    if member + 1 < @timing.size and @moves_with_previous(member + 1) { waiting.push(member + 1) }
+    waiting.append(@episode.matching.helpers(member, @with_fewer_words[member].span, @timing))
+  }
+
+  members.keys().sorted()
 }
 
 // Two captions are independent if their gap is sound whichever of the two timings each one takes.

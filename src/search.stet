@@ -1,5 +1,6 @@
 // Finds the best timing for a whole episode. A caption affects later ones only by when it leaves
-// the screen, so it's enough to go through them in order, keeping the best way to reach each end.
+// the screen, and by the speech that it leaves at risk of going to the wrong caption. So it's
+// enough to go through them in order, keeping the best ways to reach each end.
 
 import ./episode { Episode }
 import ./faults { Fault, Slot, excess }
@@ -29,7 +30,17 @@ fn Cost.plus(self, other: Cost) -> Cost {
 
 // A timing of the captions so far. `span` is the last one's, and `previous` is the position of the
 // route that it extends, among those for the caption before.
-data Route { span: Span, is_moved: Bool, latest_end: Int?, cost: Cost, previous: Int }
+data Route {
+  span: Span,
+  is_moved: Bool,
+  latest_end: Int?,
+  cost: Cost,
+  at_risk: List<Int>,
+  previous: Int,
+}
+
+// Of two routes that end alike, tells whether all that could follow the other could follow this.
+fn Route.is_as_free_as(self, other: Route) -> Bool { @at_risk.all(at => other.at_risk.has(at)) }
 
 // One caption as it stands, which is what each of its moves is judged against.
 type Mover {
@@ -41,20 +52,15 @@ type Mover {
 }
 
 // Returns the timing that leaves the least wrong, among those in which no fault gets worse.
-// Moving a caption onto speech that it had missed may free its neighbors, so it then looks again.
 pub fn best_timing(episode: Episode) -> List<Span> {
-  var matching = copy episode.matching, spans = episode.spans()
-  loop {
-    spans = improve(episode, matching, spans, may_shorten: false)
-    if not matching.make_firm(spans) { return spans }
-  }
+  improve(episode, episode.matching, episode.spans(), may_shorten: false)
 }
 
 // Goes on from `spans` to mend what other timing faults it can, by giving captions less time than
 // their words need. It costs as few more characters as possible.
 pub fn best_timing_with_fewer_words(episode: Episode, spans: [Span]) -> List<Span> {
   var matching = copy episode.matching
-  _ = matching.make_firm(spans)
+  matching.make_firm(spans)
   improve(episode, matching, spans, may_shorten: true)
 }
 
@@ -64,6 +70,7 @@ fn improve(episode: Episode, matching: Matching, present: [Span], may_shorten: B
     is_moved: false,
     latest_end: none,
     cost: Cost {},
+    at_risk: [],
     previous: 0,
   }
 
@@ -105,60 +112,72 @@ fn Mover.new(episode: Episode, matching: Matching, slot: Slot, may_shorten: Bool
 fn Mover.routes_if_kept(self, before: [Route]) -> List<Route> {
   span = @slot.span
   own_cost = @own_cost(span) else panic("a caption that stays gets no worse")
-  var best = Map<Int, Route>()
+  var best = Map<Int, List<Route>>()
   for previous, route in before {
     gap_cost = @gap_cost(route.latest_end, span.start, route.is_moved) else continue
-    keep_cheaper(edit best, Route {
+    latest_end = max(route.latest_end else span.end, span.end)
+    at_risk = @matching.risks_after(@slot.at, span, route.at_risk) else continue
+    keep_if_useful(edit best.get_or_insert(latest_end, []), Route {
       span,
       is_moved: false,
-      latest_end: max(route.latest_end else span.end, span.end),
+      latest_end,
       cost: route.cost.plus(gap_cost).plus(own_cost),
+      at_risk,
       previous,
     })
   }
 
-  best.values()
+  best.values().join([])
 }
 
 fn Mover.routes_if_moved(self, before: [Route]) -> List<Route> {
   ends = @ends()
-  var best = Map<Int, Route>()
+  var best = Map<Int, List<Route>>()
   for start in @starts() {
-    (cost_so_far, previous) = @best_arrival(before, start) else continue
-    for end in ends {
-      span = Span { start, end }
-      if end <= start or span == @slot.span { continue }
+    for arrival in @best_arrivals(before, start) {
+      for end in ends {
+        span = Span { start, end }
+        if end <= start or span == @slot.span { continue }
 
-      // Measuring the faults is most of the work, and the move alone often costs too much.
-      least = cost_so_far.plus(Cost { frames_moved: @frames_moved(span) })
-      if best.get(end) is some(rival) and rival.cost <= least { continue }
-      cost = cost_so_far.plus(@own_cost(span) else continue)
-      if best.get(end) is some(rival) and rival.cost <= cost { continue }
-      if @matching.survives_move(@slot.at, span) {
-        best[end] = Route { span, is_moved: true, latest_end: end, cost, previous }
+        // Measuring the faults is most of the work, and the move alone often costs too much.
+        to_beat = best.get(end)?.first_where(rival => rival.at_risk.is_empty())?.cost
+        least = arrival.cost.plus(Cost { frames_moved: @frames_moved(span) })
+        if to_beat is some(bar) and bar <= least { continue }
+        cost = arrival.cost.plus(@own_cost(span) else continue)
+        if to_beat is some(bar) and bar <= cost { continue }
+        at_risk = @matching.risks_after(@slot.at, span, arrival.at_risk) else continue
+        keep_if_useful(edit best.get_or_insert(end, []), Route {
+          span,
+          is_moved: true,
+          latest_end: end,
+          cost,
+          at_risk,
+          previous: arrival.previous,
+        })
       }
     }
   }
 
-  best.values()
+  best.values().join([])
 }
 
-fn keep_cheaper(edit best: Map<Int, Route>, route: Route) {
-  end = route.latest_end else panic("the route has a caption")
-  if best.get(end) is some(rival) and rival.cost <= route.cost { return }
-  best[end] = route
+// Keeps only the routes that are cheaper than any that's as free. The first wins a tie.
+fn keep_if_useful(edit rivals: List<Route>, take route: Route) {
+  if rivals.any(rival => rival.cost <= route.cost and rival.is_as_free_as(route)) { return }
+  rivals.retain(rival => rival.cost <= route.cost or not route.is_as_free_as(rival))
+  rivals.push(route)
 }
 
-// Returns the cheapest of the routes after which the caption could be moved to start there.
-fn Mover.best_arrival(self, before: [Route], start: Int) -> (Cost, Int)? {
-  var best: (Cost, Int)? = none
+// Returns the best of the routes after which the caption could be moved to start there, cheapest
+// first. Each has the cost of that gap added, and its own position as `previous`.
+fn Mover.best_arrivals(self, before: [Route], start: Int) -> List<Route> {
+  var best = List<Route>()
   for previous, route in before {
     cost = route.cost.plus(@gap_cost(route.latest_end, start, true) else continue)
-    if best is some((rival, _)) and rival <= cost { continue }
-    best = (cost, previous)
+    keep_if_useful(edit best, Route { ..route, cost, previous })
   }
 
-  best
+  best.sorted_by(route => route.cost)
 }
 
 // An edge stays where it is, or goes to a frame that's clear of the cuts and no further outside its
