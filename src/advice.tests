@@ -8,7 +8,7 @@ import ./limits { Layout }
 import ./model { Model }
 import ./plan { Plan }
 import ./report
-import ./samples { Inputs, any_inputs, astray_inputs, span, spoken, studio }
+import ./samples { Inputs, any_inputs, plain_or_astray, span, spoken, studio }
 import ./srt { Caption }
 
 // What the report says about one caption.
@@ -156,7 +156,7 @@ test "cutting the largest number from each caption's text is enough, whatever ne
   set_time_limit(120s)
 
   // In the last three, checking again mends a fault that was left for an editor.
-  inputs = any_inputs(each(each(0..3000), 4265, 4965, 7587), 4)
+  inputs = plain_or_astray(each(each(0..3000), 4265, 4965, 7587), 4)
   advice = read_advice(inputs)
   shortened = edited(inputs, advice) else return
   expect fits(shortened)
@@ -185,7 +185,9 @@ fn severity(left: [(Int, Fault)]) -> (Int, Int, Int) {
 
 test "where one caption has to lose characters, one fewer isn't enough" {
   set_time_limit(120s)
-  inputs = any_inputs(each(0..4000), 3)
+
+  // In the last four, a caption that's moved onto its speech leaves it again once words are cut.
+  inputs = plain_or_astray(each(each(0..4000), 44_405, 47_256, 61_844, 71_325), 3)
   var advice = read_advice(inputs)
   if advice.count(said => said.characters > 0) != 1 { return }
   for edit said in advice { said.characters = max(said.characters - 1, 0) }
@@ -248,8 +250,7 @@ test "no rushed caption is asked for characters that a longer stay would save" {
   set_time_limit(120s)
 
   // In the last, a longer stay would take a caption off its speech.
-  seed = each(each(0..4000), 211_048)
-  inputs = if each(false, true) { astray_inputs(seed, 4) } else { any_inputs(seed, 4) }
+  inputs = plain_or_astray(each(each(0..4000), 211_048), 4)
   (model, advice, timing) = (Model(inputs), read_advice(inputs), retimed(inputs).spans())
   asked = faults_told(advice, "Needs fewer words")
   if asked.any(((_, fault)) => fault is not :rushed) { return }

@@ -1,5 +1,5 @@
 import ./model { Model }
-import ./samples { Inputs, any_inputs, astray_inputs, scene, span }
+import ./samples { Inputs, any_inputs, astray_inputs, plain_or_astray, scene, span }
 
 test "the check accepts a fair timing, and refuses each kind of wrong one" {
   episode = scene([(100, 140, 23), (150, 190, 20)], [(100, 140), (150, 190)])
@@ -40,7 +40,7 @@ test "the timing for fewer words leaves a caption time for at least one characte
 
 test "checked afresh, a retimed episode has the same speech and no fault that's new or worse" {
   set_time_limit(120s)
-  inputs = any_inputs(each(0..3000), 8)
+  inputs = plain_or_astray(each(0..3000), 8)
   (now, spans) = (inputs.spans(), suggest(inputs.episode()))
   (before, after) = (Model(inputs), Model(inputs.with_spans(spans)))
   expect after.speech_of == before.speech_of

@@ -232,3 +232,8 @@ pub fn any_inputs(seed: Int, caption_count: Int) -> Inputs {
     unruly_inputs(seed / 2, caption_count)
   }
 }
+
+// Has the test try both kinds of episode.
+pub fn plain_or_astray(seed: Int, caption_count: Int) -> Inputs {
+  if each(false, true) { astray_inputs(seed, caption_count) } else { any_inputs(seed, caption_count) }
+}
