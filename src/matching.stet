@@ -86,18 +86,21 @@ pub fn Matching.risks_after(self, caption: Int, span: Span, at_risk: [Int]) -> L
   risks
 }
 
-// Returns the captions that `timing` leaves off their speech, and that have to be moved onto it
-// before this one can be shown for `span`.
-pub fn Matching.helpers(self, caption: Int, span: Span, timing: [Span]) -> List<Int> {
+// Returns the other captions that couldn't stay as `timing` has them if this one were shown for
+// `span`, since one of the two would take the other's speech. Both have to come from the search.
+pub fn Matching.clashes(self, caption: Int, span: Span, timing: [Span]) -> List<Int> {
   taken = @would_take(caption, span) else panic("the search allowed this span")
-  taken.filter(at => not @overlaps_firmly(at, timing[@owner(at)])).map(at => @owner(at))
-}
-
-// Marks as firm each match whose caption has been moved onto its speech, so that it stays there.
-pub fn Matching.make_firm(edit self, spans: [Span]) {
-  for at in 0..@is_firm.size {
-    if @captions_of[at].any(owner => @overlaps_firmly(at, spans[owner])) { @is_firm[at] = true }
+  var found = taken.filter(at => not @overlaps_firmly(at, timing[@owner(at)])).map(at => @owner(at))
+  for at in @utterances_of[caption] {
+    is_left =
+      not @is_firm[at] and @overlaps_firmly(at, timing[caption]) and not @overlaps_firmly(at, span)
+    if not is_left { continue }
+    for other, shown in timing {
+      if @would_take(other, shown) is some(others) and others.has(at) { found.push(other) }
+    }
   }
+
+  found
 }
 
 // Returns the utterances that a caption at `span` would take from captions that have missed them,

@@ -143,7 +143,7 @@ fn Plan.moving_with(self, at: Int) -> List<Int> {
     if not members.add(member) { continue }
     if @moves_with_previous(member) { waiting.push(member - 1) }
     if member + 1 < @timing.size and @moves_with_previous(member + 1) { waiting.push(member + 1) }
-    waiting.append(@episode.matching.helpers(member, @with_fewer_words[member].span, @timing))
+    waiting.append(@episode.matching.clashes(member, @with_fewer_words[member].span, @timing))
   }
 
   members.keys().sorted()

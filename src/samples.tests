@@ -235,5 +235,9 @@ pub fn any_inputs(seed: Int, caption_count: Int) -> Inputs {
 
 // Has the test try both kinds of episode.
 pub fn plain_or_astray(seed: Int, caption_count: Int) -> Inputs {
-  if each(false, true) { astray_inputs(seed, caption_count) } else { any_inputs(seed, caption_count) }
+  if each(false, true) {
+    astray_inputs(seed, caption_count)
+  } else {
+    any_inputs(seed, caption_count)
+  }
 }

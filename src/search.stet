@@ -5,7 +5,6 @@
 import ./episode { Episode }
 import ./faults { Fault, Slot, excess }
 import ./frames { Span }
-import ./matching { Matching }
 
 // What's left wrong with a timing. A field counts only if those above it are equal.
 data Cost {
@@ -43,28 +42,20 @@ data Route {
 fn Route.is_as_free_as(self, other: Route) -> Bool { @at_risk.all(at => other.at_risk.has(at)) }
 
 // One caption as it stands, which is what each of its moves is judged against.
-type Mover {
-  episode: read Episode,
-  matching: read Matching,
-  slot: Slot,
-  excess_now: List<Int>,
-  may_shorten: Bool,
-}
+type Mover { episode: read Episode, slot: Slot, excess_now: List<Int>, may_shorten: Bool }
 
 // Returns the timing that leaves the least wrong, among those in which no fault gets worse.
 pub fn best_timing(episode: Episode) -> List<Span> {
-  improve(episode, episode.matching, episode.spans(), may_shorten: false)
+  improve(episode, episode.spans(), may_shorten: false)
 }
 
 // Goes on from `spans` to mend what other timing faults it can, by giving captions less time than
 // their words need. It costs as few more characters as possible.
 pub fn best_timing_with_fewer_words(episode: Episode, spans: [Span]) -> List<Span> {
-  var matching = copy episode.matching
-  matching.make_firm(spans)
-  improve(episode, matching, spans, may_shorten: true)
+  improve(episode, spans, may_shorten: true)
 }
 
-fn improve(episode: Episode, matching: Matching, present: [Span], may_shorten: Bool) -> List<Span> {
+fn improve(episode: Episode, present: [Span], may_shorten: Bool) -> List<Span> {
   nothing_yet = Route {
     span: Span { start: 0, end: 0 },
     is_moved: false,
@@ -76,7 +67,7 @@ fn improve(episode: Episode, matching: Matching, present: [Span], may_shorten: B
 
   var layers: List<List<Route>> = [[nothing_yet]]
   for slot in faults.slots(present) {
-    mover = Mover(episode, matching, slot, may_shorten)
+    mover = Mover(episode, slot, may_shorten)
     routes = mover.routes_if_kept(layers[slot.at]) + mover.routes_if_moved(layers[slot.at])
     layers.push(routes)
   }
@@ -95,7 +86,7 @@ fn improve(episode: Episode, matching: Matching, present: [Span], may_shorten: B
 // Returns each span that a caption could move to with none of its own faults getting worse,
 // whatever its neighbors do.
 pub fn moves(episode: Episode, slot: Slot) -> List<Span> {
-  mover = Mover(episode, episode.matching, slot, may_shorten: false)
+  mover = Mover(episode, slot, may_shorten: false)
   ends = mover.ends()
   mover.starts().flat_map(start => ends.map(end => Span { start, end }).filter(span => {
     span.length() > 0
@@ -104,9 +95,9 @@ pub fn moves(episode: Episode, slot: Slot) -> List<Span> {
   }))
 }
 
-fn Mover.new(episode: Episode, matching: Matching, slot: Slot, may_shorten: Bool) -> Mover {
+fn Mover.new(episode: Episode, slot: Slot, may_shorten: Bool) -> Mover {
   excess_now = Fault.all.map(fault => excess(episode, fault, slot))
-  Mover { episode, matching, slot, excess_now, may_shorten }
+  Mover { episode, slot, excess_now, may_shorten }
 }
 
 fn Mover.routes_if_kept(self, before: [Route]) -> List<Route> {
@@ -116,7 +107,7 @@ fn Mover.routes_if_kept(self, before: [Route]) -> List<Route> {
   for previous, route in before {
     gap_cost = @gap_cost(route.latest_end, span.start, route.is_moved) else continue
     latest_end = max(route.latest_end else span.end, span.end)
-    at_risk = @matching.risks_after(@slot.at, span, route.at_risk) else continue
+    at_risk = @episode.matching.risks_after(@slot.at, span, route.at_risk) else continue
     keep_if_useful(edit best.get_or_insert(latest_end, []), Route {
       span,
       is_moved: false,
@@ -145,7 +136,7 @@ fn Mover.routes_if_moved(self, before: [Route]) -> List<Route> {
         if to_beat is some(bar) and bar <= least { continue }
         cost = arrival.cost.plus(@own_cost(span) else continue)
         if to_beat is some(bar) and bar <= cost { continue }
-        at_risk = @matching.risks_after(@slot.at, span, arrival.at_risk) else continue
+        at_risk = @episode.matching.risks_after(@slot.at, span, arrival.at_risk) else continue
         keep_if_useful(edit best.get_or_insert(end, []), Route {
           span,
           is_moved: true,
