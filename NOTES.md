@@ -6,7 +6,8 @@ None.
 ## Rules that must always hold
 1. A letter with its tone marks counts as one character, however it was typed.
 2. Suggested timings are whole frames, and a retimed caption never overlaps another.
-3. If I take all the suggested timings, no fault appears and none gets worse.
+3. If I take all the suggested timings, no fault appears, none gets worse, and every caption still
+   has the same speech.
 4. No caption is proposed to appear before the allowed lead on its speech.
 5. When I'm told that retiming suffices, the suggested timings do mend that fault.
 6. When I'm told how many characters must go, cutting that many is enough, and nobody is asked to cut

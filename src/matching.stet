@@ -25,21 +25,31 @@ pub type Matching {
 }
 
 pub fn Matching.new(captions: [Caption], speech: Speech, limits: Limits) -> Matching {
+  is_sound = captions.map(caption => describes_sound(caption))
+  match_spans(captions.map(caption => caption.span), is_sound, speech, limits)
+}
+
+// Tells whether each caption would have the same speech if they were matched afresh at these times.
+pub fn Matching.is_same_at(self, spans: [Span], limits: Limits) -> Bool {
+  match_spans(spans, @is_sound, @speech, limits).utterances_of == @utterances_of
+}
+
+fn match_spans(spans: [Span], is_sound: [Bool], speech: Speech, limits: Limits) -> Matching {
   var matching = Matching {
     speech,
     captions_of: List.filled(speech.utterances.size, List<Int>()),
-    utterances_of: List.filled(captions.size, List<Int>()),
+    utterances_of: List.filled(spans.size, List<Int>()),
     is_firm: [],
-    is_sound: captions.map(caption => describes_sound(caption)),
-    spans: captions.map(caption => caption.span),
+    is_sound,
+    spans,
     brief_overlap: limits.max_uncaptioned,
     one_second: limits.rate.nominal,
   }
 
-  for at in 0..captions.size { matching.take_main_utterance(at) }
-  for at in 0..captions.size { matching.take_covered_utterances(at) }
+  for at in 0..spans.size { matching.take_main_utterance(at) }
+  for at in 0..spans.size { matching.take_covered_utterances(at) }
   matching.is_firm = matching.captions_of.map(owners => not owners.is_empty())
-  for at in 0..captions.size { matching.take_nearest_utterance(at) }
+  for at in 0..spans.size { matching.take_nearest_utterance(at) }
   matching
 }
 

@@ -21,6 +21,7 @@ pub type Plan {
   claim every at, slot in @with_fewer_words { slot.at == at }
   claim retime.moves_overlap_nothing(@episode.cues, @timing)
   claim retime.moves_keep_the_lead(@episode.cues, @timing, @episode.limits)
+  claim @episode.matching.is_same_at(@timing, @episode.limits)
   claim retime.makes_nothing_worse(@episode, @timing)
   claim retime.costs_only_words(@episode, @suggested, @with_fewer_words)
 

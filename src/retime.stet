@@ -11,6 +11,7 @@ pub fn suggest(episode: Episode) -> List<Span> {
   claim result.size == episode.cues.size
   claim moves_overlap_nothing(episode.cues, result)
   claim moves_keep_the_lead(episode.cues, result, episode.limits)
+  claim episode.matching.is_same_at(result, episode.limits)
   claim makes_nothing_worse(episode, result)
 
   spans = search.best_timing(episode)
@@ -24,6 +25,7 @@ pub fn suggest_with_fewer_words(episode: Episode, suggested: [Span]) -> List<Spa
   claim result.size == episode.cues.size
   claim moves_overlap_nothing(episode.cues, result)
   claim moves_keep_the_lead(episode.cues, result, episode.limits)
+  claim episode.matching.is_same_at(result, episode.limits)
   claim costs_only_words(episode, faults.slots(suggested), faults.slots(result))
 
   spans = search.best_timing_with_fewer_words(episode, suggested)
@@ -68,6 +70,7 @@ fn are_moves_allowed(episode: Episode, spans: [Span]) -> Bool {
   spans.size == episode.cues.size
     and are_moves_apart(episode.cues, spans)
     and are_moves_within_lead(episode.cues, spans, episode.limits)
+    and episode.matching.is_same_at(spans, episode.limits)
 }
 
 fn are_moves_apart(cues: [Cue], spans: [Span]) -> Bool {

@@ -20,6 +20,13 @@ test "a caption that moves has to be rid of an overlap or an early start that it
   expect not is_safe(scene([(80, 150, 9)], [(100, 150)]), [span(90, 150)])
 }
 
+test "the check refuses a timing in which a sign takes the speech of the caption after it" {
+  episode = scene([(25, 55, 22), (91, 111, 3)], [(85, 90)])
+  expect is_safe(episode, [span(25, 69), span(87, 111)])
+  expect not is_safe(episode, [span(25, 69), span(91, 111)])
+  expect not is_safe_with_fewer_words(episode, episode.spans(), [span(25, 69), span(91, 111)])
+}
+
 test "the timing for fewer words may rush a caption, and break no other rule" {
   episode = scene([(80, 175, 47), (180, 220, 9)], [(100, 150), (180, 220)])
   now = episode.spans()
