@@ -416,3 +416,28 @@ test "a caption is moved onto its speech so that a sign before it can stay" with
     expect check("two.srt") == CommandResult { stdout: "No findings in 2 captions.\n" }
   })
 }
+
+fn warning(count: Int) -> Text {
+  "subcheck: findings that retiming leaves: {count}. Run without --retimed to see them.\n"
+}
+
+test "--retimed warns of an overlap that it leaves" with scenarios {
+  captions = "1\n00:00:01,000 --> 00:00:05,000\nHello there!\n\n2\n00:00:01,000 --> 00:00:05,000\nGood morning!\n\n"
+  with_example(() => {
+    write_file("two.srt", captions)
+    write_file("speech.csv", "start,end\n1.0,5.0\n")
+    write_file("cuts.txt", "")
+    expect check("two.srt --retimed") == CommandResult { stdout: captions, stderr: warning(1) }
+  })
+}
+
+test "the warning's number has no commas" with scenarios {
+  rows = List.filled_by(1000, second => "{second},{second}.5\n")
+  with_example(() => {
+    write_file("none.srt", "")
+    write_file("speech.csv", "start,end\n{rows.join("")}")
+    expect check("none.srt --retimed") == CommandResult {
+      stderr: "subcheck: findings that retiming leaves: 1000. Run without --retimed to see them.\n",
+    }
+  })
+}
