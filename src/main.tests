@@ -441,3 +441,37 @@ test "the warning's number has no commas" with scenarios {
     }
   })
 }
+
+test "--retimed warns of just the findings that the report doesn't leave to retiming"
+    with scenarios {
+  var rng = random.new(u64(each(0..200)))
+  texts = [
+    "Hi!",
+    "Hi!",
+    "Good morning, Tola!",
+    "Where is the\nball?",
+    "[door slams]",
+    "I think it must have rolled away",
+  ]
+  var captions = "", rows = "start,end\n", start = 1000
+  for number in 1..=rng.below(4) {
+    end = start + 600 + rng.below(2000)
+    text = texts[rng.below(texts.size)]
+    captions.add("{number}\n{frames.clock(start)} --> {frames.clock(end)}\n{text}\n\n")
+    rows.add("\"{frames.clock(start + rng.below(500))}\",\"{frames.clock(end)}\"\n")
+    start = end - 500 + rng.below(3000)
+  }
+
+  with_example(() => {
+    write_file("some.srt", captions)
+    write_file("speech.csv", rows)
+    write_file("cuts.txt", "3\n")
+    report = check("some.srt")
+    verdicts =
+      report.stdout.lines().filter(line => line.starts_with("    ") and line.contains(": "))
+    left = verdicts.count(line => not line.starts_with("    Retiming suffices"))
+    retimed = check("some.srt --retimed")
+    expect retimed.exit_code == 0 and report.stderr == ""
+    expect retimed.stderr == if left == 0 { "" } else { warning(left) }
+  })
+}

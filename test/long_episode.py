@@ -121,15 +121,16 @@ class Episode:
             capture_output=True, encoding="utf-8")
         assert done.returncode == (0 if options else 1), done.stderr
         print(f"{len(captions)} captions at {self.fps} took {time.time() - began:.1f} s")
-        return done.stdout
+        return done
 
+    # Returns the retimed captions, and what was written on standard error.
     def retimed(self, captions):
-        found = []
-        for number, block in enumerate(self.run(captions, "--retimed").strip().split("\n\n"), 1):
+        found, done = [], self.run(captions, "--retimed")
+        for number, block in enumerate(done.stdout.strip().split("\n\n"), 1):
             label, times, text = block.split("\n")
             found.append(Caption(*(self.frame(milliseconds(t)) for t in times.split(" --> ")), text))
             assert (label, times) == (str(number), self.times(found[-1])), "not on whole frames"
-        return found
+        return found, done.stderr
 
     # Returns the positions of each caption's utterances. The speech here never overlaps itself.
     def match(self, captions):
@@ -232,7 +233,7 @@ def read_report(report):
 
 # Returns the retimed captions, and the faults that they had and have.
 def check(episode, captions):
-    retimed = episode.retimed(captions)
+    retimed, warning = episode.retimed(captions)
     own = episode.match(captions)
     before, after = episode.faults(captions, captions), episode.faults(captions, retimed)
     assert [caption.text for caption in retimed] == [caption.text for caption in captions]
@@ -251,13 +252,17 @@ def check(episode, captions):
             assert first_word_ms - episode.written(retimed[at].start) <= LEAD_MS, at
 
     # The report has just the faults that are found here, and says rightly which retiming mends.
-    findings, missed, suggested = read_report(episode.run(captions))
+    report = episode.run(captions).stdout
+    findings, missed, suggested = read_report(report)
     assert findings.keys() == before.keys(), findings.keys() ^ before.keys()
     for (at, name), (size, verdict) in findings.items():
         assert size in (None, before[at, name]), (at, name)
         assert verdict.startswith("Retiming suffices") == ((at, name) not in after), (at, name)
         if name == "rushed" and (cut := re.match(r"Needs fewer words: cut (\d+)", verdict)):
             assert int(cut[1]) >= after[at, name], at
+
+    left = len(after) + len(missed) + len(re.findall(r"^  (Long line|Too many lines|Awkward break):", report, re.M))
+    assert warning == f"subcheck: findings that retiming leaves: {left}. Run without --retimed to see them.\n"
 
     taken = {said for mine in own for said in mine}
     assert missed == [episode.times(said) for at, said in enumerate(episode.speech) if at not in taken]
@@ -278,7 +283,7 @@ for fps in ("25", "23.976"):
     episode = Episode(fps, RATES[fps], is_mixed=False)
     retimed, before, after = check(episode, episode.captions)
     assert len(after) < len(before) / 2
-    assert episode.retimed(retimed) == retimed, "a second round moved something"
+    assert episode.retimed(retimed)[0] == retimed, "a second round moved something"
 
     # A mistyped hour makes one caption cover all the rest.
     check(episode, [Caption(episode.captions[0].start, episode.frame(10 * 3600000), "Oops")]
