@@ -15,6 +15,7 @@ None.
    within the limits on a move that README.md and the rules below give.
 7. Where each caption has speech of its own, retiming the retimed subtitles changes nothing.
 8. No suggested line break would itself be reported as awkward.
+9. `--retimed` warns exactly when the report has a finding that retiming doesn't mend.
 
 ## Other rules
 - Captions and speech are matched by time alone. A caption that sits on somebody else's line is taken

@@ -29,6 +29,11 @@ pub fn of(plan: Plan) -> List<Subject> {
   (faulty + missing_captions(plan)).sorted_by(subject => subject.start)
 }
 
+// Counts the findings whose verdict isn't that retiming suffices.
+pub fn left_by_retiming(subjects: [Subject]) -> Int {
+  subjects.sum(subject => subject.findings.count(finding => finding.need is not :retiming))
+}
+
 // Each caption that has a timing fault is there, and nothing else is told that retiming suffices.
 pub spec fn are_true_to(plan: Plan, subjects: [Subject]) -> Bool {
   (every slot in plan.present {

@@ -44,9 +44,23 @@ claim before io.write_stdout(output) {
   }
 }
 
+// Only --retimed warns, and only of the findings that retiming leaves, if there are any.
+claim before warn_of_findings(count) {
+  any read_episode(options, _) returned episode {
+    options.retimed and count > 0 and count == findings.left_by_retiming(findings.of(Plan(episode)))
+  }
+}
+
 claim never uses Stdout except [io.write_stdout, cli.read, cli.report]
 
 fn main() -> u8 {
+  // It doesn't exit with 0 in silence while such a finding is left.
+  claim if result == 0 {
+    after read_episode(_, _) returned episode {
+      findings.left_by_retiming(findings.of(Plan(episode))) == 0 or warn_of_findings called
+    }
+  }
+
   options = cli.read<Options>("subcheck") catch e { return cli.report(e) }
   rate = Rate.read(options.fps) else return cli.report(
     cli.invalid("subcheck", "--fps must be 23.976, 29.97, 59.94, or a whole number from 1 to 120")
@@ -56,11 +70,14 @@ fn main() -> u8 {
   }
 
   plan = Plan(episode)
+  subjects = findings.of(plan)
   if options.retimed {
-    return print_and_exit(srt.write(plan.retimed_captions(), episode.limits.rate), 0)
+    exit_code = print_and_exit(srt.write(plan.retimed_captions(), episode.limits.rate), 0)
+    left = findings.left_by_retiming(subjects)
+    if exit_code == 0 and left > 0 { warn_of_findings(left) }
+    return exit_code
   }
 
-  subjects = findings.of(plan)
   print_and_exit(report.write(plan, subjects), if subjects.is_empty() { 0 } else { 1 })
 }
 
@@ -70,6 +87,10 @@ fn print_and_exit(output: Str, exit_code: u8) -> u8 {
   }
 
   exit_code
+}
+
+fn warn_of_findings(count: Int) {
+  Log.line("subcheck: findings that retiming leaves: {count}. Run without --retimed to see them.")
 }
 
 fn read_episode(options: Options, rate: Rate) -> Episode {
