@@ -1,7 +1,9 @@
 # Notes
 
 ## Open questions
-None.
+- **May the timing for fewer words give back part of a gain?** It makes no timing fault worse than the
+  suggested timings leave it. So where those only lessen a fault that still needs an editor, a neighbor
+  can be asked for more characters than a fresh run would need. Its number is still enough.
 
 ## Rules that must always hold
 1. A letter with its tone marks counts as one character, however it was typed.
