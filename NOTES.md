@@ -1,9 +1,7 @@
 # Notes
 
 ## Open questions
-- **May the timing for fewer words give back part of a gain?** It makes no timing fault worse than the
-  suggested timings leave it. So where those only lessen a fault that still needs an editor, a neighbor
-  can be asked for more characters than a fresh run would need. Its number is still enough.
+None.
 
 ## Rules that must always hold
 1. A letter with its tone marks counts as one character, however it was typed.
@@ -18,6 +16,13 @@
 7. Where each caption has speech of its own, retiming the retimed subtitles changes nothing.
 8. No suggested line break would itself be reported as awkward.
 9. `--retimed` warns exactly when the report has a finding that retiming doesn't mend.
+10. Syncing loses no caption, changes no caption's words, length or order, and makes no overlap or
+    tight gap, nor worsens one.
+11. Unless I give `--as-timed`, no advice or retiming comes from times that were found out of sync.
+12. Shifted captions are in sync when checked again, unless the 60 seconds held them back.
+
+With `--sync`, the rules for retiming (2 to 7) count from the shifted times. So a caption that's still
+early or in an overlap there gets its usual finding.
 
 ## Other rules
 - Captions and speech are matched by time alone. A caption that sits on somebody else's line is taken
@@ -50,6 +55,9 @@
   the time that was freed to a fault nearby that still needs an editor, if that leaves no more wrong.
 - No caption's number counts on another's cut, so that each can be made alone. Where one cut frees time
   for a neighbor, the neighbor is asked for more than it then has to lose.
+- The timing for fewer words makes no timing fault worse than the suggested timings leave it. So where
+  those only lessen a fault that still needs an editor, a neighbor can be asked for more characters than
+  a fresh run would need. Its number is still enough.
 - What a neighbor "could spare by itself" moves no third caption, so the plan may find more.
 - A dash that starts a line or follows a sentence is a new speaker. If the breaks have to move, each
   speaker gets a line.
@@ -66,3 +74,11 @@
 - Lines end in LF or CR LF. A file whose lines end in CR alone is bad input.
 - Captions may be in any order in their file. One with no text, with another's number, or that doesn't
   end after it starts, is bad input.
+- A sync goes by frames. Its 60 seconds are 60 times the rounded frame rate, so 1,800 frames at 29.97,
+  and its distances are to the frame that's nearest to a start of speech.
+- The waiver for an unshifted caption is measured as an early or late start is: the lead from the
+  speech's own time, and `max_uncaptioned_ms` in whole frames from its nearest frame.
+- Captions that are joined by a chain of overlaps share a shift. Those that only touch needn't.
+- The frames shifted in all are added up caption by caption. If syncs still tie, then working back from
+  the last stretch, each ends as early as it can, and then begins with the earliest caption that it can.
+- In the list of shifts, a count of frames has commas, as in a finding, and a caption's number has none.
