@@ -158,6 +158,6 @@ fn lead_on_talking_over(start: Int, own: [Int], speech: Speech, limits: Limits) 
   held_from
 }
 
-fn first_frame_in_lead(utterance: Utterance, limits: Limits) -> Int {
+pub fn first_frame_in_lead(utterance: Utterance, limits: Limits) -> Int {
   max(limits.rate.first_frame_from(utterance.start_ms - limits.max_lead_ms), 0)
 }

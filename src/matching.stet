@@ -17,8 +17,8 @@ pub type Matching {
   pub readonly speech: Speech,
   pub readonly captions_of: List<List<Int>>,    // for each utterance, in order
   pub readonly utterances_of: List<List<Int>>,  // for each caption, in order
+  pub readonly is_sound: List<Bool>,            // for each caption
   is_firm: List<Bool>,                          // for each utterance
-  is_sound: List<Bool>,                         // for each caption
   spans: List<Span>,                            // for each caption
   brief_overlap: Int,
   one_second: Int,
