@@ -80,5 +80,6 @@ early or in an overlap there gets its usual finding.
   speech's own time, and `max_uncaptioned_ms` in whole frames from its nearest frame.
 - Captions that are joined by a chain of overlaps share a shift. Those that only touch needn't.
 - The frames shifted in all are added up caption by caption. If syncs still tie, then working back from
-  the last stretch, each ends as early as it can, and then begins with the earliest caption that it can.
+  the last stretch, each ends on the earliest frame that it can, then ends with the earliest caption,
+  and then begins with the earliest.
 - In the list of shifts, a count of frames has commas, as in a finding, and a caption's number has none.
