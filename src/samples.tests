@@ -3,7 +3,7 @@
 import random
 import ./cuts { Cuts }
 import ./episode { Episode }
-import ./frames { Rate, Span }
+import ./frames { Nominal, Rate, Span }
 import ./limits { Layout, Limits, Speed }
 import ./speech { Speech, Utterance }
 import ./srt { Caption }
@@ -240,4 +240,46 @@ pub fn plain_or_astray(seed: Int, caption_count: Int) -> Inputs {
   } else {
     any_inputs(seed, caption_count)
   }
+}
+
+// Makes an episode whose captions were timed to another edit, with scenes added and cut, so that
+// they're up to about `reach` frames from their speech. Some overlap, touch or describe a sound.
+// It's near the first or the last time that a file can hold.
+pub fn recut_inputs(seed: Int, caption_count: Int, reach: Int) -> Inputs {
+  var rng = random.new(u64(seed))
+  nominals: List<Nominal> = [1, 2, 3, 4, 5, 8]
+  limits = Limits {
+    ..small_limits(edit rng),
+    rate: Rate { nominal: nominals[rng.below(6)], is_pulled_down: rng.below(4) == 0 },
+    max_uncaptioned: rng.below(3) / 2,
+  }
+
+  second = limits.rate.nominal
+  var shown = List<Span>(), heard = List<Span>(), now = rng.below(4), offset = 0
+  while shown.size < caption_count {
+    if shown.is_empty() or rng.below(10) == 0 { offset = rng.below(2 * reach + 3) - reach - 1 }
+    start = now + if rng.below(8) == 0 { rng.below(3) } else { 0 }
+    shown.push(span(start, start + 1 + rng.below(2 * second + 4)))
+    if now + offset >= 0 and rng.below(12) > 0 { heard.push(span(now + offset, now + offset + 2)) }
+    now += rng.below(4 * second + 8)
+  }
+
+  latest = (shown + heard).map(time => time.end).max() else 0
+  zero = if rng.below(4) == 0 { limits.rate.last_frame() - latest } else { 0 }
+  var made = List<Caption>(), said = List<Utterance>()
+  for time in shown.sorted_by(time => (time.start, time.end)) {
+    lines = lines_of(if rng.below(15) == 0 { "[x]" } else { "x" })
+    made.push(Caption {
+      number: made.size + 1,
+      span: span(zero + time.start, zero + time.end),
+      lines,
+    })
+  }
+
+  for time in heard {
+    start_ms = max(limits.rate.time_of(zero + time.start) + rng.below(101) - 50, 0)
+    said.push(Utterance { start_ms, span: span(zero + time.start, zero + time.end) })
+  }
+
+  Inputs { captions: made, speech: Speech(said).utterances, cut_frames: [], limits }
 }

@@ -17,7 +17,7 @@ pub fn Cost.plus(self, other: Cost) -> Cost {
 }
 
 // Returns how many frames a caption may be shifted by, either way.
-pub fn reach(rate: Rate) -> Int { 60 * rate.nominal }
+pub fn max_shift(rate: Rate) -> Int { 60 * rate.nominal }
 
 pub fn of_stretch(rate: Rate) -> Cost { Cost { frames: 5 * rate.nominal } }
 
@@ -25,8 +25,8 @@ pub fn of_no_room(captions: Int, rate: Rate) -> Cost {
   Cost { frames: captions * (rate.nominal + rate.nominal / 4), without_room: captions }
 }
 
-// Passes `add` every shift within reach, in order, with what it costs the caption at a position.
-pub fn each_shift(episode: Episode, at: Int, add: fn(Int, Cost)) {
+// Passes `add` every shift up to `reach`, in order, with what it costs the caption at a position.
+pub fn each_shift(episode: Episode, at: Int, reach: Int, add: fn(Int, Cost)) {
   rate = episode.limits.rate
   utterances = episode.matching.speech.utterances
   start = episode.cues[at].caption.span.start
@@ -34,8 +34,8 @@ pub fn each_shift(episode: Episode, at: Int, add: fn(Int, Cost)) {
   is_waived_in_place = is_sound or starts_with_any_speech(episode, start)
 
   // This is the first utterance that starts on or after the shifted start.
-  var next = utterances.partition_point(utterance => utterance.span.start < start - reach(rate))
-  for shift in -reach(rate)..=reach(rate) {
+  var next = utterances.partition_point(utterance => utterance.span.start < start - reach)
+  for shift in -reach..=reach {
     frame = start + shift
     while next < utterances.size and utterances[next].span.start < frame { next += 1 }
     var distance = rate.nominal

@@ -6,7 +6,7 @@ import ./srt { Caption }
 // Returns what each of these shifts costs the first caption, in frames.
 fn frames_at(episode: Episode, shifts: [Int]) -> List<Int> {
   var costs = Map<Int, Int>()
-  each_shift(episode, 0, (shift, cost) => costs.put(shift, cost.frames))
+  each_shift(episode, 0, 1500, (shift, cost) => costs.put(shift, cost.frames))
   shifts.map(shift => costs.get(shift) else panic("it's within reach"))
 }
 
@@ -39,6 +39,6 @@ test "a sound's caption costs only the eighth" {
 
 test "a second is the frame rate rounded, and its fractions round down" {
   rate = Rate { nominal: 30, is_pulled_down: true }
-  expect reach(rate) == 1800 and of_stretch(rate).frames == 150
+  expect max_shift(rate) == 1800 and of_stretch(rate).frames == 150
   expect of_no_room(2, rate) == Cost { frames: 74, without_room: 2 }
 }

@@ -5,7 +5,7 @@
 import ./episode { Episode }
 import ./frames { Span }
 import ./limits { Limits }
-import ./sync_costs { Cost, reach }
+import ./sync_costs { Cost }
 
 // Captions that are joined by overlaps, and so share a shift. `first` is a position.
 data Block { first: Int, count: Int, span: Span }
@@ -21,15 +21,17 @@ data Closed { cost: Cost, free_from: Int, last: Frozen<Stretch>? }
 
 type Search {
   limits: read Limits,
+  reach: Int,
   open: List<Open?>,     // for each shift within reach, in order
   closed: List<Closed>,  // each is free no sooner than the one before, and is cheaper
 }
 
-// Returns each caption's shift, or none if it has no room.
-pub fn cheapest(episode: Episode) -> List<Int?> {
-  var search = Search(episode.limits)
+// Returns each caption's shift, or none if it has no room. No shift is more than `reach` either
+// way.
+pub fn cheapest(episode: Episode, reach: Int) -> List<Int?> {
+  var search = Search(episode.limits, reach)
   for block in blocks(episode.spans()) {
-    search.place(block, costs_of_shifts(episode, block))
+    search.place(block, costs_of_shifts(episode, block, reach))
     search.close_after(block)
   }
 
@@ -57,12 +59,11 @@ fn blocks(spans: [Span]) -> List<Block> {
   found
 }
 
-fn costs_of_shifts(episode: Episode, block: Block) -> List<Cost> {
-  most = reach(episode.limits.rate)
-  var totals = List.filled(2 * most + 1, Cost {})
+fn costs_of_shifts(episode: Episode, block: Block, reach: Int) -> List<Cost> {
+  var totals = List.filled(2 * reach + 1, Cost {})
   for at in block.first..block.first + block.count {
-    sync_costs.each_shift(episode, at, (shift, cost) => {
-      totals[most + shift] = totals[most + shift].plus(cost)
+    sync_costs.each_shift(episode, at, reach, (shift, cost) => {
+      totals[reach + shift] = totals[reach + shift].plus(cost)
     })
   }
 
@@ -71,10 +72,10 @@ fn costs_of_shifts(episode: Episode, block: Block) -> List<Cost> {
 
 // An unshifted stretch is open from the start, for nothing. It needn't be free after captions that
 // have no room, since leaving those in place too would never cost more.
-fn Search.new(limits: Limits) -> Search {
-  var open = List<Open?>.filled(2 * reach(limits.rate) + 1, none)
-  open[reach(limits.rate)] = Open { cost: Cost {}, first: 0, previous: none }
-  Search { limits, open, closed: [Closed { cost: Cost {}, free_from: 0, last: none }] }
+fn Search.new(limits: Limits, reach: Int) -> Search {
+  var open = List<Open?>.filled(2 * reach + 1, none)
+  open[reach] = Open { cost: Cost {}, first: 0, previous: none }
+  Search { limits, reach, open, closed: [Closed { cost: Cost {}, free_from: 0, last: none }] }
 }
 
 // At each shift, the block carries on the open stretch, unless it's cheaper to start a new one.
@@ -83,7 +84,7 @@ fn Search.place(edit self, block: Block, costs: [Cost]) {
   last_frame = rate.last_frame()
   var free = 0  // how many of the closed syncs leave room at this shift
   for at, edit route in @open {
-    shift = at - reach(rate)
+    shift = at - @reach
     while free < @closed.size and @closed[free].free_from <= block.span.start + shift { free += 1 }
     if @closed.get(free - 1) is some(before) {
       cost = before.cost.plus(sync_costs.of_stretch(rate))
@@ -106,7 +107,7 @@ fn Search.close_after(edit self, block: Block) {
 
   var kept = List<Closed>(), next = 0
   for at, route in @open {
-    shift = at - reach(rate)
+    shift = at - @reach
     free_from = block.span.end + shift + @limits.min_gap
     while next < @closed.size and @closed[next].free_from <= free_from {
       if is_cheapest_yet(@closed[next].cost, kept) { kept.push(@closed[next]) }
@@ -121,7 +122,7 @@ fn Search.close_after(edit self, block: Block) {
   }
 
   // Of those that leave room for every later block at every shift, only the cheapest is of use.
-  roomy = kept.partition_point(route => route.free_from <= block.span.end - reach(rate))
+  roomy = kept.partition_point(route => route.free_from <= block.span.end - @reach)
   @closed = kept.split_off(max(roomy - 1, 0))
 }
 

@@ -1,4 +1,5 @@
 import ./samples { scene }
+import ./sync_model
 
 // These are uneven, so that a wrong shift lines few captions up with speech.
 const starts: List<Int> = [
@@ -7,9 +8,9 @@ const starts: List<Int> = [
 
 // Each caption and each line lasts for 50 frames.
 fn cheapest_for(shown: [Int], heard: [Int]) -> List<Int?> {
-  cheapest(
+  episode =
     scene(shown.map(start => (start, start + 50, 9)), heard.map(start => (start, start + 50)))
-  )
+  cheapest(episode, sync_costs.max_shift(episode.limits.rate))
 }
 
 fn later(frames: [Int], by: Int) -> List<Int> { frames.map(frame => frame + by) }
@@ -58,4 +59,22 @@ test "no caption is shifted to before zero" {
   heard = [0] + starts
   expect cheapest_for([40] + later(starts, 40), heard) == run(15, -40)
   expect cheapest_for([39] + later(starts, 40), heard) == run(15, -39)
+}
+
+test "the sync is the one that a plain model takes, ties and all" {
+  seed = each(0..600)
+  reach = 2 + seed % 6
+  inputs = samples.recut_inputs(seed, 28, reach)
+  expect cheapest(inputs.episode(), reach) == sync_model.cheapest(inputs, reach)
+}
+
+test "those episodes have syncs of every kind" {
+  syncs = List.filled_by(600, seed => {
+    reach = 2 + seed % 6
+    cheapest(samples.recut_inputs(seed, 28, reach).episode(), reach)
+  })
+
+  expect syncs.count(shifts => shifts.all(shift => shift == 0)) > 100
+  expect syncs.count(shifts => shifts.chunks_by(shift => shift).size > 1) > 100
+  expect syncs.count(shifts => shifts.has(none)) > 20
 }
