@@ -12,6 +12,8 @@ pub data Span { start: Int, end: Int }
 
 pub fn Span.length(self) -> Int { @end - @start }
 
+pub fn Span.shifted(self, by: Int) -> Span { Span { start: @start + by, end: @end + by } }
+
 // Returns how many frames the two have in common, or minus the distance between them.
 pub fn Span.overlap(self, other: Span) -> Int { min(@end, other.end) - max(@start, other.start) }
 

@@ -29,6 +29,8 @@ type Search {
 // Returns each caption's shift, or none if it has no room. No shift is more than `reach` either
 // way.
 pub fn cheapest(episode: Episode, reach: Int) -> List<Int?> {
+  claim result.size == episode.cues.size
+
   var search = Search(episode.limits, reach)
   for block in blocks(episode.spans()) {
     search.place(block, costs_of_shifts(episode, block, reach))
