@@ -252,5 +252,5 @@ fn cut_text(episode: Episode, frame: Int, near: Int?) -> Text {
   "{frame_count((frame - cut).abs())} {side} the cut at {episode.limits.rate.clock(cut)}"
 }
 
-fn frame_count(count: Int) -> Text { count.with_noun("frame", "frames") }
+pub fn frame_count(count: Int) -> Text { count.with_noun("frame", "frames") }
 fn character_count(count: Int) -> Text { count.with_noun("character", "characters") }

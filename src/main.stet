@@ -1,4 +1,5 @@
-// Exits with 1 if it reports any findings, 2 if it couldn't check, and otherwise 0.
+// Exits with 1 if it reports any findings or shifts, 2 if it couldn't check or retime, and
+// otherwise 0.
 
 import cli
 import io
@@ -13,6 +14,8 @@ import ./plan { Plan }
 import ./report
 import ./speech
 import ./srt
+import ./sync { Sync }
+import ./sync_report
 
 // Checks subtitles for reading speed, line breaks and timing, and says what would mend each fault.
 data Options {
@@ -24,6 +27,7 @@ data Options {
   age: Text,           // one of that language's age groups
   fps: Text,           // 23.976, 29.97, 59.94, or a whole number up to 120
   retimed: Bool,       // print the subtitles with the suggested timings, in place of the report
+  as_timed: Bool,      // keep the captions' times, even if they're out of sync with the speech
 }
 
 Options is cli.Cli { captions as "CAPTIONS", fps as "--fps RATE" }
@@ -69,6 +73,19 @@ fn main() -> u8 {
     return io.report(2, "subcheck: {system.unquoted_line(e.message)}")
   }
 
+  if options.as_timed { return judge(episode, options) }
+  found = Sync(episode)
+  if found.is_in_place() { return judge(episode, options) }
+
+  if options.retimed {
+    io.print_error(sync_report.refusal(found))
+    return 2
+  }
+
+  print_and_exit("{sync_report.refusal(found)}\n", 1)
+}
+
+fn judge(episode: Episode, options: Options) -> u8 {
   plan = Plan(episode)
   subjects = findings.of(plan)
   if options.retimed {

@@ -475,3 +475,114 @@ test "--retimed warns of just the findings that the report doesn't leave to reti
     expect retimed.stderr == if left == 0 { "" } else { warning(left) }
   })
 }
+
+// The ticket on syncing gives these times, in milliseconds. Its speech lasts for 1.8 seconds.
+const cue_times: List<Int> = [
+  4000, 8200, 14_800, 19_800, 27_600, 32_200, 41_200, 46_600, 53_600, 58_000,
+  66_200, 72_400, 77_200, 84_600, 90_400, 99_000, 104_200, 111_000, 120_400, 126_400,
+]
+
+const dialog: List<Text> = [
+  "Good morning!",
+  "Hello, my friend Tola!",
+  "Where is it?",
+  "Up in that tree.",
+  "Can you reach?",
+  "Not yet.",
+]
+
+fn later(times: [Int], ms: Int) -> List<Int> { times.map(time => time + ms) }
+fn lasting(ms: Int, starts: [Int]) -> List<(Int, Int)> { starts.map(start => (start, start + ms)) }
+
+// Captions past the last of the texts say hello.
+fn subtitles(times: [(Int, Int)], texts: [Text] = dialog) -> Text {
+  var file = ""
+  for at, (start, end) in times {
+    text = texts.get(at) else "Hello!"
+    file.add("{at + 1}\n{frames.clock(start)} --> {frames.clock(end)}\n{text}\n\n")
+  }
+
+  file
+}
+
+fn with_episode(captions: Str, speech_starts: [Int], scene: fn()) {
+  rows = lasting(1800, speech_starts)
+    .map(((start, end)) => "\"{frames.clock(start)}\",\"{frames.clock(end)}\"\n")
+  with_example(() => {
+    write_file("a.srt", captions)
+    write_file("speech.csv", "start,end\n{rows.join("")}")
+    write_file("cuts.txt", "")
+    scene()
+  })
+}
+
+fn with_late_captions(scene: fn()) {
+  with_episode(subtitles(lasting(2000, later(cue_times[..6], 2000))), cue_times[..6], scene)
+}
+
+const run_with_sync = "Run with --sync to move them, or with --as-timed to keep their times.\n"
+const look_for_a_cut = "Look for a cut scene near those with no room, or run with --as-timed.\n"
+
+fn sync_list(rows: [Str]) -> Text {
+  "Out of sync with the speech:\n{rows.map(row => "  {row}\n").join("")}\n"
+}
+
+test "captions that are out of sync get only a list, and aren't retimed" with scenarios {
+  report = sync_list(["Captions 1 to 6: 50 frames late"]) + run_with_sync
+  with_late_captions(() => {
+    expect check("a.srt") == CommandResult { exit_code: 1, stdout: report }
+    expect check("a.srt --retimed") == CommandResult { exit_code: 2, stderr: report }
+  })
+}
+
+test "--as-timed keeps the times of captions that are out of sync" with scenarios {
+  retimed = subtitles(lasting(2320, later(cue_times[..6], 480)))
+  with_late_captions(() => {
+    expect check("a.srt --as-timed --retimed") == CommandResult { stdout: retimed }
+    expect check("a.srt --as-timed").stdout.starts_with("Caption 1, 00:00:06,000 --> ")
+  })
+}
+
+fn with_a_cut_scene(scene: fn()) {
+  var shown = lasting(2000, cue_times)
+  for at in 4..7 { shown[at].1 = cue_times[at + 1] - 400 }
+  with_episode(subtitles(shown), cue_times[..5] + later(cue_times[7..], -14_400), scene)
+}
+
+test "the captions of a scene that was cut have no room" with scenarios {
+  rows = [
+    "Captions 1 to 5: in place",
+    "Captions 6 to 7: no room",
+    "Captions 8 to 20: 360 frames late",
+  ]
+  report = sync_list(rows) + look_for_a_cut
+  with_a_cut_scene(() => {
+    expect check("a.srt") == CommandResult { exit_code: 1, stdout: report }
+    expect check("a.srt --retimed") == CommandResult { exit_code: 2, stderr: report }
+  })
+}
+
+test "a row names its first and last caption on screen, whatever their numbers" with scenarios {
+  captions = subtitles(lasting(2000, later(cue_times, 50_000) + [1000]))
+  with_episode(captions.replace("\n20\n", "\n2000\n"), cue_times, () => {
+    expect check("a.srt").stdout
+      == sync_list(["Caption 21: in place", "Captions 1 to 2000: 1,250 frames late"])
+        + run_with_sync
+  })
+}
+
+test "many captions that are each a frame ahead of the lead are 1 frame early" with scenarios {
+  starts = List.filled_by(300, at => 4000 + 3000 * at)
+  with_episode(subtitles(lasting(2000, later(starts, -140))), starts, () => {
+    change_limits(`"max_lead_ms": 250`, `"max_lead_ms": 0`)
+    report = check("a.srt", "--language en --age 4-6 --fps 7")
+    expect report.stdout == sync_list(["Captions 1 to 300: 1 frame early"]) + run_with_sync
+  })
+}
+
+test "bad input is refused first, by the times as written" with scenarios {
+  with_late_captions(() => {
+    write_file("cuts.txt", "00:30:36.200\n00:30:36.201\n")
+    expect check(each("a.srt", "a.srt --retimed", "a.srt --as-timed")) == stray_cut(2)
+  })
+}
