@@ -27,8 +27,9 @@ data Options {
   age: Text,           // one of that language's age groups
   fps: Text,           // 23.976, 29.97, 59.94, or a whole number up to 120
   retimed: Bool,       // print the subtitles with the suggested timings, in place of the report
-  as_timed: Bool,      // keep the captions' times, even if they're out of sync with the speech
-}
+  sync: Bool,          // first shift any captions that are out of sync with the speech
+  as_timed: Bool,      // keep the captions' times, even if they're out of sync
+} where not (sync and as_timed), "give --sync or --as-timed, but not both"
 
 Options is cli.Cli { captions as "CAPTIONS", fps as "--fps RATE" }
 
@@ -76,6 +77,9 @@ fn main() -> u8 {
   if options.as_timed { return judge(episode, options) }
   found = Sync(episode)
   if found.is_in_place() { return judge(episode, options) }
+  if options.sync and found.has_room() {
+    return judge(found.shifted(), options, sync_report.list(found))
+  }
 
   if options.retimed {
     io.print_error(sync_report.refusal(found))
@@ -85,7 +89,8 @@ fn main() -> u8 {
   print_and_exit("{sync_report.refusal(found)}\n", 1)
 }
 
-fn judge(episode: Episode, options: Options) -> u8 {
+// `shifts` is the list that goes above the report, if the captions had to be shifted.
+fn judge(episode: Episode, options: Options, shifts: Str = "") -> u8 {
   plan = Plan(episode)
   subjects = findings.of(plan)
   if options.retimed {
@@ -95,7 +100,8 @@ fn judge(episode: Episode, options: Options) -> u8 {
     return exit_code
   }
 
-  print_and_exit(report.write(plan, subjects), if subjects.is_empty() { 0 } else { 1 })
+  is_clean = shifts.is_empty() and subjects.is_empty()
+  print_and_exit(shifts + report.write(plan, subjects), if is_clean { 0 } else { 1 })
 }
 
 fn print_and_exit(output: Str, exit_code: u8) -> u8 {

@@ -549,7 +549,8 @@ fn with_a_cut_scene(scene: fn()) {
   with_episode(subtitles(shown), cue_times[..5] + later(cue_times[7..], -14_400), scene)
 }
 
-test "the captions of a scene that was cut have no room" with scenarios {
+test "the captions of a scene that was cut have no room, and --sync changes nothing"
+    with scenarios {
   rows = [
     "Captions 1 to 5: in place",
     "Captions 6 to 7: no room",
@@ -557,8 +558,9 @@ test "the captions of a scene that was cut have no room" with scenarios {
   ]
   report = sync_list(rows) + look_for_a_cut
   with_a_cut_scene(() => {
-    expect check("a.srt") == CommandResult { exit_code: 1, stdout: report }
-    expect check("a.srt --retimed") == CommandResult { exit_code: 2, stderr: report }
+    option = each("", " --sync")
+    expect check("a.srt{option}") == CommandResult { exit_code: 1, stdout: report }
+    expect check("a.srt --retimed{option}") == CommandResult { exit_code: 2, stderr: report }
   })
 }
 
@@ -583,6 +585,96 @@ test "many captions that are each a frame ahead of the lead are 1 frame early" w
 test "bad input is refused first, by the times as written" with scenarios {
   with_late_captions(() => {
     write_file("cuts.txt", "00:30:36.200\n00:30:36.201\n")
-    expect check(each("a.srt", "a.srt --retimed", "a.srt --as-timed")) == stray_cut(2)
+    expect check(each("a.srt", "a.srt --retimed", "a.srt --as-timed", "a.srt --sync"))
+      == stray_cut(2)
+  })
+}
+
+test "--sync and --as-timed can't be given together" with scenarios {
+  with_late_captions(() => {
+    outcome = check("a.srt --sync --as-timed{each("", " --retimed")}")
+    expect outcome.exit_code == 2 and outcome.stdout == ""
+    expect outcome.stderr.contains("give --sync or --as-timed, but not both")
+  })
+}
+
+test "--sync --retimed retimes the shifted captions, and prints no list" with scenarios {
+  var retimed = lasting(2000, cue_times[..6])
+  retimed[1].1 = 10_400
+  with_late_captions(() => {
+    write_file("cuts.txt", "8.2\n")
+    expect check("a.srt --sync --retimed") == CommandResult { stdout: subtitles(retimed) }
+  })
+}
+
+test "--sync leaves captions whose shift would save too little" with scenarios {
+  var starts = later(cue_times[..6], 1200)
+  starts[3] = 21_280
+  retimed = subtitles(lasting(2320, later(cue_times[..6], 480)), [])
+  with_episode(subtitles(lasting(2000, starts), []), cue_times[..6], () => {
+    expect check("a.srt --sync --retimed") == CommandResult { stdout: retimed }
+  })
+}
+
+test "--sync prints the list, and then the report on the shifted captions" with scenarios {
+  var texts = List<Text>.filled(13, "Hello!")
+  (texts[5], texts[7]) = ("Not yet, it is too high.", "[stick cracks]")
+  captions = subtitles(lasting(2000, cue_times[..7] + [43_600] + cue_times[7..12]), texts)
+  with_episode(captions, cue_times[..4] + later(cue_times[4..12], 2400), () => {
+    write_file("cuts.txt", "34.6\n")
+    expect check("a.srt --sync") == CommandResult {
+      exit_code: 1,
+      stdout: """
+        Out of sync with the speech:
+          Captions 1 to 4: in place
+          Captions 5 to 13: 60 frames early
+
+        Caption 6, 00:00:34,600 --> 00:00:36,600: Not yet, it is too high.
+          Rushed: reading 24 characters at 10 a second takes 60 frames, and it has 50.
+            No neighbor is in its way.
+            Retiming suffices: see the suggested timings
+
+        Suggested timings, to be applied together:
+          Caption 6: 00:00:34,600 --> 00:00:37,000, frames 865 to 925 (end +10)
+
+        1 finding in 13 captions: 1 needs only retiming.
+
+        """,
+    }
+  })
+}
+
+test "--sync exits with 1 even if the shifted captions have no findings" with scenarios {
+  with_episode(subtitles(lasting(2000, later(cue_times, 2000)), []), cue_times, () => {
+    expect check("a.srt --sync") == CommandResult {
+      exit_code: 1,
+      stdout: sync_list(["Captions 1 to 20: 50 frames late"]) + "No findings in 20 captions.\n",
+    }
+  })
+}
+
+test "captions that all use their lead are in sync" with scenarios {
+  starts = (cue_times + later(cue_times, 130_000) + later(cue_times, 260_000))[..50]
+  with_episode(subtitles(lasting(2240, later(starts, -240)), []), starts, () => {
+    expect check(each("a.srt", "a.srt --sync", "a.srt --as-timed"))
+      == CommandResult { stdout: "No findings in 50 captions.\n" }
+  })
+}
+
+test "shifted captions get the answer that a file with those times would" with scenarios {
+  var shown = lasting(2000, cue_times)
+  shown[2].0 -= 800  // It's still early once it's shifted.
+  shown[5].1 += 9000
+  texts = dialog + ["I think it must have rolled under that big mango tree!"]
+  retimed = each("", " --retimed")
+  with_episode(subtitles(shown, texts), cue_times, () => {
+    direct = check("a.srt{retimed}")
+    expect direct == check("a.srt --sync{retimed}")
+    expect if retimed == "" { direct.stdout.contains("Early:") } else { direct.stderr != "" }
+
+    write_file("a.srt", subtitles(shown.map(((start, end)) => (start + 7000, end + 7000)), texts))
+    list = if retimed == "" { sync_list(["Captions 1 to 20: 175 frames late"]) } else { "" }
+    expect check("a.srt --sync{retimed}")
+      == CommandResult { ..direct, stdout: list + direct.stdout }
   })
 }

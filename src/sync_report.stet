@@ -14,7 +14,7 @@ pub fn refusal(sync: Sync) -> Text {
 }
 
 // Returns a row for each stretch and each run of captions with no room, and then a blank line.
-fn list(sync: Sync) -> Text {
+pub fn list(sync: Sync) -> Text {
   cues = sync.episode.cues
   var text = "Out of sync with the speech:\n", at = 0
   for run in sync.shifts.chunks_by(shift => shift) {
