@@ -35,35 +35,41 @@ Options is cli.Cli { captions as "CAPTIONS", fps as "--fps RATE" }
 
 data BadFile { message: Text }
 
-// All that's printed is the report or the retimed subtitles, as was asked, of a plan for the
-// episode that was read.
-claim before io.write_stdout(output) {
+// Captions are judged as they were written only if they're in sync, or that was asked for.
+// Otherwise it takes --sync, and they're judged as shifted, below the list of shifts.
+claim before judge(judged, chosen, heading) {
   any read_episode(options, _) returned episode {
-    plan = Plan(episode)
-    output
-      == if options.retimed {
-        srt.write(plan.retimed_captions(), episode.limits.rate).bytes
+    identical(chosen, options)
+      and if options.as_timed or Sync(episode).is_in_place() {
+        identical(judged, episode) and heading == ""
       } else {
-        report.write(plan, findings.of(plan)).bytes
+        options.sync
+          and Sync(episode).has_room()
+          and identical(judged, Sync(episode).shifted())
+          and heading == sync_report.list(Sync(episode))
       }
   }
 }
 
-// Only --retimed warns, and only of the findings that retiming leaves, if there are any.
-claim before warn_of_findings(count) {
+// Captions are refused only if they're out of sync, and weren't to be shifted or couldn't be.
+claim before refuse(found, chosen) {
   any read_episode(options, _) returned episode {
-    options.retimed and count > 0 and count == findings.left_by_retiming(findings.of(Plan(episode)))
+    identical(chosen, options)
+      and identical(found, Sync(episode))
+      and not options.as_timed
+      and not found.is_in_place()
+      and not (options.sync and found.has_room())
   }
 }
 
 claim never uses Stdout except [io.write_stdout, cli.read, cli.report]
+claim never uses io.write_stdout except [judge, refuse]
+claim never uses warn_of_findings except [judge]
 
 fn main() -> u8 {
-  // It doesn't exit with 0 in silence while such a finding is left.
+  // Once the files are read, it exits with 0 only if it has judged the captions.
   claim if result == 0 {
-    after read_episode(_, _) returned episode {
-      findings.left_by_retiming(findings.of(Plan(episode))) == 0 or warn_of_findings called
-    }
+    after read_episode(_, _) returned _ { judge returned 0 }
   }
 
   options = cli.read<Options>("subcheck") catch e { return cli.report(e) }
@@ -81,6 +87,14 @@ fn main() -> u8 {
     return judge(found.shifted(), options, sync_report.list(found))
   }
 
+  refuse(found, options)
+}
+
+fn refuse(found: Sync, options: Options) -> u8 {
+  claim before io.write_stdout(output) {
+    not options.retimed and output == sync_report.refusal(found).bytes + "\n".bytes
+  }
+
   if options.retimed {
     io.print_error(sync_report.refusal(found))
     return 2
@@ -89,8 +103,29 @@ fn main() -> u8 {
   print_and_exit("{sync_report.refusal(found)}\n", 1)
 }
 
-// `shifts` is the list that goes above the report, if the captions had to be shifted.
-fn judge(episode: Episode, options: Options, shifts: Str = "") -> u8 {
+// `heading` is the list that goes above the report, if the captions had to be shifted.
+fn judge(episode: Episode, options: Options, heading: Str = "") -> u8 {
+  // All that's printed is the report or the retimed subtitles, as was asked, of a plan for this
+  // episode.
+  claim before io.write_stdout(output) {
+    output
+      == if options.retimed {
+        srt.write(Plan(episode).retimed_captions(), episode.limits.rate).bytes
+      } else {
+        heading.bytes + report.write(Plan(episode), findings.of(Plan(episode))).bytes
+      }
+  }
+
+  // Only --retimed warns, and only of the findings that retiming leaves, if there are any.
+  claim before warn_of_findings(count) {
+    options.retimed and count > 0 and count == findings.left_by_retiming(findings.of(Plan(episode)))
+  }
+
+  // It doesn't exit with 0 in silence while such a finding is left.
+  claim if result == 0 {
+    findings.left_by_retiming(findings.of(Plan(episode))) == 0 or warn_of_findings called
+  }
+
   plan = Plan(episode)
   subjects = findings.of(plan)
   if options.retimed {
@@ -100,8 +135,8 @@ fn judge(episode: Episode, options: Options, shifts: Str = "") -> u8 {
     return exit_code
   }
 
-  is_clean = shifts.is_empty() and subjects.is_empty()
-  print_and_exit(shifts + report.write(plan, subjects), if is_clean { 0 } else { 1 })
+  is_clean = heading.is_empty() and subjects.is_empty()
+  print_and_exit(heading + report.write(plan, subjects), if is_clean { 0 } else { 1 })
 }
 
 fn print_and_exit(output: Str, exit_code: u8) -> u8 {
