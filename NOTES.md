@@ -82,4 +82,6 @@ early or in an overlap there gets its usual finding.
 - The frames shifted in all are added up caption by caption. If syncs still tie, then working back from
   the last stretch, each ends on the earliest frame that it can, then ends with the earliest caption,
   and then begins with the earliest.
+- Each run judges the sync afresh. If retiming has tipped a close call, a second `--retimed` is refused,
+  which moves nothing. A second `--sync --retimed` shifts those captions, and retimes from there.
 - In the list of shifts, a count of frames has commas, as in a finding, and a caption's number has none.

@@ -678,3 +678,26 @@ test "shifted captions get the answer that a file with those times would" with s
       == CommandResult { ..direct, stdout: list + direct.stdout }
   })
 }
+
+// README.md warns of this. The early captions can't be mended, and the two others take their lead.
+test "retiming can tip a close call on the sync, and a second round still moves nothing"
+    with scenarios {
+  starts = List.filled_by(23, at => 4000 + 5000 * at)
+  var shown = lasting(3200, later(starts, -400))
+  for at in [8, 14] { shown[at] = (starts[at], starts[at] + 2800) }
+  with_episode(
+    subtitles(shown, List.filled(23, "I think it must\nhave rolled away")),
+    starts,
+    () => {
+      retimed = check("a.srt --retimed")
+      expect retimed.exit_code == 0
+      write_file("a.srt", retimed.stdout)
+      expect check("a.srt --retimed") == CommandResult {
+        exit_code: 2,
+        stderr: sync_list(["Captions 1 to 23: 10 frames early"]) + run_with_sync,
+      }
+
+      expect check("a.srt --retimed --as-timed") == retimed
+    },
+  )
+}
