@@ -20,8 +20,17 @@ pub fn Sync.new(episode: Episode) -> Sync {
   Sync { episode, shifts: sync_search.cheapest(episode, sync_costs.max_shift(episode.limits.rate)) }
 }
 
-pub fn Sync.is_in_place(self) -> Bool { @shifts.all(shift => shift == 0) }
-pub fn Sync.has_room(self) -> Bool { not @shifts.has(none) }
+pub fn Sync.is_in_place(self) -> Bool {
+  claim result == every at in 0..@episode.cues.size { @shifts[at] is some(0) }
+
+  @shifts.all(shift => shift == 0)
+}
+
+pub fn Sync.has_room(self) -> Bool {
+  claim result == every at in 0..@episode.cues.size { @shifts[at] is not none }
+
+  not @shifts.has(none)
+}
 
 // Returns the episode that a file with the shifted times would give.
 pub fn Sync.shifted(self) -> Episode {
