@@ -62,6 +62,7 @@ test "no caption is shifted to before zero" {
 }
 
 test "the sync is the one that a plain model takes, ties and all" {
+  set_time_limit(120s)
   seed = each(0..600)
   reach = 2 + seed % 6
   inputs = samples.recut_inputs(seed, 28, reach)
