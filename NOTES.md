@@ -1,7 +1,12 @@
 # Notes
 
 ## Open questions
-None.
+- Should a flicker be closed even where that breaks one of the lesser limits on a move? The ticket
+  doesn't say, so they're kept. A flicker stays if closing it would take more of an uncaptioned
+  utterance's time, move an end that's too near a cut to another such frame, move a caption off its
+  speech, or extend a sound, a sign or the first part of a sentence by more than `max_linger_ms`.
+- Should the report name the flickers that stay? It doesn't, since a flicker isn't a finding, so those
+  still have to be found by hand.
 
 ## Rules that must always hold
 1. A letter with its tone marks counts as one character, however it was typed.
@@ -20,6 +25,12 @@ None.
     tight gap, nor worsens one.
 11. Unless I give `--as-timed`, no advice or retiming comes from times that were found out of sync.
 12. Shifted captions are in sync when checked again, unless the 60 seconds held them back.
+13. Closing a flicker moves no caption's start, and shortens no caption.
+14. `max_flicker_frames` changes only the suggested timings, and never a finding, the summary, the
+    warning or the exit code. Without it, no flicker is closed.
+
+A closed flicker is part of the suggested timings, so rules 2 to 7 and 9 hold of it too. Where closing one
+would break any of them, it stays.
 
 With `--sync`, the rules for retiming (2 to 7) count from the shifted times. So a caption that's still
 early or in an overlap there gets its usual finding.
@@ -55,9 +66,13 @@ early or in an overlap there gets its usual finding.
   the time that was freed to a fault nearby that still needs an editor, if that leaves no more wrong.
 - No caption's number counts on another's cut, so that each can be made alone. Where one cut frees time
   for a neighbor, the neighbor is asked for more than it then has to lose.
-- The timing for fewer words makes no timing fault worse than the suggested timings leave it. So where
-  those only lessen a fault that still needs an editor, a neighbor can be asked for more characters than
-  a fresh run would need. Its number is still enough.
+- The timing for fewer words makes no timing fault worse than the suggested timings leave it, before any
+  flicker is closed. So where those only lessen a fault that still needs an editor, a neighbor can be
+  asked for more characters than a fresh run would need. Its number is still enough.
+- A flicker is closed all the way or not at all. A blank begins when the screen is clear, so there's none
+  under a caption that stays on.
+- Closing a flicker may give back what retiming took off a fault that it couldn't mend, such as a caption
+  that's too long, as long as that's no worse than in the file. A fault that was mended stays mended.
 - What a neighbor "could spare by itself" moves no third caption, so the plan may find more.
 - A dash that starts a line or follows a sentence is a new speaker. If the breaks have to move, each
   speaker gets a line.
