@@ -15,6 +15,7 @@ pub data Limits {
   max_uncaptioned: Int,
   max_linger: Int,
   min_gap: Int,
+  max_flicker: Int = 0,  // No blank is a flicker unless this is above `min_gap`.
   cut_margin: Int,
   layout: Layout,
 }
@@ -54,6 +55,7 @@ data AgeGroup {
   max_linger_ms: OffsetMs,
   min_gap_frames: FrameCount,
   cut_margin_frames: FrameCount,
+  max_flicker_frames: FrameCount = 0,
 }
 
 pub data BadLimits { problem: Text }
@@ -88,6 +90,7 @@ pub fn read(file: Str, language_name: Str, age: Str, rate: Rate) -> Limits {
     max_uncaptioned: rate.last_frame_by(group.max_uncaptioned_ms),
     max_linger: rate.last_frame_by(group.max_linger_ms),
     min_gap: group.min_gap_frames,
+    max_flicker: group.max_flicker_frames,
     cut_margin: group.cut_margin_frames,
     layout: Layout {
       characters_per_line: group.characters_per_line,

@@ -42,3 +42,23 @@ test "a misspelled, impossible or contradictory limit is refused" {
     each(("no_break_after", "no_brake_after"), ("9.5", "0"), ("250", "-1"), ("6030", "1020"))
   expect read(file.replace(good, bad), "yo", "4-6", pal) fails BadLimits { .. }
 }
+
+fn with_flicker(value: Str) -> Text {
+  file.replace(`"max_lines"`, "\"max_flicker_frames\": {value}, \"max_lines\"")
+}
+
+test "max_flicker_frames is optional, and may be from 0 to 1,000" {
+  frames = each(0, 11, 1000)
+  expect read(with_flicker("{frames}"), "yo", "4-6", pal).max_flicker == frames
+  expect read(file, "yo", "4-6", pal).max_flicker == 0
+}
+
+test "any other max_flicker_frames is refused by name" {
+  value = each("-1", "1001", "1.5", "null", "true", `"11"`, "[]", "99999999999999999999")
+  _ = read(with_flicker(value), "yo", "4-6", pal) catch BadLimits(e) {
+    expect e.problem.contains("max_flicker_frames")
+    return
+  }
+
+  panic("it was accepted")
+}
