@@ -31,7 +31,11 @@ pub fn Matching.new(captions: [Caption], speech: Speech, limits: Limits) -> Matc
 
 // Tells whether each caption would have the same speech if they were matched afresh at these times.
 pub fn Matching.is_same_at(self, spans: [Span], limits: Limits) -> Bool {
-  match_spans(spans, @is_sound, @speech, limits).utterances_of == @utterances_of
+  @afresh_at(spans, limits).utterances_of == @utterances_of
+}
+
+pub fn Matching.afresh_at(self, spans: [Span], limits: Limits) -> Matching {
+  match_spans(spans, @is_sound, @speech, limits)
 }
 
 fn match_spans(spans: [Span], is_sound: [Bool], speech: Speech, limits: Limits) -> Matching {
