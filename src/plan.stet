@@ -7,23 +7,29 @@ import ./limits { is_readable }
 import ./retime
 import ./srt { Caption }
 
+// A flicker isn't a finding, so what each fault needs is decided before the flickers are closed.
 pub type Plan {
   pub readonly episode: read Episode,
   pub readonly timing: List<Span>,  // what retiming alone can do
   pub readonly present: List<Slot>,
   pub readonly suggested: List<Slot>,         // the slots of `timing`
   pub readonly with_fewer_words: List<Slot>,  // what retiming could do once characters had been cut
+  unclosed_timing: List<Span>,                // `timing`, with its flickers still open
+  unclosed: List<Slot>,                       // the slots of `unclosed_timing`
 }
   // Whoever reads a plan gets the timings that were checked.
   claim @timing.size == @episode.cues.size and @with_fewer_words.size == @timing.size
   claim faults.are_slots_of(@present, @episode.cues.map(cue => cue.caption.span))
   claim faults.are_slots_of(@suggested, @timing)
+  claim faults.are_slots_of(@unclosed, @unclosed_timing) and @unclosed.size == @timing.size
   claim every at, slot in @with_fewer_words { slot.at == at }
   claim retime.moves_overlap_nothing(@episode.cues, @timing)
   claim retime.moves_keep_the_lead(@episode.cues, @timing, @episode.limits)
   claim @episode.matching.is_same_at(@timing, @episode.limits)
   claim retime.makes_nothing_worse(@episode, @timing)
-  claim retime.costs_only_words(@episode, @suggested, @with_fewer_words)
+  claim retime.makes_nothing_worse(@episode, @unclosed_timing)
+  claim retime.leave_the_same_needs(@episode, @unclosed, @suggested)
+  claim retime.costs_only_words(@episode, @unclosed, @with_fewer_words)
 
 pub type Remedy = retime | shorten(List<Trim>) | edit_by_hand | free_it_first
 
@@ -33,13 +39,16 @@ pub data Trim { at: Int, characters: Int }
 pub fn Plan.new(episode: Episode) -> Plan {
   claim identical(result.episode, episode)
 
-  timing = retime.suggest(episode)
+  unclosed_timing = retime.suggest(episode)
+  timing = retime.close_flickers(episode, unclosed_timing)
   Plan {
     episode,
     timing,
     present: faults.slots(episode.spans()),
     suggested: faults.slots(timing),
-    with_fewer_words: faults.slots(retime.suggest_with_fewer_words(episode, timing)),
+    with_fewer_words: faults.slots(retime.suggest_with_fewer_words(episode, unclosed_timing)),
+    unclosed_timing,
+    unclosed: faults.slots(unclosed_timing),
   }
 }
 
@@ -78,7 +87,7 @@ pub fn Plan.remedy(self, fault: Fault, at: Int) -> Remedy {
 
   claim if result is :free_it_first { @is_stuck(at) }
 
-  if excess(@episode, fault, @suggested[at]) == 0 { return :retime }
+  if excess(@episode, fault, @unclosed[at]) == 0 { return :retime }
   is_left = excess(@episode, fault, @with_fewer_words[at]) > 0
   if is_left and not fault.is_forbidden and @is_stuck(at) { return :free_it_first }
   if fault is :rushed {
@@ -120,7 +129,7 @@ fn Plan.trim(self, at: Int) -> Trim {
   claim if 0 < result.characters < @episode.cues[at].characters { @is_just_enough(result) }
 
   characters =
-    max(excess(@episode, :rushed, @suggested[at]), excess(@episode, :rushed, @with_fewer_words[at]))
+    max(excess(@episode, :rushed, @unclosed[at]), excess(@episode, :rushed, @with_fewer_words[at]))
   Trim { at, characters }
 }
 
@@ -131,7 +140,7 @@ fn Plan.trims_around(self, at: Int) -> List<Trim> {
   var trims = List<Trim>()
   for member in @moving_with(at) {
     trim = @trim(member)
-    if trim.characters > excess(@episode, :rushed, @suggested[member]) { trims.push(trim) }
+    if trim.characters > excess(@episode, :rushed, @unclosed[member]) { trims.push(trim) }
   }
 
   trims
@@ -144,7 +153,9 @@ fn Plan.moving_with(self, at: Int) -> List<Int> {
     if not members.add(member) { continue }
     if @moves_with_previous(member) { waiting.push(member - 1) }
     if member + 1 < @timing.size and @moves_with_previous(member + 1) { waiting.push(member + 1) }
-    waiting.append(@episode.matching.clashes(member, @with_fewer_words[member].span, @timing))
+    waiting.append(
+      @episode.matching.clashes(member, @with_fewer_words[member].span, @unclosed_timing)
+    )
   }
 
   members.keys().sorted()
@@ -152,7 +163,7 @@ fn Plan.moving_with(self, at: Int) -> List<Int> {
 
 // Two captions are independent if their gap is sound whichever of the two timings each one takes.
 fn Plan.moves_with_previous(self, at: Int) -> Bool {
-  timings = [@suggested[at], @with_fewer_words[at]]
+  timings = [@unclosed[at], @with_fewer_words[at]]
   timings.any(own => timings.any(other => {
     mixed = Slot { ..own, previous_end: other.previous_end }
     Fault.all.any(fault => fault.is_in_gap and excess(@episode, fault, mixed) > 0)

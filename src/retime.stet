@@ -2,6 +2,7 @@
 
 import ./episode { Cue, Episode }
 import ./faults { Fault, Slot, excess }
+import ./flickers
 import ./frames { Span }
 import ./limits { Limits }
 import ./search
@@ -16,6 +17,21 @@ pub fn suggest(episode: Episode) -> List<Span> {
 
   spans = search.best_timing(episode)
   if not is_safe(episode, spans) { panic("the search proposed a timing that breaks a rule") }
+  spans
+}
+
+// Goes on from that timing to close its flickers. The result keeps the same rules, and leaves each
+// fault needing what it did.
+pub fn close_flickers(episode: Episode, unclosed: [Span]) -> List<Span> {
+  claim result.size == episode.cues.size
+  claim moves_overlap_nothing(episode.cues, result)
+  claim moves_keep_the_lead(episode.cues, result, episode.limits)
+  claim episode.matching.is_same_at(result, episode.limits)
+  claim makes_nothing_worse(episode, result)
+  claim leave_the_same_needs(episode, faults.slots(unclosed), faults.slots(result))
+
+  spans = flickers.close(episode, unclosed)
+  if not is_safe_closing(episode, unclosed, spans) { panic("closing the flickers broke a rule") }
   spans
 }
 
@@ -59,6 +75,11 @@ pub spec fn moves_keep_the_lead(cues: [Cue], spans: [Span], limits: Limits) -> B
 
 fn is_safe(episode: Episode, spans: [Span]) -> Bool {
   are_moves_allowed(episode, spans) and makes_nothing_worse(episode, spans)
+}
+
+fn is_safe_closing(episode: Episode, unclosed: [Span], spans: [Span]) -> Bool {
+  is_safe(episode, spans)
+    and leave_the_same_needs(episode, faults.slots(unclosed), faults.slots(spans))
 }
 
 fn is_safe_with_fewer_words(episode: Episode, suggested: [Span], spans: [Span]) -> Bool {
@@ -114,6 +135,10 @@ pub fn makes_nothing_worse(episode: Episode, spans: [Span]) -> Bool {
   faults.slots(spans).all(slot => Fault.all.all(fault => {
     excess(episode, fault, slot) <= excess(episode, fault, now[slot.at])
   }))
+}
+
+pub fn leave_the_same_needs(episode: Episode, before: [Slot], after: [Slot]) -> Bool {
+  after.all(slot => flickers.needs_the_same(episode, before[slot.at], slot))
 }
 
 // No fault gets worse, except that a caption may be more rushed if it keeps time for a character.

@@ -212,3 +212,14 @@ test "where two speak at once, no move makes a caption early for a line that it 
     }
   }
 }
+
+test "the check on closed flickers refuses a broken rule, and a change in what a fault needs" {
+  episode = scene([(100, 140, 23), (160, 190, 9)], [(100, 140), (160, 190)])
+  (rushed, mended) = (episode.spans(), [span(100, 146), span(160, 190)])
+  expect is_safe_closing(episode, mended, [span(100, 158), mended[1]])
+  expect is_safe_closing(episode, rushed, [span(100, 141), mended[1]])
+  expect not is_safe_closing(episode, mended, [span(100, 159), mended[1]])  // a tight gap
+  expect not is_safe_closing(episode, rushed, [span(100, 142), mended[1]])  // fewer to cut
+  expect not is_safe_closing(episode, rushed, mended)
+  expect not is_safe_closing(episode, mended, rushed)
+}
