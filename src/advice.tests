@@ -274,3 +274,22 @@ fn is_harmless(model: Model, before: [Span], after: [Span]) -> Bool {
       Fault.all.all(fault => model.excess(after, at, fault) <= model.excess(before, at, fault))
     }
 }
+
+fn report_without_timings(inputs: Inputs) -> List<Text> {
+  episode = inputs.episode()
+  plan = Plan(episode)
+  report.write(plan, findings.of(plan))
+    .lines()
+    .filter(
+      line => line != "" and not line.starts_with("Suggested") and not line.contains(", frames ")
+    )
+    .map(line => "{line}")
+}
+
+test "closing flickers changes no finding and no summary, and leaves the same faults" {
+  set_time_limit(120s)
+  inputs = plain_or_astray(each(0..2000), 5)
+  (closing, model) = (inputs.with_max_flicker(8), Model(inputs))
+  expect report_without_timings(closing) == report_without_timings(inputs)
+  expect faults_left(model, retimed(closing).spans()) == faults_left(model, retimed(inputs).spans())
+}

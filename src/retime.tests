@@ -223,3 +223,71 @@ test "the check on closed flickers refuses a broken rule, and a change in what a
   expect not is_safe_closing(episode, rushed, mended)
   expect not is_safe_closing(episode, mended, rushed)
 }
+
+fn closed_timing(inputs: Inputs) -> List<Span> {
+  episode = inputs.episode()
+  close_flickers(episode, suggest(episode))
+}
+
+// Closes one flicker at a time, judging the whole episode for each, until no more can be closed.
+fn closed_by_the_model(model: Model, take timing: List<Span>) -> List<Span> {
+  Limits { min_gap, max_flicker, .. } = model.inputs.limits
+  for at, shown in timing {
+    next_start =
+      timing.map(other => other.start).filter(start => start >= shown.end).min() else continue
+    blank = span(shown.end, next_start)
+    if timing.any(other => blank.frames_under(other) > 0) { continue }
+    if blank.length() <= min_gap or blank.length() > max_flicker { continue }
+    var closed = copy timing
+    closed[at].end = next_start - min_gap
+    if may_close(model, timing, closed, at) { return closed_by_the_model(model, closed) }
+  }
+
+  timing
+}
+
+fn may_close(model: Model, before: [Span], after: [Span], moved: Int) -> Bool {
+  present = model.inputs.spans()
+  after.count(other => after[moved].frames_under(other) > 0) == 1
+    and model.excess(after, moved, :early) == 0
+    and model.excess(after, moved, :ends_near_cut) == 0
+    and keeps_speech(model, after)
+    and not takes_uncaptioned_time(model, before[moved], after[moved])
+    and (model.is_on_speech(moved, after[moved]) or not model.is_on_speech(moved, before[moved]))
+    and every at in 0..after.size {
+      Fault.all.all(fault => {
+        is_mended = model.excess(before, at, fault) == 0
+        model.excess(after, at, fault)
+          <= if is_mended { 0 } else { model.excess(present, at, fault) }
+      })
+    }
+}
+
+test "the flickers that are closed are just those that the model closes" {
+  set_time_limit(120s)
+  seed = each(0..3000)
+  inputs = plain_or_astray(seed, 6).with_max_flicker(seed % 11)
+  expect closed_timing(inputs) == closed_by_the_model(Model(inputs), suggest(inputs.episode()))
+}
+
+test "checked afresh, closed flickers leave the same speech and no fault that's new or worse" {
+  set_time_limit(120s)
+  inputs = plain_or_astray(each(0..2000), 6).with_max_flicker(8)
+  spans = closed_timing(inputs)
+  (before, after) = (Model(inputs), Model(inputs.with_spans(spans)))
+  expect after.speech_of == before.speech_of
+  for at in 0..spans.size {
+    for fault in Fault.all {
+      expect after.excess(spans, at, fault) <= before.excess(inputs.spans(), at, fault)
+    }
+  }
+}
+
+test "nor does a second round change anything once the flickers are closed" {
+  set_time_limit(120s)
+  inputs = plain_or_astray(each(0..8000), 4).with_max_flicker(8)
+  model = Model(inputs)
+  if any at in 0..4 { not has_speech_of_its_own(model, at) } { return }
+  closed = closed_timing(inputs)
+  expect closed_timing(inputs.with_spans(closed)) == closed
+}

@@ -72,6 +72,10 @@ pub fn Inputs.with_spans(self, spans: [Span]) -> Inputs {
   Inputs { ..self, captions: moved }
 }
 
+pub fn Inputs.with_max_flicker(self, max_flicker: Int) -> Inputs {
+  Inputs { ..self, limits: Limits { ..@limits, max_flicker } }
+}
+
 pub fn crowded(seed: Int, caption_count: Int) -> Episode {
   crowded_inputs(seed, caption_count).episode()
 }
