@@ -25,8 +25,12 @@ pub fn of(plan: Plan) -> List<Subject> {
   claim are_true_to(plan, result)
 
   captions = plan.present.map(slot => caption_subject(plan, slot))
+  prove every at, subject in captions { plan.present[at].at == at and is_true_to(plan, subject) }
   faulty = captions.filter(subject => not subject.findings.is_empty())
-  (faulty + missing_captions(plan)).sorted_by(subject => subject.start)
+  prove every subject in faulty { is_true_to(plan, subject) }
+  subjects = faulty + missing_captions(plan)
+  prove every subject in subjects { is_true_to(plan, subject) }
+  subjects.sorted_by(subject => subject.start)
 }
 
 // Counts the findings whose verdict isn't that retiming suffices.

@@ -4,14 +4,22 @@
 import ./episode { Episode }
 import ./faults { Fault, Slot, excess }
 import ./frames { Span }
+import ./limits { Limits }
 
 // Returns the timing with as many of its flickers closed as can be.
 pub fn close(episode: Episode, timing: [Span]) -> List<Span> {
+  claim only_closes(timing, result, episode.limits)
+  claim takes_no_time_away(timing, result)
+  claim if episode.limits.max_flicker <= episode.limits.min_gap { result == timing }
+
   var spans = copy timing, waiting = closings(episode, timing)
 
   // A caption that stays longer may get a firm hold on its speech, and so free a neighbor to stay
   // longer too. That mustn't be left for a second round of --retimed.
   while not waiting.is_empty() {
+    invariant only_closes(timing, spans, episode.limits)
+    invariant every closed in waiting { is_closing(timing, closed.at, closed.span, episode.limits) }
+
     matching = episode.matching.afresh_at(spans, episode.limits)
     ready = waiting.filter(closed => matching.survives_move(closed.at, closed.span))
     if ready.is_empty() { break }
@@ -22,8 +30,31 @@ pub fn close(episode: Episode, timing: [Span]) -> List<Span> {
   spans
 }
 
+// Each caption is as it was, or else stays until the minimum gap before the next, after a flicker.
+pub spec fn only_closes(before: [Span], after: [Span], limits: Limits) -> Bool {
+  after.size == before.size and every at in 0..before.size {
+    after[at] == before[at] or is_closing(before, at, after[at], limits)
+  }
+}
+
+spec fn is_closing(before: [Span], at: Int, span: Span, limits: Limits) -> Bool {
+  0 <= at < before.size - 1
+    and limits.min_gap < before[at + 1].start - before[at].end <= limits.max_flicker
+    and span.start == before[at].start
+    and span.end == before[at + 1].start - limits.min_gap
+}
+
+// No start moves, and no caption is shortened.
+pub spec fn takes_no_time_away(before: [Span], after: [Span]) -> Bool {
+  after.size == before.size and every at in 0..before.size {
+    after[at].start == before[at].start and after[at].end >= before[at].end
+  }
+}
+
 // Returns the slot that each caption before a flicker would have, if the faults allow it.
 fn closings(episode: Episode, timing: [Span]) -> List<Slot> {
+  claim every closed in result { is_closing(timing, closed.at, closed.span, episode.limits) }
+
   limits = episode.limits
   (present, slots) = (faults.slots(episode.spans()), faults.slots(timing))
   var found = List<Slot>()

@@ -2,6 +2,7 @@
 
 import ./episode { Episode }
 import ./faults { Fault, Slot, excess }
+import ./flickers
 import ./frames { Span }
 import ./limits { is_readable }
 import ./retime
@@ -38,6 +39,9 @@ pub data Trim { at: Int, characters: Int }
 
 pub fn Plan.new(episode: Episode) -> Plan {
   claim identical(result.episode, episode)
+  claim result.unclosed_timing == retime.suggest(episode)
+  claim flickers.only_closes(result.unclosed_timing, result.timing, episode.limits)
+  claim flickers.takes_no_time_away(result.unclosed_timing, result.timing)
 
   unclosed_timing = retime.suggest(episode)
   timing = retime.close_flickers(episode, unclosed_timing)
@@ -130,6 +134,7 @@ fn Plan.trim(self, at: Int) -> Trim {
 
   characters =
     max(excess(@episode, :rushed, @unclosed[at]), excess(@episode, :rushed, @with_fewer_words[at]))
+  prove excess(@episode, :rushed, @unclosed[at]) == excess(@episode, :rushed, @suggested[at])
   Trim { at, characters }
 }
 

@@ -29,6 +29,8 @@ pub fn close_flickers(episode: Episode, unclosed: [Span]) -> List<Span> {
   claim episode.matching.is_same_at(result, episode.limits)
   claim makes_nothing_worse(episode, result)
   claim leave_the_same_needs(episode, faults.slots(unclosed), faults.slots(result))
+  claim flickers.only_closes(unclosed, result, episode.limits)
+  claim flickers.takes_no_time_away(unclosed, result)
 
   spans = flickers.close(episode, unclosed)
   if not is_safe_closing(episode, unclosed, spans) { panic("closing the flickers broke a rule") }
