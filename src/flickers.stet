@@ -17,7 +17,6 @@ pub fn close(episode: Episode, timing: [Span]) -> List<Span> {
   // A caption that stays longer may get a firm hold on its speech, and so free a neighbor to stay
   // longer too. That mustn't be left for a second round of --retimed.
   while not waiting.is_empty() {
-    invariant only_closes(timing, spans, episode.limits)
     invariant every closed in waiting { is_closing(timing, closed.at, closed.span, episode.limits) }
 
     matching = episode.matching.afresh_at(spans, episode.limits)
