@@ -14,7 +14,7 @@ import unicodedata
 from collections import Counter, namedtuple
 from fractions import Fraction
 
-COUNT, SPEED, GAP, MARGIN = 3000, 10, 2, 8
+COUNT, SPEED, GAP, MARGIN, FLICKER = 3000, 10, 2, 8, 11
 LEAD_MS, UNCAPTIONED_MS, LINGER_MS, SHORTEST_MS, LONGEST_MS = 250, 500, 1000, 1200, 7000
 WORDS = ["ọ̀rẹ́", "káàárọ̀", "ƙwallo", "Tọ́lá", "go", "mango"]
 
@@ -271,11 +271,43 @@ def check(episode, captions):
     return retimed, before, after
 
 
-write("limits.json", json.dumps({"yo": {"ages": {"4-6": {
-    "characters_per_second": SPEED, "characters_per_line": 30, "max_lines": 2,
-    "min_duration_ms": SHORTEST_MS, "max_duration_ms": LONGEST_MS, "max_lead_ms": LEAD_MS,
-    "max_uncaptioned_ms": UNCAPTIONED_MS, "max_linger_ms": LINGER_MS,
-    "min_gap_frames": GAP, "cut_margin_frames": MARGIN}}}}))
+def write_limits(**more):
+    write("limits.json", json.dumps({"yo": {"ages": {"4-6": {
+        "characters_per_second": SPEED, "characters_per_line": 30, "max_lines": 2,
+        "min_duration_ms": SHORTEST_MS, "max_duration_ms": LONGEST_MS, "max_lead_ms": LEAD_MS,
+        "max_uncaptioned_ms": UNCAPTIONED_MS, "max_linger_ms": LINGER_MS,
+        "min_gap_frames": GAP, "cut_margin_frames": MARGIN, **more}}}}))
+
+
+def without_timings(report):
+    return [line for line in report.splitlines() if not re.match(r"  Caption \d+: ", line)]
+
+
+# Checks the episode again with max_flicker_frames. `unclosed` is how it's retimed without that.
+def check_flickers(episode, unclosed, is_plain):
+    report = episode.run(episode.captions).stdout
+    write_limits(max_flicker_frames=FLICKER)
+    closed, before, after = check(episode, episode.captions)
+    assert without_timings(episode.run(episode.captions).stdout) == without_timings(report)
+
+    flickers = {at for at in range(COUNT - 1) if GAP < unclosed[at + 1].start - unclosed[at].end <= FLICKER}
+    all_closed = [caption._replace(end=unclosed[at + 1].start - GAP) if at in flickers else caption
+                  for at, caption in enumerate(unclosed)]
+    assert all(closed[at] in (unclosed[at], all_closed[at]) for at in range(COUNT))
+    left = {at for at in flickers if closed[at] == unclosed[at]}
+    print(f"{len(flickers) - len(left)} of {len(flickers)} flickers were closed")
+    assert 0 < len(left) < len(flickers) / 2
+
+    # Here only a fault can keep a flicker open.
+    if is_plain:
+        assert left == flickers & {
+            at for (at, name), over in episode.faults(episode.captions, all_closed).items()
+            if name in ("overlap", "early", "end") or (at, name) not in after or over > before[at, name]}
+        assert episode.retimed(closed)[0] == closed, "a second round moved something"
+    write_limits()
+
+
+write_limits()
 RATES = {"25": Fraction(25), "23.976": Fraction(24000, 1001), "29.97": Fraction(30000, 1001),
          "59.94": Fraction(60000, 1001)}
 
@@ -284,6 +316,8 @@ for fps in ("25", "23.976"):
     retimed, before, after = check(episode, episode.captions)
     assert len(after) < len(before) / 2
     assert episode.retimed(retimed)[0] == retimed, "a second round moved something"
+    if fps == "25":
+        check_flickers(episode, retimed, is_plain=True)
 
     # A mistyped hour makes one caption cover all the rest.
     check(episode, [Caption(episode.captions[0].start, episode.frame(10 * 3600000), "Oops")]
@@ -291,7 +325,9 @@ for fps in ("25", "23.976"):
 
 for fps in ("25", "29.97", "59.94"):
     episode = Episode(fps, RATES[fps], is_mixed=True)
-    _, before, after = check(episode, episode.captions)
+    retimed, before, after = check(episode, episode.captions)
+    if fps == "29.97":
+        check_flickers(episode, retimed, is_plain=False)
 
     # Every kind of fault comes up and is mended somewhere, and most kinds are also left somewhere.
     had, left = (Counter(name for _, name in faults) for faults in (before, after))
