@@ -861,3 +861,44 @@ test "with --sync, the closing of a flicker counts from the shifted times" with 
     }
   })
 }
+
+// Each text is shown for just as long as its speech, and they start 10 seconds apart.
+fn with_texts(texts: [Text], scene: fn(), shown_ms: Int = 6000) {
+  times = lasting(shown_ms, List.filled_by(texts.size, at => 1000 + 10_000 * at))
+  rows = times.map(((start, end)) => "{start / 1000},{end / 1000}\n")
+  with_example(() => {
+    write_file("a.srt", subtitles(times, texts))
+    write_file("speech.csv", "start,end\n{rows.join("")}")
+    write_file("cuts.txt", "")
+    list_words(`"the", "a", "Mr."`, "")
+    scene()
+  })
+}
+
+// Replaces the English lists, which are the first in the file.
+fn list_words(no_break_after: Str, no_break_before: Str) {
+  limits_file = scenarios.read_file("limits.json") else panic("it's in the example")
+  ages = limits_file.cut_text(`"ages"`).1 else panic("English has age groups")
+  lists = "\"no_break_after\": [{no_break_after}], \"no_break_before\": [{no_break_before}]"
+  write_file("limits.json", "\{\"en\": \{{lists}, \"ages\"{ages}")
+}
+
+test "speech under nothing but music marks is uncaptioned" with scenarios {
+  with_texts(["♪ ♪", "♪ La la la ♪", "♫"], shown_ms: 2000, scene: () => {
+    expect check("a.srt") == CommandResult {
+      exit_code: 1,
+      stdout: """
+        Speech, 00:00:01,000 --> 00:00:03,000
+          Uncaptioned speech: it has no caption.
+            Needs an editor: retiming can't supply the words, so add a caption
+
+        Speech, 00:00:11,000 --> 00:00:13,000
+          Uncaptioned speech: it has no caption.
+            Needs an editor: retiming can't supply the words, so add a caption
+
+        2 findings in 3 captions: 2 need an editor.
+
+        """,
+    }
+  })
+}
