@@ -902,3 +902,24 @@ test "speech under nothing but music marks is uncaptioned" with scenarios {
     }
   })
 }
+
+test "music marks get the same answers as a sound in brackets, in every rule" with scenarios {
+  var rng = random.new(u64(each(0..20)))
+  late_ms = 2000 * rng.below(2)
+  times = cue_times[..8].map(time => {
+    start = time + late_ms + 300 * rng.below(3)
+    (start, start + 400 + rng.below(3000))
+  })
+
+  var texts = List.filled_by(8, at => dialog[at % dialog.size])
+  for _ in 0..3 { texts[rng.below(8)] = "[music]" }
+  music = ["♪ ♪ ♪ ♪", "- ♫...♫"][rng.below(2)]  // These are as long to read.
+  with_episode(subtitles(times, texts), cue_times[..8], () => {
+    write_file("b.srt", subtitles(times, texts).replace("[music]", music))
+    for options in ["", " --as-timed", " --sync --retimed"] {
+      sound = check("a.srt{options}")
+      expect check("b.srt{options}")
+        == CommandResult { ..sound, stdout: sound.stdout.replace("[music]", music) }
+    }
+  })
+}

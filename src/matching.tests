@@ -60,16 +60,25 @@ table Piece | text: Str {
   name      | "<i>[Tọ́lá]</i>"
   dash      | "- "
   notes     | " ♪ "
+  beamed    | "<i>♫</i>"
+  dots      | "..."
   new_line  | "|"
   word      | "Ƙwallo"
   number    | "3"
 }
 
-test "a caption that has sounds captions speech just if it also has words" (pieces: List<Piece>) {
-  text = (pieces + [:sound]).map(piece => piece.text).join("")
+test "a caption that has sounds or music captions speech just if it also has words" (
+  pieces: List<Piece>,
+) {
+  text = (pieces + [each(Piece.sound, :notes, :beamed)]).map(piece => piece.text).join("")
   caption = Caption { number: 1, span: span(0, 50), lines: text.split('|').map(line => "{line}") }
   has_words = pieces.any(piece => piece is :word | :number)
   expect Matching([caption], spoken([(0, 50)]), studio()).uncaptioned().is_empty() == has_words
+}
+
+test "a caption with no words and no sound or music still captions speech" {
+  caption = Caption { number: 1, span: span(0, 50), lines: [each("...", "?!", "- …", "#")] }
+  expect Matching([caption], spoken([(0, 50)]), studio()).uncaptioned().is_empty()
 }
 
 test "a sign may come near speech only if the caption that missed it is then moved onto it" {
