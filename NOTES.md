@@ -42,8 +42,9 @@ early or in an overlap there gets its usual finding.
 - A caption belongs to the utterance that it overlaps most, unless it barely touches it. It also takes
   any other that it covers most of, if no caption has that. Failing those, it takes the nearest
   uncaptioned one within a second.
-- A caption whose words are all in square brackets describes sounds, and captions no speech. Round
-  brackets can mark a whisper, so "(door slams)" passes for the caption of any speech under it.
+- A caption whose words are all in square brackets describes sounds, and captions no speech. So does one
+  with a ♪ or ♫, and no letter or digit. Round brackets can mark a whisper, so "(door slams)" passes for
+  the caption of any speech under it.
 - Speech is uncaptioned while only some other caption is shown, such as a sound's. The caption that
   takes it up again isn't delayed, and the finding goes under the one before.
 - An utterance with no caption is reported however short it is.

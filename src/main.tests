@@ -863,8 +863,8 @@ test "with --sync, the closing of a flicker counts from the shifted times" with 
 }
 
 // Each text is shown for just as long as its speech, and they start 10 seconds apart.
-fn with_texts(texts: [Text], scene: fn(), shown_ms: Int = 6000) {
-  times = lasting(shown_ms, List.filled_by(texts.size, at => 1000 + 10_000 * at))
+fn with_texts(texts: [Text], scene: fn()) {
+  times = lasting(6000, List.filled_by(texts.size, at => 1000 + 10_000 * at))
   rows = times.map(((start, end)) => "{start / 1000},{end / 1000}\n")
   with_example(() => {
     write_file("a.srt", subtitles(times, texts))
@@ -884,7 +884,10 @@ fn list_words(no_break_after: Str, no_break_before: Str) {
 }
 
 test "speech under nothing but music marks is uncaptioned" with scenarios {
-  with_texts(["♪ ♪", "♪ La la la ♪", "♫"], shown_ms: 2000, scene: () => {
+  texts: List<Text> = ["♪ ♪", "♪ La la la ♪", "♫"]
+  with_texts(texts, () => {
+    write_file("a.srt", subtitles(lasting(2000, [1000, 6000, 11_000]), texts))
+    write_file("speech.csv", "start,end\n1,3\n6,8\n11,13\n")
     expect check("a.srt") == CommandResult {
       exit_code: 1,
       stdout: """

@@ -4,9 +4,8 @@
 // 2. An utterance that's left goes to a caption that covers most of it.
 // 3. A caption that still has none takes the nearest one that's left, up to a second away.
 // The first two are firm matches. A caption whose words are all in square brackets describes
-// sounds, and has no speech.
+// sounds, and has no speech. So does one with a ♪ or ♫ and no words.
 
-import unicode
 import ./frames { Span }
 import ./limits { Limits }
 import ./speech { Speech, Utterance }
@@ -218,11 +217,14 @@ fn Matching.overlap(self, utterance: Int, span: Span) -> Int {
 
 fn describes_sound(caption: Caption) -> Bool {
   text = wording.visible_lines(caption.lines).join(" ")
+  has_music = text.contains("♪") or text.contains("♫")
+  if has_music and not wording.has_letter_or_digit(text) { return true }
+
   var depth = 0
   for c in text.chars {
     if c == '[' { depth += 1 }
     if c == ']' { depth -= 1 }
-    if depth <= 0 and (unicode.is_letter(c) or unicode.is_digit(c)) { return false }
+    if depth <= 0 and wording.is_letter_or_digit(c) { return false }
   }
 
   text.has('[') and depth == 0

@@ -18,6 +18,10 @@ pub fn character_count(text: Str) -> Int {
 // A line break counts as the space that it stands for, so moving it doesn't change the count.
 pub fn characters_to_read(lines: [Text]) -> Int { character_count(lines.join(" ")) }
 
+pub fn has_letter_or_digit(text: Str) -> Bool { text.char_list().any(c => is_letter_or_digit(c)) }
+
+pub fn is_letter_or_digit(c: Char) -> Bool { unicode.is_letter(c) or unicode.is_digit(c) }
+
 // Two spellings of a word have the same key if they differ only in case or in how they were typed.
 pub fn word_key(word: Str) -> Text {
   unicode.name_key(word).replace("’", "'").replace("‘", "'").replace("ʼ", "'")
