@@ -926,3 +926,34 @@ test "music marks get the same answers as a sound in brackets, in every rule" wi
     }
   })
 }
+
+test "no suggested line is left with nothing to read, unless its speaker says no word"
+    with scenarios {
+  texts: List<Text> = [
+    "♪ Twinkle twinkle little star ♪",
+    "... and then we all went home now.",
+    "♪ ♪\nWhere is my ball?",
+    "- Where is my red ball, Tola? - ...",
+  ]
+  with_texts(texts, () => {
+    expect check("a.srt") == CommandResult {
+      exit_code: 1,
+      stdout: """
+        Caption 1, 00:00:01,000 --> 00:00:07,000: ♪ Twinkle twinkle little star ♪
+          Long line: line 1 has 31 characters, and the limit is 30.
+            Only the breaks must move: ♪ Twinkle twinkle / little star ♪
+
+        Caption 2, 00:00:11,000 --> 00:00:17,000: ... and then we all went home now.
+          Long line: line 1 has 34 characters, and the limit is 30.
+            Only the breaks must move: ... and then we / all went home now.
+
+        Caption 4, 00:00:31,000 --> 00:00:37,000: - Where is my red ball, Tola? - ...
+          Long line: line 1 has 35 characters, and the limit is 30.
+            Only the breaks must move: - Where is my red ball, Tola? / - ...
+
+        3 findings in 4 captions: 3 need new line breaks.
+
+        """,
+    }
+  })
+}
