@@ -181,3 +181,76 @@ test "no suggested break would itself be reported as awkward" {
   expect flaws(best.lines, layout).all(flaw => flaw is :long_line(_, _))
   expect best.lines.join("").replace(" ", "") == text.replace("|", "").replace(" ", "")
 }
+
+// A line may break between any two of these.
+table Lyric | text: Str  | is_word: Bool | is_punctuated: Bool {
+  note      | "♪"        | false         | true
+  dots      | "..."      | false         | true
+  cry       | "?!"       | false         | true
+  short     | "la"       | true          | false
+  long      | "twinkles" | true          | false
+  clause    | "ƙwai,"    | true          | true
+  number    | "3"        | true          | false
+}
+
+data SungLine { text: Text, is_punctuated: Bool }
+
+// Returns each way to break one singer's text that leaves something to read on every line.
+fn readable_layouts(dash: Str, sung: [Lyric]) -> List<List<SungLine>> {
+  var layouts = List<List<SungLine>>()
+  for breaks in 0..1 << (sung.size - 1) {
+    var lines = List<SungLine>(), start = 0, is_readable = true
+    for end in 1..=sung.size {
+      if end < sung.size and (breaks >> (end - 1)) % 2 == 0 { continue }
+      line = sung[start..end]
+      if line.any(lyric => lyric.is_word) != sung.any(lyric => lyric.is_word) {
+        is_readable = false
+      }
+
+      text = line.map(lyric => lyric.text).join(" ")
+      lines.push(SungLine {
+        text: if start == 0 { dash + text } else { text },
+        is_punctuated: sung[end - 1].is_punctuated,
+      })
+
+      start = end
+    }
+
+    if is_readable { layouts.push(lines) }
+  }
+
+  layouts
+}
+
+// The least is the best: by overflow, then lines, then unpunctuated ends, then evenness.
+fn rank(lines: [SungLine], layout: Layout) -> List<Int> {
+  widths = lines.map(line => line.text.char_count())
+  [
+    widths.sum(width => max(width - layout.characters_per_line, 0)),
+    lines.size,
+    lines.count(line => not line.is_punctuated),
+    widths.sum(width => width * width),
+  ]
+}
+
+test "the layout is the best of those with a word on each line, for each speaker who has one" {
+  var rng = random.new(u64(each(0..3000)))
+  layout = Layout {
+    ..studio().layout,
+    characters_per_line: 1 + rng.below(16),
+    max_lines: 2 + rng.below(3),
+  }
+
+  dash = ["", "- "][rng.below(2)]
+  var typed = List<Text>(), layouts: List<List<SungLine>> = [[]]
+  for _ in 0..if dash == "" { 1 } else { 1 + rng.below(2) } {
+    sung = List.filled_by(1 + rng.below(5), _ => Lyric.all[rng.below(Lyric.all.size)])
+    typed.push(dash + sung.map(lyric => lyric.text).join(" "))
+    layouts = layouts.flat_map(above => readable_layouts(dash, sung).map(lines => above + lines))
+  }
+
+  layouts.retain(lines => lines.size <= layout.max_lines)
+  best = rearrange(typed, layout) else panic("there's a line for each speaker")
+  chosen = layouts.first_where(lines => lines.map(line => line.text) == best.lines)
+  expect chosen is some(lines) and layouts.all(other => rank(lines, layout) <= rank(other, layout))
+}
