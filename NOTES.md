@@ -77,6 +77,8 @@ early or in an overlap there gets its usual finding.
 - What a neighbor "could spare by itself" moves no third caption, so the plan may find more.
 - A dash that starts a line or follows a sentence is a new speaker. If the breaks have to move, each
   speaker gets a line.
+- Every suggested line has a letter or digit, unless its speaker's whole text has none, even where that
+  means cutting characters. A wordless line in the file is no finding.
 - A break after a hyphen and before a small letter is inside a word. Rejoining it keeps the hyphen.
 - Listed words match in any case, but their tone marks count. An apostrophe is part of a word,
   whether it's straight or curly, unless it closes a quote after punctuation.

@@ -2,7 +2,7 @@
 
 import unicode
 import ./limits { Layout }
-import ./wording { character_count, word_key }
+import ./wording { character_count, has_letter_or_digit, word_key }
 
 // Lines are numbered from 1, and an awkward break comes at the end of its line.
 pub type Flaw =
@@ -32,19 +32,21 @@ pub fn flaws(lines: [Text], layout: Layout) -> List<Flaw> {
 }
 
 // Returns the arrangement that needs the fewest characters cut, or none if there are more speakers
-// than lines.
+// than lines. Each line has a letter or digit, unless its speaker has none.
 pub fn rearrange(lines: [Text], layout: Layout) -> Arrangement? {
   phrases = phrases_of(lines, layout)
+  is_enough = enough_for_a_line(phrases)
   var drafts = List.filled(phrases.size + 1, Draft.none_yet())
   drafts[0] = Draft {}
 
   // After each round, drafts[n] is the best way to set the first n phrases in that many lines.
   for _ in 0..min(layout.max_lines, phrases.size) {
     for end in reverse 1..=phrases.size {
-      var width = -1
+      var width = -1, has_enough = false
       for start in reverse 0..end {
         width += phrases[start].characters + 1
-        if drafts[start] is some(draft) {
+        if is_enough[start] { has_enough = true }
+        if has_enough and drafts[start] is some(draft) {
           longer = draft.with_line(start, width, phrases[end - 1], layout)
           if not (drafts[end] is some(rival) and rival <= longer) { drafts[end] = longer }
         }
@@ -70,6 +72,18 @@ data Phrase { text: Text, characters: Int, is_new_speaker: Bool }
 fn Phrase.add(edit self, text: Str) {
   @text.add(text)
   @characters = character_count(@text)
+}
+
+// Tells, for each phrase, whether it could be a line by itself.
+fn enough_for_a_line(phrases: [Phrase]) -> List<Bool> {
+  var is_enough = List<Bool>()
+  for end in 1..=phrases.size {
+    if phrases.get(end) is some(next) and not next.is_new_speaker { continue }
+    has_word = phrases[is_enough.size..end].map(phrase => has_letter_or_digit(phrase.text))
+    is_enough.append(if has_word.has(true) { has_word } else { List.filled(has_word.size, true) })
+  }
+
+  is_enough
 }
 
 // A field counts only if those above it are equal.
