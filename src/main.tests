@@ -957,3 +957,52 @@ test "no suggested line is left with nothing to read, unless its speaker says no
     }
   })
 }
+
+test "a second speaker is found after a closing quote, a sound or a song" with scenarios {
+  texts: List<Text> = [
+    "- Say \"please.\" - Please may I have it?",
+    "- Ó ní “Dúró!” - Kí ló dé tí o fi dúró?",
+    "- \"Hi!\" - \"Hello!\" - Hey there, you!",
+    "- Say \"please.\" -\nPlease may I have it?",
+    "- [gasps] - Who is that at the door?",
+    "- ♪ La la la ♪ - Stop that singing now!",
+    "He saw Musa (the baker) - and ran home.",
+  ]
+  with_texts(texts, () => {
+    expect check("a.srt") == CommandResult {
+      exit_code: 1,
+      stdout: """
+        Caption 1, 00:00:01,000 --> 00:00:07,000: - Say "please." - Please may I have it?
+          Long line: line 1 has 39 characters, and the limit is 30.
+            Only the breaks must move: - Say "please." / - Please may I have it?
+
+        Caption 2, 00:00:11,000 --> 00:00:17,000: - Ó ní “Dúró!” - Kí ló dé tí o fi dúró?
+          Long line: line 1 has 39 characters, and the limit is 30.
+            Only the breaks must move: - Ó ní “Dúró!” / - Kí ló dé tí o fi dúró?
+
+        Caption 3, 00:00:21,000 --> 00:00:27,000: - "Hi!" - "Hello!" - Hey there, you!
+          Long line: line 1 has 36 characters, and the limit is 30.
+            Needs an editor: it has more speakers than lines, so split it
+
+        Caption 4, 00:00:31,000 --> 00:00:37,000: - Say "please." - / Please may I have it?
+          Awkward break: line 1 ends with "-".
+            Only the breaks must move: - Say "please." / - Please may I have it?
+
+        Caption 5, 00:00:41,000 --> 00:00:47,000: - [gasps] - Who is that at the door?
+          Long line: line 1 has 36 characters, and the limit is 30.
+            Only the breaks must move: - [gasps] / - Who is that at the door?
+
+        Caption 6, 00:00:51,000 --> 00:00:57,000: - ♪ La la la ♪ - Stop that singing now!
+          Long line: line 1 has 39 characters, and the limit is 30.
+            Only the breaks must move: - ♪ La la la ♪ / - Stop that singing now!
+
+        Caption 7, 00:01:01,000 --> 00:01:07,000: He saw Musa (the baker) - and ran home.
+          Long line: line 1 has 39 characters, and the limit is 30.
+            Only the breaks must move: He saw Musa (the baker) - / and ran home.
+
+        7 findings in 7 captions: 6 need new line breaks, 1 needs an editor.
+
+        """,
+    }
+  })
+}
