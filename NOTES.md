@@ -75,8 +75,9 @@ early or in an overlap there gets its usual finding.
 - Closing a flicker may give back what retiming took off a fault that it couldn't mend, such as a caption
   that's too long, as long as that's no worse than in the file. A fault that was mended stays mended.
 - What a neighbor "could spare by itself" moves no third caption, so the plan may find more.
-- A dash that starts a line or follows a sentence is a new speaker. If the breaks have to move, each
-  speaker gets a line.
+- A dash that starts a line or follows a sentence is a new speaker. In a caption that starts with a dash,
+  so is one after ], ), ♪ or ♫. Closing quotes (" ” ' ’ »), spaced or not, may come between in either case.
+  If the breaks have to move, each speaker gets a line. A speaker's dash at a line's end is awkward.
 - Every suggested line has a letter or digit, unless its speaker's whole text has none, even where that
   means cutting characters. A wordless line in the file is no finding.
 - A break after a hyphen and before a small letter is inside a word. Rejoining it keeps the hyphen.

@@ -16,14 +16,17 @@ pub type Awkwardness = after_word(Text) | before_word(Text) | inside_word
 pub data Arrangement { lines: List<Text>, overflow: Int }
 
 pub fn flaws(lines: [Text], layout: Layout) -> List<Flaw> {
-  var found = List<Flaw>()
+  var found = List<Flaw>(), so_far = ""
   if lines.size > layout.max_lines { found.push(:too_many_lines(lines.size)) }
   for at, line in lines {
     characters = character_count(line)
     if characters > layout.characters_per_line { found.push(:long_line(at + 1, characters)) }
+    so_far.add("{line}\n")
     next = lines.get(at + 1) else continue
     if starts_with_dash(next) { continue }
-    if awkwardness(line, next, layout) is some(reason) {
+    if final_speakers_dash(so_far) is some(dash) {
+      found.push(:awkward_break(at + 1, :after_word(dash)))
+    } else if awkwardness(line, next, layout) is some(reason) {
       found.push(:awkward_break(at + 1, reason))
     }
   }
@@ -110,16 +113,18 @@ fn Draft.with_line(self, start: Int, width: Int, last: Phrase, layout: Layout) -
 }
 
 fn phrases_of(lines: [Text], layout: Layout) -> List<Phrase> {
-  var phrases = List<Phrase>()
+  var phrases = List<Phrase>(), so_far = ""
   for line in lines {
     words = line.words().list()
     for at, word in words {
-      is_new_speaker = starts_with_dash(word) and (at == 0 or ends_sentence(words[at - 1]))
+      is_new_speaker = starts_with_dash(word) and is_between_speakers(so_far)
+      follows_speakers_dash = final_speakers_dash(so_far) is not none
+      so_far.add(if at == words.size - 1 { "{word}\n" } else { "{word} " })
       if not is_new_speaker and edit phrases.last() is some(phrase) {
         reason = awkwardness(phrase.text, word, layout)
 
         // A dash mustn't come to start a line, since it would look like another speaker.
-        if reason is not none or starts_with_dash(word) {
+        if reason is not none or follows_speakers_dash or starts_with_dash(word) {
           phrase.add(if at == 0 and reason == :inside_word { "{word}" } else { " {word}" })
           continue
         }
@@ -148,7 +153,7 @@ fn without_awkward_starts(take phrases: List<Phrase>, layout: Layout) -> List<Ph
   joined
 }
 
-// Says what would be wrong with a line break between two stretches of text.
+// Says what would be wrong with a line break between the words at which two texts meet.
 fn awkwardness(before: Str, after: Str, layout: Layout) -> Awkwardness? {
   last = unicode.words(before).last() else panic("a visible line has a word")
   first = unicode.words(after).first() else panic("a visible line has a word")
@@ -160,10 +165,6 @@ fn awkwardness(before: Str, after: Str, layout: Layout) -> Awkwardness? {
   // Each side is tried whole too, since the list may have an entry with a dash in it.
   for ending in [last, parted(last).last() else panic("a text has a part")] {
     if listed_ending(ending, layout) is some(word) { return :after_word(word) }
-  }
-
-  if dashes.has(last) and ends_sentence(unicode.trim(before.trim_suffix(last))) {
-    return :after_word(last)
   }
 
   if ends_clause(last) { return none }
@@ -199,8 +200,21 @@ const dashes: List<Text> = ["-", "–", "—"]
 
 fn starts_with_dash(text: Str) -> Bool { dashes.any(dash => text.starts_with(dash)) }
 
-fn ends_sentence(text: Str) -> Bool {
-  (text.char_list().last() else return true) is '.' | '?' | '!' | '…'
+// Tells whether a dash would mark a new speaker. `so_far` is all of the caption that comes before
+// it, with its line breaks.
+fn is_between_speakers(so_far: Str) -> Bool {
+  if so_far.is_empty() or so_far.ends_with("\n") { return true }
+
+  (said, _) =
+    unicode.split_suffix_where(so_far, c => c.is_space() or c is '"' | '”' | '\'' | '’' | '»')
+  [".", "?", "!", "…"].any(mark => said.ends_with(mark))
+    or (starts_with_dash(so_far) and ["]", ")", "♪", "♫"].any(mark => said.ends_with(mark)))
+}
+
+// Returns the last word of the caption so far, if it's just a speaker's dash.
+fn final_speakers_dash(so_far: Str) -> Str? {
+  (before, last) = unicode.split_suffix_where(so_far.trim_end(), c => not c.is_space())
+  if dashes.has(last) and is_between_speakers(before) { last } else { none }
 }
 
 fn ends_clause(text: Str) -> Bool {
