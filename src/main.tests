@@ -1006,3 +1006,31 @@ test "a second speaker is found after a closing quote, a sound or a song" with s
     }
   })
 }
+
+test "a name that's broken at its hyphen is reported, and rejoined with no space" with scenarios {
+  texts: List<Text> = [
+    "Look, here comes the great Spider-\nMan!",
+    "A ti dé Ilé-\nIfẹ̀",
+    "I was going to--\nLook out!",
+    "- I was going to-\n- Look out!",
+  ]
+  with_texts(texts, () => {
+    expect check("a.srt") == CommandResult {
+      exit_code: 1,
+      stdout: """
+        Caption 1, 00:00:01,000 --> 00:00:07,000: Look, here comes the great Spider- / Man!
+          Long line: line 1 has 34 characters, and the limit is 30.
+            Only the breaks must move: Look, here comes / the great Spider-Man!
+          Awkward break: line 1 ends inside a word.
+            Only the breaks must move: Look, here comes / the great Spider-Man!
+
+        Caption 2, 00:00:11,000 --> 00:00:17,000: A ti dé Ilé- / Ifẹ̀
+          Awkward break: line 1 ends inside a word.
+            Only the breaks must move: A ti dé Ilé-Ifẹ̀
+
+        3 findings in 4 captions: 3 need new line breaks.
+
+        """,
+    }
+  })
+}
