@@ -307,3 +307,24 @@ test "quotes that follow no sentence don't make a dash a speaker's" {
   expect rearranged("\" - Go") == ("\" - Go", 0)
   expect flaws_in("\" -|Go").is_empty()
 }
+
+test "words keep their spelling, whichever of their hyphens the lines were broken at" {
+  var rng = random.new(u64(each(0..5000)))
+  parts = ["man", "Man", "Ilé", "E\u{323}\u{300}kọ́", "Ɗan", "ɓera", "ʼyan", "ǅ", "中", "the", "Ne"]
+  var spelled = "{parts[rng.below(parts.size)]}"
+  var typed = copy spelled, inside = List<Flaw>()
+  for _ in 0..rng.below(8) {
+    (joint, as_typed) = [(" ", " "), (" ", "|"), ("-", "-"), ("-", "-|")][rng.below(4)]
+    part = parts[rng.below(parts.size)]
+    spelled.add("{joint}{part}")
+    typed.add("{as_typed}{part}")
+    if as_typed == "-|" { inside.push(:awkward_break(typed.count("|"), :inside_word)) }
+  }
+
+  layout = Layout { ..studio().layout, characters_per_line: 1 + rng.below(20), max_lines: 3 }
+  expect flaws(lines_in(typed), layout).filter(flaw => flaw is :awkward_break(_, :inside_word))
+    == inside
+  best = rearrange(lines_in(typed), layout) else panic("there is one speaker")
+  expect best.lines.join(" ") == spelled
+  expect flaws(best.lines, layout).all(flaw => flaw is :long_line(_, _))
+}
