@@ -80,7 +80,8 @@ early or in an overlap there gets its usual finding.
   If the breaks have to move, each speaker gets a line. A speaker's dash at a line's end is awkward.
 - Every suggested line has a letter or digit, unless its speaker's whole text has none, even where that
   means cutting characters. A wordless line in the file is no finding.
-- A break after a hyphen and before a small letter is inside a word. Rejoining it keeps the hyphen.
+- A break after a hyphen and before any letter is inside a word, unless a space or punctuation comes just
+  before the hyphen. Rejoining it keeps the hyphen, and adds no space.
 - Listed words match in any case, but their tone marks count. An apostrophe is part of a word,
   whether it's straight or curly, unless it closes a quote after punctuation.
 - A list's entry that has a dash or an ellipsis in it still matches that whole text.

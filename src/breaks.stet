@@ -157,7 +157,7 @@ fn without_awkward_starts(take phrases: List<Phrase>, layout: Layout) -> List<Ph
 fn awkwardness(before: Str, after: Str, layout: Layout) -> Awkwardness? {
   last = unicode.words(before).last() else panic("a visible line has a word")
   first = unicode.words(after).first() else panic("a visible line has a word")
-  goes_on = first.char_list().first() is some(c) and unicode.is_lower(c)
+  goes_on = first.char_list().first() is some(c) and unicode.is_letter(c)
   if goes_on and last.strip_suffix("-") is some(stem) and not ends_clause(stem) {
     return :inside_word
   }

@@ -19,13 +19,14 @@ test "a break that strands a word, in any case or normal form" {
   expect flaws_in("Ask Mr.|Bello") == [:awkward_break(1, :after_word("Mr."))]
   expect flaws_in("Ó wà ni\u{301}|ilé") == [:awkward_break(1, :after_word("ni\u{301}"))]
   expect flaws_in("Wannan kare|ne!") == [:awkward_break(1, :before_word("ne"))]
-  expect flaws_in("An ele-|phant") == [:awkward_break(1, :inside_word)]
+  expect flaws_in(each("An ele-|phant", "I was-|Never mind")) == [:awkward_break(1, :inside_word)]
 }
 
 test "punctuation, another tone or another speaker makes a break fair" {
   expect flaws_in(each("I want to.|Do you?", "Kai,|ne", "Òun ni|ọba", "- It's the|- Hush!"))
     .is_empty()
-  expect flaws_in(each("I was-|Never mind", "Wait--|no", "Ga 'a|nan")).is_empty()
+  expect flaws_in(each("I was--|Never mind", "Wait--|no", "Ga 'a|nan")).is_empty()
+  expect flaws_in(each("I was–|Never", "I was—|Never", "I was -|Never", "Apollo-|11")).is_empty()
 }
 
 test "a break is moved to a fair place, and to punctuation if it can be" {
