@@ -1034,3 +1034,44 @@ test "a name that's broken at its hyphen is reported, and rejoined with no space
     }
   })
 }
+
+test "a listed word is found with its own punctuation" with scenarios {
+  texts: List<Text> = [
+    "The bus comes at seven\np.m., every day.",
+    "The big red bus comes at six p.m. every single day.",
+    "Here comes Tunde Bello\nJr. on his bike.",
+    "I was going home\nthen... I fell",
+    "We can all go and see Tom &\nJerry today.",
+    "I was going home\nthen I fell",
+  ]
+  with_texts(texts, () => {
+    list_words(`"the", "&"`, `"p.m.", "Jr.", "then..."`)
+    expect check("a.srt") == CommandResult {
+      exit_code: 1,
+      stdout: """
+        Caption 1, 00:00:01,000 --> 00:00:07,000: The bus comes at seven / p.m., every day.
+          Awkward break: line 2 starts with "p.m.".
+            Only the breaks must move: The bus comes at seven p.m., / every day.
+
+        Caption 2, 00:00:11,000 --> 00:00:17,000: The big red bus comes at six p.m. every single day.
+          Long line: line 1 has 51 characters, and the limit is 30.
+            Only the breaks must move: The big red bus comes at / six p.m. every single day.
+
+        Caption 3, 00:00:21,000 --> 00:00:27,000: Here comes Tunde Bello / Jr. on his bike.
+          Awkward break: line 2 starts with "Jr.".
+            Only the breaks must move: Here comes Tunde Bello Jr. / on his bike.
+
+        Caption 4, 00:00:31,000 --> 00:00:37,000: I was going home / then... I fell
+          Awkward break: line 2 starts with "then...".
+            Only the breaks must move: I was going home then... / I fell
+
+        Caption 5, 00:00:41,000 --> 00:00:47,000: We can all go and see Tom & / Jerry today.
+          Awkward break: line 1 ends with "&".
+            Only the breaks must move: We can all go and see / Tom & Jerry today.
+
+        5 findings in 6 captions: 5 need new line breaks.
+
+        """,
+    }
+  })
+}
