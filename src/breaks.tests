@@ -329,3 +329,59 @@ test "words keep their spelling, whichever of their hyphens the lines were broke
   expect best.lines.join(" ") == spelled
   expect flaws(best.lines, layout).all(flaw => flaw is :long_line(_, _))
 }
+
+fn listing(after: [Text], before: [Text]) -> Layout {
+  Layout {
+    ..studio().layout,
+    no_break_after: Set.of(after.map(entry => word_key(entry))),
+    no_break_before: Set.of(before.map(entry => word_key(entry))),
+  }
+}
+
+// Checks the finding for a break between two words, and that even the narrowest layout has none.
+fn expect_break(last: Str, first: Str, layout: Layout, reason: Awkwardness?) {
+  lines: List<Text> = ["x {last}", "{first} x"]
+  found = flaws(lines, Layout { ..layout, characters_per_line: 99 })
+  expect found == if reason is some(why) { [:awkward_break(1, why)] } else { [] }
+
+  best = rearrange(lines, Layout { ..layout, characters_per_line: 1, max_lines: 9 })
+    else panic("there is one speaker")
+  expect flaws(best.lines, Layout { ..layout, characters_per_line: 99, max_lines: 9 }).is_empty()
+}
+
+test "an entry matches with its own punctuation, whatever more is on the side away from the break" {
+  core = each("Jr", "p.m", "o\u{323}\u{300}", "a–b", "&")
+  entry = "{each("", "(", "#", "...")}{core}{each("", ".", "?!", "…", "...")}"
+  (opening, closing) =
+    each(("", ""), ("(", ","), ("(\"", ".')"), ("♪", "♪"), ("ran—", "—ran"), ("ran...“", "”...ran"))
+
+  expect_break("{opening}{entry}", "ok", listing([entry], []), :after_word(entry))
+  expect_break("ok", "{entry}{closing}", listing([], [entry]), :before_word(entry))
+}
+
+test "an entry doesn't match part of a word, or with other punctuation at the break" {
+  entry = each("p.m.", "&", "(a)", "#1")
+  after = each("q{entry}", "q-{entry}", "q,{entry}", "'{entry}", "{entry},", "{entry}—")
+  expect_break(after, "ok", listing([entry], []), none)
+  before = each("{entry}q", "{entry}-q", "{entry},q", "{entry}'s", "\"{entry}", "…{entry}")
+  expect_break("ok", before, listing([], [entry]), none)
+}
+
+test "an entry doesn't match without its punctuation" {
+  layout = listing(["(a)", "Mr."], ["p.m.", "then..."])
+  expect_break(each("a)", "Mr"), each("p.m", "p.m,", "then", "then.."), layout, none)
+}
+
+test "an entry's own dash or ellipsis parts it from its neighbor" {
+  mark = each("—", "--", "…", "...")
+  expect_break("ran{mark}and", "ok", listing(["{mark}and"], []), :after_word("{mark}and"))
+  expect_break("ok", "then{mark}I", listing([], ["then{mark}"]), :before_word("then{mark}"))
+}
+
+test "where several entries match, the finding has the most letters and the least punctuation" {
+  layout = listing(["ya", "'ya", "(ya"], ["then", "then...", "kano", "kano–jos"])
+  expect_break("(‘ya", "ok", layout, :after_word("‘ya"))
+  expect_break("(ya", "ok", layout, :after_word("ya"))
+  expect_break("ok", "then...", layout, :before_word("then"))
+  expect_break("ok", "Kano–Jos,", layout, :before_word("Kano–Jos"))
+}
