@@ -84,7 +84,10 @@ early or in an overlap there gets its usual finding.
   before the hyphen. Rejoining it keeps the hyphen, and adds no space.
 - Listed words match in any case, but their tone marks count. An apostrophe is part of a word,
   whether it's straight or curly, unless it closes a quote after punctuation.
-- A list's entry that has a dash or an ellipsis in it still matches that whole text.
+- A list's entry that has a dash or an ellipsis in it still matches that whole text. One at the entry's
+  edge also parts it from its neighbor, so "then..." is found in "then...I".
+- If several entries match at a break, the finding names the one with the most letters, and then the
+  least punctuation. A break before a speaker's dash is fair whatever the lists say.
 - A suggested break falls only at a space or where there was a break, never at an unspaced dash or
   ellipsis.
 - Repeated spaces of any kind count once. Invisible characters change no finding, and the report

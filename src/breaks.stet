@@ -162,38 +162,64 @@ fn awkwardness(before: Str, after: Str, layout: Layout) -> Awkwardness? {
     return :inside_word
   }
 
-  // Each side is tried whole too, since the list may have an entry with a dash in it.
-  for ending in [last, parted(last).last() else panic("a text has a part")] {
-    if listed_ending(ending, layout) is some(word) { return :after_word(word) }
-  }
-
+  if listed_ending(last, layout.no_break_after) is some(word) { return :after_word(word) }
   if ends_clause(last) { return none }
-  for opening in [first, parted(first)[0]] {
-    (word, _) = unicode.split_suffix_where(without_closing_quote(opening), c => is_punctuation(c))
-    if is_listed(word, layout.no_break_before) { return :before_word(word) }
+  :before_word(try listed_opening(first, layout.no_break_before))
+}
+
+// An entry has to reach the break, so "for," isn't the "for" in the list. On its other side there
+// may be more punctuation, and beyond that another word, if a dash or an ellipsis parts the two.
+fn listed_ending(text: Str, keys: Set<Text>) -> Str? {
+  var endings = List<Str>()
+  for at in boundaries(text).last_items(longest(keys) + 1) {
+    (neighbor, gap) = unicode.split_suffix_where(text[..at], c => is_punctuation(c))
+    is_parted = partings.any(mark => gap.contains(mark) or text[at..].starts_with(mark))
+    if neighbor.is_empty() or is_parted { endings.push(text[at..]) }
   }
 
-  none
+  best_listed(endings, keys)
 }
 
-// Punctuation between the two words is kept, so "for," isn't the "for" in the list. A ‘ may open a
-// quote, or be an apostrophe that a word processor has curled.
-fn listed_ending(text: Str, layout: Layout) -> Str? {
-  (_, word) = unicode.split_prefix_where(text, c => is_punctuation(c))
-  (_, with_apostrophe) = unicode.split_prefix_where(text, c => is_punctuation(c) and c != '‘')
-  if is_listed(with_apostrophe, layout.no_break_after) { return with_apostrophe }
-  if is_listed(word, layout.no_break_after) { word } else { none }
+// This mirrors `listed_ending`, except that an apostrophe after punctuation closes a quote.
+fn listed_opening(text: Str, keys: Set<Text>) -> Str? {
+  var openings = List<Str>()
+  for at in boundaries(text).first_items(longest(keys) + 1) {
+    (gap, neighbor) =
+      unicode.split_prefix_where(text[at..], c => is_punctuation(c) or is_apostrophe(c))
+    if gap.char_list().first() is some(c) and is_apostrophe(c) and not ends_clause(text[..at]) {
+      continue
+    }
+
+    is_parted = partings.any(mark => gap.contains(mark) or text[..at].ends_with(mark))
+    if neighbor.is_empty() or is_parted { openings.push(text[..at]) }
+  }
+
+  best_listed(openings, keys)
 }
 
-fn is_listed(word: Str, keys: Set<Text>) -> Bool {
-  not word.is_empty() and keys.has(word_key(word))
+const partings: List<Text> = ["–", "—", "--", "…", "..."]
+
+// Returns where each character starts, and where the last one ends.
+fn boundaries(text: Str) -> List<Int> {
+  var found: List<Int> = [0], at = 0
+  for grapheme in unicode.graphemes(text) {
+    at += grapheme.size
+    found.push(at)
+  }
+
+  found
 }
 
-// Splits text at each dash or ellipsis. One at either end leaves an empty part there.
-fn parted(text: Str) -> List<Str> {
-  var parts: List<Str> = [text]
-  for mark in ["–", "—", "--", "…", "..."] { parts = parts.flat_map(part => part.split_text(mark)) }
-  parts
+// No text of more characters than this can match an entry.
+fn longest(keys: Set<Text>) -> Int { keys.map(key => key.size).max() else 0 }
+
+// Prefers more letters, and then less punctuation. A ‘ may be an apostrophe that a word processor
+// has curled, and so counts as a letter.
+fn best_listed(words: [Str], keys: Set<Text>) -> Str? {
+  listed = words.filter(word => not word.is_empty() and keys.has(word_key(word)))
+  listed.max_by(
+    word => (word.char_list().count(c => c == '‘' or not is_punctuation(c)), -word.size)
+  )
 }
 
 const dashes: List<Text> = ["-", "–", "—"]
