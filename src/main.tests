@@ -1075,3 +1075,12 @@ test "a listed word is found with its own punctuation" with scenarios {
     }
   })
 }
+
+test "a list's entry of two words is bad input" with scenarios {
+  with_texts(["Hello there"], () => {
+    list_words(`"the", "instead of"`, "")
+    expect check("a.srt") == refusal(
+      `limits.json: "instead of" in en's no_break_after has a space in it, but an entry is one word`
+    )
+  })
+}
