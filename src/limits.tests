@@ -1,3 +1,5 @@
+import ./breaks
+
 const pal = Rate { nominal: 25 }
 
 const file = """
@@ -61,4 +63,24 @@ test "any other max_flicker_frames is refused by name" {
   }
 
   panic("it was accepted")
+}
+
+test "an entry is either found at a break, or refused by name if it has a space in it" {
+  list = each("no_break_after", "no_break_before")
+  space = each(" ", "  ", "\t", "\u{a0}", "\u{2009}", "\u{3000}")
+  joint = each("", "-", ".", "—", "{space}", ".{space}", "{space}&{space}")
+  entry = "{each("", space)}Instead{joint}of{each("", ".", space)}"
+  listed = file.replace(`"no_break_after": ["NÍ"]`, "\"{list}\": [\"a\", {json.encode(entry)}]")
+  limits = read(listed, "yo", "4-6", pal) catch BadLimits(e) {
+    expect joint.contains(space) and e.problem.starts_with("\"{entry}\" in yo's {list} ")
+    return
+  }
+
+  lines = if list == "no_break_after" { ["x {entry}", "x"] } else { ["x", "{entry} x"] }
+  expect breaks.flaws(wording.visible_lines(lines), limits.layout) is [:awkward_break(1, _)]
+}
+
+test "an entry with a space is refused only in the language being checked" {
+  both = file.replace(`{"yo"`, `{"en": {"no_break_before": ["as if"], "ages": {}}, "yo"`)
+  expect read(both, "yo", "4-6", pal) == read(file, "yo", "4-6", pal)
 }
