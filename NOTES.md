@@ -1,6 +1,8 @@
 # Notes
 
 ## Open questions
+- Is a list's entry with a space only at its edge, such as "the ", bad input too? It's taken not to have a
+  space *in* it, so it's accepted, and matches "the". A space of any kind inside an entry is refused.
 - Should a flicker be closed even where that breaks one of the lesser limits on a move? The ticket
   doesn't say, so they're kept. A flicker stays if closing it would take more of an uncaptioned
   utterance's time, move an end that's too near a cut to another such frame, move a caption off its

@@ -1,6 +1,7 @@
 // The studio's limits for each language and age group.
 
 import json { Json }
+import unicode
 import ./frames { Rate }
 import ./wording
 
@@ -95,10 +96,19 @@ pub fn read(file: Str, language_name: Str, age: Str, rate: Rate) -> Limits {
     layout: Layout {
       characters_per_line: group.characters_per_line,
       max_lines: group.max_lines,
-      no_break_after: Set.of(language.no_break_after.map(word => wording.word_key(word))),
-      no_break_before: Set.of(language.no_break_before.map(word => wording.word_key(word))),
+      no_break_after: read_list(language.no_break_after, "{language_name}'s no_break_after"),
+      no_break_before: read_list(language.no_break_before, "{language_name}'s no_break_before"),
     },
   }
+}
+
+// Only the word on each side of a break is looked up, so an entry of several could never match.
+fn read_list(entries: [Text], name: Str) -> Set<Text> {
+  if entries.first_where(entry => unicode.words(entry).size > 1) is some(entry) {
+    fail BadLimits { problem: "\"{entry}\" in {name} has a space in it, but an entry is one word" }
+  }
+
+  Set.of(entries.map(entry => wording.word_key(entry)))
 }
 
 // Characters divided by seconds is at most the reading speed, with the fractions multiplied out.
