@@ -1084,3 +1084,11 @@ test "a list's entry of two words is bad input" with scenarios {
     )
   })
 }
+
+test "rows of just commas in the speech file are skipped" with scenarios {
+  with_texts(["Good morning, my friend!", "Hello, Tola!"], () => {
+    without = check("a.srt")
+    write_file("speech.csv", "start,end,speaker\n1,7,Tola\n,,\n , , \n11,17,Musa\n,,\n")
+    expect check("a.srt") == without and without.exit_code == 0
+  })
+}
