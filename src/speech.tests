@@ -57,3 +57,38 @@ test "the first row that doesn't last from a millisecond to 10 minutes is refuse
 
   expect bad_row is none and speech.content.utterances.size == rows.size
 }
+
+table Blank | text: Str {
+  empty     | ""
+  spaces    | " \t"
+  quoted    | `""`
+  no_break  | "\u{a0}"
+}
+
+test "a blank row anywhere is read as an empty line is, and counts as a line" (
+  blanks: List<(u8, Blank, Blank)>,
+) {
+  var lines: List<Text> = ["speaker,start,end", "Tola,1,2", ",3,4", each("Musa,5,6", "Musa,,")]
+  var emptied = copy lines
+  for (place, first, others) in blanks {
+    at = Int(place) % (lines.size + 1)
+    lines.insert(at, "{first.text},{others.text},{others.text}")
+    emptied.insert(at, "")
+  }
+
+  (mark, ending) = each(("", "\n"), ("\u{feff}", "\r\n"))
+  expected = read(emptied.join("\n"), studio().rate) catch e {
+    expect read(mark + lines.join(ending), studio().rate) fails BadLine { line: e.line, .. }
+    expect lines[e.line - 1] == "Musa,,"
+    return
+  }
+
+  expect read(mark + lines.join(ending), studio().rate) == expected
+}
+
+test "a blank row with more or fewer cells than the header is refused" {
+  row = each(" ", ",", ",,,")
+  expect read("start,end,text\n1,2,Hi\n{row}\n", studio().rate) fails BadLine { line: 3, .. }
+  expect read("{row}\nstart,end,text\n1,2,Hi\n", studio().rate) fails BadLine { line: 1, .. }
+  expect read("{row}\n", studio().rate) fails BadLine { line: 1, .. }
+}
