@@ -41,18 +41,40 @@ const max_row_minutes = 10  // A longer row is taken for a mistyped time.
 pub fn read(file: Str, rate: Rate) -> Timed<Speech> {
   var utterances = List<Utterance>(), times = List<Ms>()
   {
-    var rows = csv.named_reader(file, ',')
+    table_text = without_rows_above_header(file)
+    var rows = csv.named_reader(table_text, ',')
     rows.rename_columns(name => name.trim().lower_ascii())
     if not rows.names.has("start") or not rows.names.has("end") {
       fail BadLine { line: 1, problem: "expected a header with the columns start and end" }
     }
 
-    while rows.next() { utterances.push(read_row(rows, rate, edit times)) }
+    while rows.next() {
+      if not is_blank(rows.row) { utterances.push(read_row(rows, rate, edit times)) }
+    }
   } catch csv.ParseError(e) {
     fail BadLine { line: e.line, problem: "{e.kind.message()}" }
   }
 
   Timed { content: Speech(utterances), times }
+}
+
+fn is_blank(cells: [Text]) -> Bool { cells.all(cell => cell.is_blank()) }
+
+// Blank rows of the header's size are left as empty lines, so that the others keep their numbers.
+fn without_rows_above_header(file: Str) -> Text {
+  var rows = csv.reader(file, ','), sizes = List<Int>()
+  while rows.next() {
+    if is_blank(rows.row) {
+      sizes.push(rows.row.size)
+    } else if not sizes.is_empty() and sizes.all(size => size == rows.row.size) {
+      above = rows.line - 1
+      return "\n".repeat(above) + file.split('\n').list()[above..].join("\n")
+    } else {
+      break
+    }
+  }
+
+  file
 }
 
 fn read_row(row: csv.Reader, rate: Rate, edit times: List<Ms>) -> Utterance {
