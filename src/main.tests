@@ -1092,3 +1092,46 @@ test "rows of just commas in the speech file are skipped" with scenarios {
     expect check("a.srt") == without and without.exit_code == 0
   })
 }
+
+test "a position after a caption's times changes no report, and --retimed keeps it" with scenarios {
+  captions = """
+    1
+    00:00:01,000 --> 00:00:03,000 X1:40 X2:600 Y1:20 Y2:50
+    Good morning, my friend!
+
+    2
+    00:00:06,000 --> 00:00:08,000
+    Hello, Tola!
+
+    3
+    00:00:11,000 --> 00:00:13,000 X1:063 X2:223 Y1:043 Y2:058
+    Where is it?
+
+
+    """
+  with_episode(captions, [], () => {
+    write_file(
+      "speech.csv",
+      "start,end,speaker\n1.0,2.9,Tola\n,,\n6.0,7.9,Musa\n , , \n11.0,12.9,Tola\n,,\n",
+    )
+    expect check("a.srt") == CommandResult {
+      exit_code: 1,
+      stdout: """
+        Caption 1, 00:00:01,000 --> 00:00:03,000: Good morning, my friend!
+          Rushed: reading 24 characters at 10 a second takes 60 frames, and it has 50.
+            No neighbor is in its way.
+            Retiming suffices: see the suggested timings
+
+        Suggested timings, to be applied together:
+          Caption 1: 00:00:00,760 --> 00:00:03,160, frames 19 to 79 (start -6, end +4)
+
+        1 finding in 3 captions: 1 needs only retiming.
+
+        """,
+    }
+
+    expect check("a.srt --retimed") == CommandResult {
+      stdout: captions.replace("01,000 --> 00:00:03,000", "00,760 --> 00:00:03,160"),
+    }
+  })
+}
