@@ -1135,3 +1135,15 @@ test "a position after a caption's times changes no report, and --retimed keeps 
     }
   })
 }
+
+test "a caption keeps its position when it's shifted" with scenarios {
+  placed = " X1:1 X2:2 Y1:3 Y2:04\n{dialog[1]}\n"
+  with_late_captions(() => {
+    plain = check("a.srt --sync --retimed")
+    captions = scenarios.read_file("a.srt") else panic("it was just written")
+    write_file("a.srt", captions.replace("\n{dialog[1]}\n", placed))
+    expect plain.stdout.contains("\n{dialog[1]}\n")
+    expect check("a.srt --sync --retimed")
+      == CommandResult { ..plain, stdout: plain.stdout.replace("\n{dialog[1]}\n", placed) }
+  })
+}

@@ -51,3 +51,42 @@ test "a number that's used twice is refused" {
     problem: "line 1 already has caption 1, so give this one a number of its own",
   }
 }
+
+const one_second = "00:00:01,000 --> 00:00:02,000"
+
+test "a position is written back as it was, one space after the times" (numbers: [u64; 4]) {
+  [x1, x2, y1, y2] = numbers
+  more = each("", "0", "9".repeat(30))
+  position = "X1:{more}{x1} X2:{x2}{each(" ", "  ")}Y1:{y1} Y2:{more}{y2}"
+  file = "1\n{one_second}{each(" ", "  ", "\t")}{position}{each("", " ", "\r")}\nHi\n"
+  expect write(read(file, pal).content, pal) == "1\n{one_second} {position}\nHi\n\n"
+}
+
+test "any other text after the times is refused" {
+  (good, bad) = each(
+    (" X1", "X1"),
+    (" X1", " at X1"),
+    (" X1:40", ""),
+    (" Y2:50", ""),
+    (":50", ":50 Y3:1"),
+    (":50", ":50px"),
+    (":600 ", ":600"),
+    (":600", ":"),
+    (":600", ": 600"),
+    (":600", ":-600"),
+    (":600", ":6.5"),
+    (":600", ":٦"),
+    ("X2", "x2"),
+    ("X2:600 Y1:20", "Y1:20 X2:600"),
+  )
+  position = " X1:40 X2:600 Y1:20 Y2:50".replace(good, bad)
+  expect read("1\n{one_second}{position}\nHi\n", pal) fails BadLine { line: 2, .. }
+}
+
+test "a caption with a position isn't taken for more text of the one before" {
+  file = "1\n{one_second}\nHi\n2\n{one_second} X1:40 X2:600 Y1:20 Y2:50\nHo\n"
+  expect read(file, pal) fails BadLine {
+    line: 5,
+    problem: "expected a blank line before this caption",
+  }
+}
