@@ -96,6 +96,7 @@ early or in an overlap there gets its usual finding.
   leaves them out. No new break is put at a no-break space.
 - The 10 minutes for a row of speech and the 30 for a cut go by the times as they're written, to the
   millisecond. With no captions and no speech, no cut is too far off.
+- A position's four fields are in capitals and in order. Any spaces or tabs may part them, and are kept.
 - A blank row of speech is skipped above the header too.
 - Lines end in LF or CR LF. A file whose lines end in CR alone is bad input.
 - Captions may be in any order in their file. One with no text, with another's number, or that doesn't

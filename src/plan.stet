@@ -63,6 +63,7 @@ pub fn Plan.retimed_captions(self) -> List<Caption> {
     caption.span == @timing[at]
       and caption.number == original.number
       and caption.lines == original.lines
+      and caption.position == original.position
   }
 
   @suggested.map(slot => Caption { ..@episode.cues[slot.at].caption, span: slot.span })

@@ -5,7 +5,8 @@ import ./input { BadLine, Timed }
 import ./wording
 
 // `number` is the caption's label in its file, and `lines` is its text as written, with any markup.
-pub data Caption { number: Int, span: Span, lines: List<Text> }
+// `position` is where it goes on the screen, which is only kept to be written again.
+pub data Caption { number: Int, span: Span, lines: List<Text>, position: Text? = none }
 
 // Returns the captions in the order that they appear on screen.
 pub fn read(file: Str, rate: Rate) -> Timed<List<Caption>> {
@@ -54,15 +55,20 @@ pub fn write(captions: [Caption], rate: Rate) -> Text {
 }
 
 fn write_caption(caption: Caption, rate: Rate) -> Text {
-  claim result.starts_with("{caption.number}\n{rate.range(caption.span)}\n")
+  claim match caption.position {
+    none => result.starts_with("{caption.number}\n{rate.range(caption.span)}\n")
+    some(position) =>
+      result.starts_with("{caption.number}\n{rate.range(caption.span)} {position}\n")
+  }
 
-  "{caption.number}\n{rate.range(caption.span)}\n{caption.lines.join("\n")}\n\n"
+  after_times = if caption.position is some(position) { " {position}" } else { "" }
+  "{caption.number}\n{rate.range(caption.span)}{after_times}\n{caption.lines.join("\n")}\n\n"
 }
 
 fn read_caption(block: [Str], line: Int, rate: Rate, edit times: List<Ms>) -> Caption {
   number = block[0].trim().parse_digits(10)
     else fail BadLine { line, problem: "expected a caption's number" }
-  (start, end) = read_times(block.get(1) else "") else fail BadLine {
+  (start, end, position) = read_times(block.get(1) else "") else fail BadLine {
     line: line + 1,
     problem: "expected times such as 00:00:01,000 --> 00:00:03,500",
   }
@@ -85,10 +91,24 @@ fn read_caption(block: [Str], line: Int, rate: Rate, edit times: List<Ms>) -> Ca
   }
 
   times.extend([start, end])
-  Caption { number, span: rate.span(start, end), lines }
+  Caption { number, span: rate.span(start, end), lines, position }
 }
 
-fn read_times(line: Str) -> (Ms, Ms)? {
-  (start, end) = line.cut_text("-->")
-  (try frames.read_clock(start.trim()), try frames.read_clock((try end).trim()))
+// Returns a caption's start and end, and any position that follows them.
+fn read_times(line: Str) -> (Ms, Ms, Text?)? {
+  (start, after_arrow) = line.cut_text("-->")
+  rest = (try after_arrow).trim()
+  end = try rest.words().first()
+  times = (try frames.read_clock(start.trim()), try frames.read_clock(end))
+  position = rest[end.size..].trim()
+  if position.is_empty() { return (times.0, times.1, none) }
+  if is_position(position) { (times.0, times.1, "{position}") } else { none }
+}
+
+// Tells whether the text has the form X1:40 X2:600 Y1:20 Y2:50.
+fn is_position(text: Str) -> Bool {
+  fields = text.words().map(field => field.cut(':'))
+  fields.map(((name, _)) => name) == ["X1", "X2", "Y1", "Y2"] and fields.all(((_, value)) => {
+    value is some(digits) and not digits.is_empty() and digits.bytes.all(byte => byte.is_digit())
+  })
 }

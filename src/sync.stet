@@ -41,6 +41,7 @@ pub fn Sync.shifted(self) -> Episode {
     was = @episode.cues[at].caption
     cue.caption.number == was.number
       and cue.caption.lines == was.lines
+      and cue.caption.position == was.position
       and @shifts[at] is some(shift)
       and cue.caption.span.start == was.span.start + shift
       and cue.caption.span.end == was.span.end + shift
