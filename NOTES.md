@@ -3,12 +3,6 @@
 ## Open questions
 - Is a list's entry with a space only at its edge, such as "the ", bad input too? It's taken not to have a
   space *in* it, so it's accepted, and matches "the". A space of any kind inside an entry is refused.
-- Should a flicker be closed even where that breaks one of the lesser limits on a move? The ticket
-  doesn't say, so they're kept. A flicker stays if closing it would take more of an uncaptioned
-  utterance's time, move an end that's too near a cut to another such frame, move a caption off its
-  speech, or extend a sound, a sign or the first part of a sentence by more than `max_linger_ms`.
-- Should the report name the flickers that stay? It doesn't, since a flicker isn't a finding, so those
-  still have to be found by hand.
 
 ## Rules that must always hold
 1. A letter with its tone marks counts as one character, however it was typed.
@@ -74,6 +68,10 @@ early or in an overlap there gets its usual finding.
   asked for more characters than a fresh run would need. Its number is still enough.
 - A flicker is closed all the way or not at all. A blank begins when the screen is clear, so there's none
   under a caption that stays on.
+- The lesser limits on a move win over closing a flicker. So it stays if closing it would move an end
+  that's too near a cut to another such frame, move a caption off its speech, or extend a sound, a sign or
+  the first part of a sentence by more than `max_linger_ms`. It also stays if closing it would take more of
+  an uncaptioned utterance's time, counted from the timing before closing.
 - Closing a flicker may give back what retiming took off a fault that it couldn't mend, such as a caption
   that's too long, as long as that's no worse than in the file. A fault that was mended stays mended.
 - What a neighbor "could spare by itself" moves no third caption, so the plan may find more.
