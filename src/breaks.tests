@@ -385,3 +385,28 @@ test "where several entries match, the finding has the most letters and the leas
   expect_break("ok", "then...", layout, :before_word("then"))
   expect_break("ok", "Kano–Jos,", layout, :before_word("Kano–Jos"))
 }
+
+test "where speakers, songs, names and lists meet, a suggestion needs no further change" {
+  var rng = random.new(u64(each(0..5000)))
+  words = ["the", "Man", "p.m.", "p.m.,", "then...", "&", "♪", "...", "[hi]", "\"Go!\"", "»", "-"]
+  joints = [" ", " ", " ", "|", "-|", "- ", "—", " - ", " -|", "|- ", "\u{a0}"]
+  var text = "{["", "- "][rng.below(2)]}{words[rng.below(words.size)]}"
+  for _ in 0..rng.below(8) {
+    text.add("{joints[rng.below(joints.size)]}{words[rng.below(words.size)]}")
+  }
+
+  layout = Layout {
+    ..listing(["the", "&", "man-man"], ["p.m.", "then...", "♪", "man-the"]),
+    characters_per_line: 1 + rng.below(20),
+    max_lines: 2 + rng.below(3),
+  }
+
+  best = rearrange(lines_in(text), layout) else return
+  expect flaws(best.lines, layout).all(flaw => flaw is :long_line(_, _))
+  expect best.lines.join("").replace(" ", "") == text.replace("|", "").replace(" ", "")
+
+  // With no limit on width there's a line for each speaker, so none was hidden inside another's.
+  roomy = Layout { ..layout, characters_per_line: 1000, max_lines: 1000 }
+  speakers = 1 + best.lines[1..].count(line => line.starts_with("-"))
+  expect rearrange(best.lines, roomy)?.lines.size == speakers
+}
