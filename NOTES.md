@@ -3,6 +3,8 @@
 ## Open questions
 - Is a list's entry with a space only at its edge, such as "the ", bad input too? It's taken not to have a
   space *in* it, so it's accepted, and matches "the". A space of any kind inside an entry is refused.
+- Should a speaker's dash get its own line when a no-break space comes just before it? No new break is
+  put at one, so the dash stays with the sentence before it, as an unspaced dash does.
 
 ## Rules that must always hold
 1. A letter with its tone marks counts as one character, however it was typed.
@@ -24,6 +26,7 @@
 13. Closing a flicker moves no caption's start, and shortens no caption.
 14. `max_flicker_frames` changes only the suggested timings, and never a finding, the summary, the
     warning or the exit code. Without it, no flicker is closed.
+15. A suggested layout keeps every word as it's spelled, and never puts two speakers on one line.
 
 A closed flicker is part of the suggested timings, so rules 2 to 7 and 9 hold of it too. Where closing one
 would break any of them, it stays.
@@ -38,9 +41,8 @@ early or in an overlap there gets its usual finding.
 - A caption belongs to the utterance that it overlaps most, unless it barely touches it. It also takes
   any other that it covers most of, if no caption has that. Failing those, it takes the nearest
   uncaptioned one within a second.
-- A caption whose words are all in square brackets describes sounds, and captions no speech. So does one
-  with a ♪ or ♫, and no letter or digit. Round brackets can mark a whisper, so "(door slams)" passes for
-  the caption of any speech under it.
+- Round brackets can mark a whisper, so "(door slams)" isn't a sound's caption, and passes for the caption
+  of any speech under it.
 - Speech is uncaptioned while only some other caption is shown, such as a sound's. The caption that
   takes it up again isn't delayed, and the finding goes under the one before.
 - An utterance with no caption is reported however short it is.
@@ -80,8 +82,8 @@ early or in an overlap there gets its usual finding.
   If the breaks have to move, each speaker gets a line. A speaker's dash at a line's end is awkward.
 - Every suggested line has a letter or digit, unless its speaker's whole text has none, even where that
   means cutting characters. A wordless line in the file is no finding.
-- A break after a hyphen and before any letter is inside a word, unless a space or punctuation comes just
-  before the hyphen. Rejoining it keeps the hyphen, and adds no space.
+- A break after a hyphen isn't inside a word if a space or punctuation comes just before the hyphen, or
+  anything but a letter comes next.
 - Listed words match in any case, but their tone marks count. An apostrophe is part of a word,
   whether it's straight or curly, unless it closes a quote after punctuation.
 - A list's entry that has a dash or an ellipsis in it still matches that whole text. One at the entry's
