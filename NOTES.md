@@ -1,11 +1,5 @@
 # Notes
 
-## Open questions
-- Is a list's entry with a space only at its edge, such as "the ", bad input too? It's taken not to have a
-  space *in* it, so it's accepted, and matches "the". A space of any kind inside an entry is refused.
-- Should a speaker's dash get its own line when a no-break space comes just before it? No new break is
-  put at one, so the dash stays with the sentence before it, as an unspaced dash does.
-
 ## Rules that must always hold
 1. A letter with its tone marks counts as one character, however it was typed.
 2. Suggested timings are whole frames, and a retimed caption never overlaps another.
@@ -26,7 +20,8 @@
 13. Closing a flicker moves no caption's start, and shortens no caption.
 14. `max_flicker_frames` changes only the suggested timings, and never a finding, the summary, the
     warning or the exit code. Without it, no flicker is closed.
-15. A suggested layout keeps every word as it's spelled, and never puts two speakers on one line.
+15. A suggested layout keeps every word as it's spelled, and never puts two speakers on one line, unless
+    a no-break space joins them. No break is put at one of those, even before a speaker's dash.
 
 A closed flicker is part of the suggested timings, so rules 2 to 7 and 9 hold of it too. Where closing one
 would break any of them, it stays.
