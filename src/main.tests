@@ -1,4 +1,4 @@
-// These tests run the real main on a simulated machine.
+// These tests run the real main on a simulated machine. Their times are in milliseconds.
 import random
 import server/scenarios { CommandResult, run_command, write_file }
 
@@ -10,6 +10,34 @@ fn with_example(scene: fn()) {
     scene()
   })
 }
+
+// Puts an episode with no cuts beside the example's limits. Its captions are in a.srt.
+fn with_episode(captions: Str, heard: [(Int, Int)], scene: fn()) {
+  rows = heard.map(((start, end)) => "\"{frames.clock(start)}\",\"{frames.clock(end)}\"\n")
+  with_example(() => {
+    write_file("a.srt", captions)
+    write_file("speech.csv", "start,end\n{rows.join("")}")
+    write_file("cuts.txt", "")
+    scene()
+  })
+}
+
+// Returns a SubRip file. Captions past the last of the texts say hello.
+fn subtitles(times: [(Int, Int)], texts: [Text] = []) -> Text {
+  var file = ""
+  for at, (start, end) in times {
+    text = texts.get(at) else "Hello!"
+    file.add("{at + 1}\n{frames.clock(start)} --> {frames.clock(end)}\n{text}\n\n")
+  }
+
+  file
+}
+
+fn later(times: [Int], ms: Int) -> List<Int> { times.map(time => time + ms) }
+fn lasting(ms: Int, starts: [Int]) -> List<(Int, Int)> { starts.map(start => (start, start + ms)) }
+
+// Returns the times of lines of speech that each last for 1.8 seconds.
+fn spoken_from(starts: [Int]) -> List<(Int, Int)> { lasting(1800, starts) }
 
 fn check(captions: Str, choices: Str = "--language en --age 4-6 --fps 25") -> CommandResult {
   run_command("{captions} --speech speech.csv --cuts cuts.txt --limits limits.json {choices}")
@@ -87,17 +115,15 @@ test "--retimed changes only times, and leaves only what retiming can't mend" wi
 }
 
 test "sound subtitles exit with 0" with scenarios {
-  with_example(() => {
-    write_file("one.srt", "1\n00:00:01,000 --> 00:00:03,000\nHello!\n")
-    write_file("speech.csv", "start,end\n1,3\n")
-    expect check("one.srt") == CommandResult { stdout: "No findings in 1 caption.\n" }
+  with_episode(subtitles([(1000, 3000)]), [(1000, 3000)], () => {
+    expect check("a.srt") == CommandResult { stdout: "No findings in 1 caption.\n" }
   })
 }
 
 test "a caption can't send escape codes to the terminal" with scenarios {
   with_example(() => {
-    write_file("one.srt", "1\n00:00:01,000 --> 00:00:01,100\nHi\u{1b}[2J\n")
-    report = check("one.srt").stdout
+    write_file("a.srt", subtitles([(1000, 1100)], ["Hi\u{1b}[2J"]))
+    report = check("a.srt").stdout
     expect report.contains("[2J") and not report.contains("\u{1b}")
   })
 }
@@ -121,30 +147,14 @@ test "bad input exits with 2, and says where it is" with scenarios {
 }
 
 fn with_a_sentence_in_two_captions(scene: fn()) {
-  with_example(() => {
-    write_file("cuts.txt", "")
-    write_file("speech.csv", "start,end\n1,6\n")
-    write_file(
-      "two.srt",
-      """
-        1
-        00:00:01,000 --> 00:00:03,000
-        I think it must have rolled
-        away,
-
-        2
-        00:00:03,080 --> 00:00:06,000
-        over there.
-        """,
-    )
-    scene()
-  })
+  texts: List<Text> = ["I think it must have rolled\naway,", "over there."]
+  with_episode(subtitles([(1000, 3000), (3080, 6000)], texts), [(1000, 6000)], scene)
 }
 
 test "a caption that carries on a sentence is delayed by max_uncaptioned_ms at most"
     with scenarios {
   with_a_sentence_in_two_captions(() => {
-    report = check("two.srt").stdout
+    report = check("a.srt").stdout
     expect report.contains("Needs fewer words: cut 6 characters from caption 1")
     expect report.contains("Caption 2: 00:00:03,560 --> 00:00:06,000, frames 89 to 150 (start +12)")
   })
@@ -154,12 +164,12 @@ test "a caption that carries on a sentence is delayed by max_uncaptioned_ms at m
 test "each round of --retimed grants that delay afresh" with scenarios {
   with_a_sentence_in_two_captions(() => {
     for start in ["03,560", "04,040", "04,160"] {
-      retimed = check("two.srt --retimed").stdout
+      retimed = check("a.srt --retimed").stdout
       expect retimed.contains("\n2\n00:00:{start} --> ")
-      write_file("two.srt", retimed)
+      write_file("a.srt", retimed)
     }
 
-    expect check("two.srt").exit_code == 0
+    expect check("a.srt").exit_code == 0
   })
 }
 
@@ -179,50 +189,45 @@ test "a listed word is found whichever apostrophe the limits and the caption hav
         .replace(`"zuwa"`, "\"{listed}yan\", \"jama{listed}a\"")
         .replace(`"ce"`, "\"{listed}ya\""),
     )
-    write_file("one.srt", "1\n00:00:01,000 --> 00:00:03,000\n{text}\n")
-    report = check("one.srt", "--language ha --age 4-6 --fps 25").stdout
+    write_file("a.srt", subtitles([(1000, 3000)], [text]))
+    report = check("a.srt", "--language ha --age 4-6 --fps 25").stdout
     expect report.contains("Awkward break") == is_awkward
   })
 }
 
+const last_minute = (99 * 60 + 59) * 60_000
+
 test "a caption isn't extended past the last time that a file can hold" with scenarios {
   with_example(() => {
-    write_file("one.srt", "1\n99:59:59,000 --> 99:59:59,400\nThe end\n")
-    expect check("one.srt --retimed").stdout == "1\n99:59:59,000 --> 99:59:59,720\nThe end\n\n"
+    write_file("a.srt", subtitles([(last_minute + 59_000, last_minute + 59_400)], ["The end"]))
+    expect check("a.srt --retimed").stdout == "1\n99:59:59,000 --> 99:59:59,720\nThe end\n\n"
   })
 }
 
 test "whatever --retimed writes can be checked again, up to the last millisecond" with scenarios {
   choices = "--language en --age 4-6 --fps {each("1", "25", "29.97", "120")}"
-  start = "99:59:{each("57,000", "58,900", "59,990")}"
-  end = "99:59:{each("59,991", "59,999")}"
-  speech = each("", "{start.replace(",", ".")},{end.replace(",", ".")}\n")
-  with_example(() => {
-    write_file("cuts.txt", "")
-    write_file("speech.csv", "start,end\n{speech}")
-    write_file("one.srt", "1\n{start} --> {end}\nAnd that is the end.\n")
-    retimed = check("one.srt --retimed", choices)
+  shown = (last_minute + each(57_000, 58_900, 59_990), last_minute + each(59_991, 59_999))
+  heard: List<(Int, Int)> = each([], [shown])
+  with_episode(subtitles([shown], ["And that is the end."]), heard, () => {
+    retimed = check("a.srt --retimed", choices)
     expect retimed.exit_code == 0
-    write_file("one.srt", retimed.stdout)
-    expect check("one.srt", choices).stderr == ""
+    write_file("a.srt", retimed.stdout)
+    expect check("a.srt", choices).stderr == ""
   })
 }
 
 test "a row of speech that lasts more than 10 minutes is refused" with scenarios {
-  with_example(() => {
-    write_file("cuts.txt", "")
-    write_file("speech.csv", "start,end\n1.0,4.0\n8.1,{each("608.14", "608.101", "3610.4")}\n")
-    expect check(each("en.srt", "en.srt --retimed"))
+  heard = [(1000, 4000), (8100, each(608_140, 608_101, 3_610_400))]
+  with_episode(subtitles([(1000, 4000)]), heard, () => {
+    expect check(each("a.srt", "a.srt --retimed"))
       == refusal("speech.csv: line 3: the speech lasts more than 10 minutes, so check its times")
   })
 }
 
 test "a row of speech may last exactly 10 minutes" with scenarios {
-  with_example(() => {
-    write_file("cuts.txt", "")
-    write_file("speech.csv", "start,end\n1.0,4.0\n20.0,620.0\n")
-    write_file("one.srt", "1\n00:00:01,000 --> 00:00:04,000\nHello, Tola!\n")
-    expect check("one.srt") == CommandResult {
+  captions = subtitles([(1000, 4000)], ["Hello, Tola!"])
+  with_episode(captions, [(1000, 4000), (20_000, 620_000)], () => {
+    expect check("a.srt") == CommandResult {
       exit_code: 1,
       stdout: """
         Speech, 00:00:20,000 --> 00:10:20,000
@@ -236,15 +241,12 @@ test "a row of speech may last exactly 10 minutes" with scenarios {
   })
 }
 
-const two_captions = """
-  1
-  00:00:01,000 --> 00:00:04,000
-  Hello, Tola!
-
-  2
-  00:00:08,120 --> 00:00:10,600
-  Where is it?
-  """
+// Their times count from `zero`.
+fn with_two_captions(zero: Int, scene: fn()) {
+  shown = [(zero + 1000, zero + 4000), (zero + 8120, zero + 10_600)]
+  heard = [(zero + 1000, zero + 4000), (zero + 8100, zero + 10_400)]
+  with_episode(subtitles(shown, ["Hello, Tola!", "Where is it?"]), heard, scene)
+}
 
 const about_cuts = "Cuts are times, not frame numbers, counted from the same zero as the captions"
 
@@ -255,11 +257,9 @@ fn stray_cut(line: Int) -> CommandResult {
 }
 
 test "a cut may be 30 minutes after the episode, and no more" with scenarios {
-  with_example(() => {
-    write_file("two.srt", two_captions)
-    write_file("speech.csv", "start,end\n1.0,4.0\n8.1,10.4\n")
+  with_two_captions(0, () => {
     write_file("cuts.txt", "00:00:08:00\n00:30:10:15\n")
-    expect check("two.srt") == CommandResult {
+    expect check("a.srt") == CommandResult {
       exit_code: 1,
       stdout: """
         Caption 2, 00:00:08,120 --> 00:00:10,600: Where is it?
@@ -275,16 +275,14 @@ test "a cut may be 30 minutes after the episode, and no more" with scenarios {
     }
 
     write_file("cuts.txt", "00:00:08:00\n{each("00:30:10:16", "10:00:08:00", "2000")}\n9000\n")
-    expect check(each("two.srt", "two.srt --retimed")) == stray_cut(2)
+    expect check(each("a.srt", "a.srt --retimed")) == stray_cut(2)
   })
 }
 
 test "cuts that are counted from another zero are refused" with scenarios {
-  with_example(() => {
-    write_file("two.srt", two_captions.replace("00:00:", "10:00:"))
-    write_file("speech.csv", "start,end\n36001.0,36004.0\n36008.1,36010.4\n")
+  with_two_captions(10 * 3_600_000, () => {
     write_file("cuts.txt", "00:00:08:00\n")
-    expect check(each("two.srt", "two.srt --retimed")) == stray_cut(1)
+    expect check(each("a.srt", "a.srt --retimed")) == stray_cut(1)
   })
 }
 
@@ -297,11 +295,9 @@ test "a frame number that's too large to pass for a time gets the same advice" w
 }
 
 test "with no captions and no speech, no cut is refused" with scenarios {
-  with_example(() => {
-    write_file("none.srt", "")
-    write_file("speech.csv", "start,end\n")
+  with_episode("", [], () => {
     write_file("cuts.txt", "0\n99:00:00:00\n")
-    expect check("none.srt") == CommandResult { stdout: "No findings in 0 captions.\n" }
+    expect check("a.srt") == CommandResult { stdout: "No findings in 0 captions.\n" }
   })
 }
 
@@ -330,18 +326,10 @@ test "the first cut that's over 30 minutes from the episode is refused, to the m
     cut_times.push(if rng.below(3) == 0 { refused[rng.below(4)] } else { allowed[rng.below(3)] })
   }
 
-  var captions = ""
-  for at, (from, to) in shown {
-    captions.add("{at + 1}\n{frames.clock(from)} --> {frames.clock(to)}\nHi\n\n")
-  }
-
-  rows = heard.map(((from, to)) => "\"{frames.clock(from)}\",\"{frames.clock(to)}\"\n")
   fps = ["1", "23.976", "25", "29.97"][rng.below(4)]
-  with_example(() => {
-    write_file("some.srt", captions)
-    write_file("speech.csv", "start,end\n{rows.join("")}")
+  with_episode(subtitles(shown, List.filled(shown.size, "Hi")), heard, () => {
     write_file("cuts.txt", "# reel 1\n{cut_times.map(ms => frames.clock(ms)).join("\n")}")
-    outcome = check("some.srt", "--language en --age 4-6 --fps {fps}")
+    outcome = check("a.srt", "--language en --age 4-6 --fps {fps}")
     match cut_times.find_where(ms => refused.has(ms)) {
       some(at) => expect outcome == stray_cut(at + 2)
       none => expect outcome.stderr == "" and outcome.stdout != ""
@@ -355,7 +343,7 @@ fn change_limits(before: Str, after: Str) {
 }
 
 test "a listed word is found beside an unspaced dash or an ellipsis" with scenarios {
-  texts = [
+  texts: List<Text> = [
     "He ran—the\ndog ran too.",
     "He ran...the\ndog ran too.",
     "Mo rí ilé\nnáà—ó dára.",
@@ -363,21 +351,10 @@ test "a listed word is found beside an unspaced dash or an ellipsis" with scenar
     "He said 'the\ndog ran too.'",
     "Look at the—\noh, it's gone!",
   ]
-  var captions = "", rows = "start,end\n"
-  for at, text in texts {
-    (start, end) = (5 * at + 1, 5 * at + 4)
-    captions.add(
-      "{at + 1}\n{frames.clock(start * 1000)} --> {frames.clock(end * 1000)}\n{text}\n\n"
-    )
-    rows.add("{start},{end}\n")
-  }
-
-  with_example(() => {
+  times = lasting(3000, List.filled_by(texts.size, at => 1000 + 5000 * at))
+  with_episode(subtitles(times, texts), times, () => {
     change_limits(`"no_break_before": []`, `"no_break_before": ["náà"]`)
-    write_file("six.srt", captions)
-    write_file("speech.csv", rows)
-    write_file("cuts.txt", "")
-    expect check("six.srt") == CommandResult {
+    expect check("a.srt") == CommandResult {
       exit_code: 1,
       stdout: """
         Caption 1, 00:00:01,000 --> 00:00:04,000: He ran—the / dog ran too.
@@ -400,20 +377,15 @@ test "a listed word is found beside an unspaced dash or an ellipsis" with scenar
 }
 
 test "a caption is moved onto its speech so that a sign before it can stay" with scenarios {
-  with_example(() => {
+  texts: List<Text> = ["TOLA'S MANGO SHOP", "Oh!"]
+  with_episode(subtitles([(1000, 2200), (3640, 4840)], texts), [(3400, 3600)], () => {
     change_limits(`"max_linger_ms": 1000`, `"max_linger_ms": 1500`)
-    write_file("cuts.txt", "")
-    write_file("speech.csv", "start,end\n3.4,3.6\n")
-    write_file(
-      "two.srt",
-      "1\n00:00:01,000 --> 00:00:02,200\nTOLA'S MANGO SHOP\n\n2\n00:00:03,640 --> 00:00:04,840\nOh!\n",
-    )
-    expect check("two.srt").stdout.ends_with("1 finding in 2 captions: 1 needs only retiming.\n")
+    expect check("a.srt").stdout.ends_with("1 finding in 2 captions: 1 needs only retiming.\n")
 
-    retimed = "1\n00:00:01,000 --> 00:00:02,720\nTOLA'S MANGO SHOP\n\n2\n00:00:03,480 --> 00:00:04,840\nOh!\n\n"
-    expect check("two.srt --retimed") == CommandResult { stdout: retimed }
-    write_file("two.srt", retimed)
-    expect check("two.srt") == CommandResult { stdout: "No findings in 2 captions.\n" }
+    retimed = subtitles([(1000, 2720), (3480, 4840)], texts)
+    expect check("a.srt --retimed") == CommandResult { stdout: retimed }
+    write_file("a.srt", retimed)
+    expect check("a.srt") == CommandResult { stdout: "No findings in 2 captions.\n" }
   })
 }
 
@@ -422,21 +394,15 @@ fn warning(count: Int) -> Text {
 }
 
 test "--retimed warns of an overlap that it leaves" with scenarios {
-  captions = "1\n00:00:01,000 --> 00:00:05,000\nHello there!\n\n2\n00:00:01,000 --> 00:00:05,000\nGood morning!\n\n"
-  with_example(() => {
-    write_file("two.srt", captions)
-    write_file("speech.csv", "start,end\n1.0,5.0\n")
-    write_file("cuts.txt", "")
-    expect check("two.srt --retimed") == CommandResult { stdout: captions, stderr: warning(1) }
+  captions = subtitles([(1000, 5000), (1000, 5000)], ["Hello there!", "Good morning!"])
+  with_episode(captions, [(1000, 5000)], () => {
+    expect check("a.srt --retimed") == CommandResult { stdout: captions, stderr: warning(1) }
   })
 }
 
 test "the warning's number has no commas" with scenarios {
-  rows = List.filled_by(1000, second => "{second},{second}.5\n")
-  with_example(() => {
-    write_file("none.srt", "")
-    write_file("speech.csv", "start,end\n{rows.join("")}")
-    expect check("none.srt --retimed") == CommandResult {
+  with_episode("", lasting(500, List.filled_by(1000, second => 1000 * second)), () => {
+    expect check("a.srt --retimed") == CommandResult {
       stderr: "subcheck: findings that retiming leaves: 1000. Run without --retimed to see them.\n",
     }
   })
@@ -445,7 +411,7 @@ test "the warning's number has no commas" with scenarios {
 test "--retimed warns of just the findings that the report doesn't leave to retiming"
     with scenarios {
   var rng = random.new(u64(each(0..200)))
-  texts = [
+  texts: List<Text> = [
     "Hi!",
     "Hi!",
     "Good morning, Tola!",
@@ -453,30 +419,28 @@ test "--retimed warns of just the findings that the report doesn't leave to reti
     "[door slams]",
     "I think it must have rolled away",
   ]
-  var captions = "", rows = "start,end\n", start = 1000
-  for number in 1..=rng.below(4) {
+  var shown = List<(Int, Int)>(), said = List<Text>(), heard = List<(Int, Int)>(), start = 1000
+  for _ in 0..rng.below(4) {
     end = start + 600 + rng.below(2000)
-    text = texts[rng.below(texts.size)]
-    captions.add("{number}\n{frames.clock(start)} --> {frames.clock(end)}\n{text}\n\n")
-    rows.add("\"{frames.clock(start + rng.below(500))}\",\"{frames.clock(end)}\"\n")
+    shown.push((start, end))
+    said.push(texts[rng.below(texts.size)])
+    heard.push((start + rng.below(500), end))
     start = end - 500 + rng.below(3000)
   }
 
-  with_example(() => {
-    write_file("some.srt", captions)
-    write_file("speech.csv", rows)
+  with_episode(subtitles(shown, said), heard, () => {
     write_file("cuts.txt", "3\n")
-    report = check("some.srt")
+    report = check("a.srt")
     verdicts =
       report.stdout.lines().filter(line => line.starts_with("    ") and line.contains(": "))
     left = verdicts.count(line => not line.starts_with("    Retiming suffices"))
-    retimed = check("some.srt --retimed")
+    retimed = check("a.srt --retimed")
     expect retimed.exit_code == 0 and report.stderr == ""
     expect retimed.stderr == if left == 0 { "" } else { warning(left) }
   })
 }
 
-// The ticket on syncing gives these times, in milliseconds. Its speech lasts for 1.8 seconds.
+// These are uneven, so that a wrong shift lines few captions up with speech.
 const cue_times: List<Int> = [
   4000, 8200, 14_800, 19_800, 27_600, 32_200, 41_200, 46_600, 53_600, 58_000,
   66_200, 72_400, 77_200, 84_600, 90_400, 99_000, 104_200, 111_000, 120_400, 126_400,
@@ -491,33 +455,9 @@ const dialog: List<Text> = [
   "Not yet.",
 ]
 
-fn later(times: [Int], ms: Int) -> List<Int> { times.map(time => time + ms) }
-fn lasting(ms: Int, starts: [Int]) -> List<(Int, Int)> { starts.map(start => (start, start + ms)) }
-
-// Captions past the last of the texts say hello.
-fn subtitles(times: [(Int, Int)], texts: [Text] = dialog) -> Text {
-  var file = ""
-  for at, (start, end) in times {
-    text = texts.get(at) else "Hello!"
-    file.add("{at + 1}\n{frames.clock(start)} --> {frames.clock(end)}\n{text}\n\n")
-  }
-
-  file
-}
-
-fn with_episode(captions: Str, speech_starts: [Int], scene: fn()) {
-  rows = lasting(1800, speech_starts)
-    .map(((start, end)) => "\"{frames.clock(start)}\",\"{frames.clock(end)}\"\n")
-  with_example(() => {
-    write_file("a.srt", captions)
-    write_file("speech.csv", "start,end\n{rows.join("")}")
-    write_file("cuts.txt", "")
-    scene()
-  })
-}
-
 fn with_late_captions(scene: fn()) {
-  with_episode(subtitles(lasting(2000, later(cue_times[..6], 2000))), cue_times[..6], scene)
+  captions = subtitles(lasting(2000, later(cue_times[..6], 2000)), dialog)
+  with_episode(captions, spoken_from(cue_times[..6]), scene)
 }
 
 const run_with_sync = "Run with --sync to move them, or with --as-timed to keep their times.\n"
@@ -536,7 +476,7 @@ test "captions that are out of sync get only a list, and aren't retimed" with sc
 }
 
 test "--as-timed keeps the times of captions that are out of sync" with scenarios {
-  retimed = subtitles(lasting(2320, later(cue_times[..6], 480)))
+  retimed = subtitles(lasting(2320, later(cue_times[..6], 480)), dialog)
   with_late_captions(() => {
     expect check("a.srt --as-timed --retimed") == CommandResult { stdout: retimed }
     expect check("a.srt --as-timed").stdout.starts_with("Caption 1, 00:00:06,000 --> ")
@@ -546,7 +486,8 @@ test "--as-timed keeps the times of captions that are out of sync" with scenario
 fn with_a_cut_scene(scene: fn()) {
   var shown = lasting(2000, cue_times)
   for at in 4..7 { shown[at].1 = cue_times[at + 1] - 400 }
-  with_episode(subtitles(shown), cue_times[..5] + later(cue_times[7..], -14_400), scene)
+  heard = spoken_from(cue_times[..5] + later(cue_times[7..], -14_400))
+  with_episode(subtitles(shown, dialog), heard, scene)
 }
 
 test "the captions of a scene that was cut have no room, and --sync changes nothing"
@@ -565,8 +506,8 @@ test "the captions of a scene that was cut have no room, and --sync changes noth
 }
 
 test "a row names its first and last caption on screen, whatever their numbers" with scenarios {
-  captions = subtitles(lasting(2000, later(cue_times, 50_000) + [1000]))
-  with_episode(captions.replace("\n20\n", "\n2000\n"), cue_times, () => {
+  captions = subtitles(lasting(2000, later(cue_times, 50_000) + [1000]), dialog)
+  with_episode(captions.replace("\n20\n", "\n2000\n"), spoken_from(cue_times), () => {
     expect check("a.srt").stdout
       == sync_list(["Caption 21: in place", "Captions 1 to 2000: 1,250 frames late"])
         + run_with_sync
@@ -575,7 +516,7 @@ test "a row names its first and last caption on screen, whatever their numbers" 
 
 test "many captions that are each a frame ahead of the lead are 1 frame early" with scenarios {
   starts = List.filled_by(300, at => 4000 + 3000 * at)
-  with_episode(subtitles(lasting(2000, later(starts, -140))), starts, () => {
+  with_episode(subtitles(lasting(2000, later(starts, -140)), dialog), spoken_from(starts), () => {
     change_limits(`"max_lead_ms": 250`, `"max_lead_ms": 0`)
     report = check("a.srt", "--language en --age 4-6 --fps 7")
     expect report.stdout == sync_list(["Captions 1 to 300: 1 frame early"]) + run_with_sync
@@ -603,15 +544,15 @@ test "--sync --retimed retimes the shifted captions, and prints no list" with sc
   retimed[1].1 = 10_400
   with_late_captions(() => {
     write_file("cuts.txt", "8.2\n")
-    expect check("a.srt --sync --retimed") == CommandResult { stdout: subtitles(retimed) }
+    expect check("a.srt --sync --retimed") == CommandResult { stdout: subtitles(retimed, dialog) }
   })
 }
 
 test "--sync leaves captions whose shift would save too little" with scenarios {
   var starts = later(cue_times[..6], 1200)
   starts[3] = 21_280
-  retimed = subtitles(lasting(2320, later(cue_times[..6], 480)), [])
-  with_episode(subtitles(lasting(2000, starts), []), cue_times[..6], () => {
+  retimed = subtitles(lasting(2320, later(cue_times[..6], 480)))
+  with_episode(subtitles(lasting(2000, starts)), spoken_from(cue_times[..6]), () => {
     expect check("a.srt --sync --retimed") == CommandResult { stdout: retimed }
   })
 }
@@ -620,7 +561,7 @@ test "--sync prints the list, and then the report on the shifted captions" with 
   var texts = List<Text>.filled(13, "Hello!")
   (texts[5], texts[7]) = ("Not yet, it is too high.", "[stick cracks]")
   captions = subtitles(lasting(2000, cue_times[..7] + [43_600] + cue_times[7..12]), texts)
-  with_episode(captions, cue_times[..4] + later(cue_times[4..12], 2400), () => {
+  with_episode(captions, spoken_from(cue_times[..4] + later(cue_times[4..12], 2400)), () => {
     write_file("cuts.txt", "34.6\n")
     expect check("a.srt --sync") == CommandResult {
       exit_code: 1,
@@ -645,7 +586,7 @@ test "--sync prints the list, and then the report on the shifted captions" with 
 }
 
 test "--sync exits with 1 even if the shifted captions have no findings" with scenarios {
-  with_episode(subtitles(lasting(2000, later(cue_times, 2000)), []), cue_times, () => {
+  with_episode(subtitles(lasting(2000, later(cue_times, 2000))), spoken_from(cue_times), () => {
     expect check("a.srt --sync") == CommandResult {
       exit_code: 1,
       stdout: sync_list(["Captions 1 to 20: 50 frames late"]) + "No findings in 20 captions.\n",
@@ -655,7 +596,7 @@ test "--sync exits with 1 even if the shifted captions have no findings" with sc
 
 test "captions that all use their lead are in sync" with scenarios {
   starts = (cue_times + later(cue_times, 130_000) + later(cue_times, 260_000))[..50]
-  with_episode(subtitles(lasting(2240, later(starts, -240)), []), starts, () => {
+  with_episode(subtitles(lasting(2240, later(starts, -240))), spoken_from(starts), () => {
     expect check(each("a.srt", "a.srt --sync", "a.srt --as-timed"))
       == CommandResult { stdout: "No findings in 50 captions.\n" }
   })
@@ -667,7 +608,7 @@ test "shifted captions get the answer that a file with those times would" with s
   shown[5].1 += 9000
   texts = dialog + ["I think it must have rolled under that big mango tree!"]
   retimed = each("", " --retimed")
-  with_episode(subtitles(shown, texts), cue_times, () => {
+  with_episode(subtitles(shown, texts), spoken_from(cue_times), () => {
     direct = check("a.srt{retimed}")
     expect direct == check("a.srt --sync{retimed}")
     expect if retimed == "" { direct.stdout.contains("Early:") } else { direct.stderr != "" }
@@ -685,28 +626,23 @@ test "retiming can tip a close call on the sync, and a second round still moves 
   starts = List.filled_by(23, at => 4000 + 5000 * at)
   var shown = lasting(3200, later(starts, -400))
   for at in [8, 14] { shown[at] = (starts[at], starts[at] + 2800) }
-  with_episode(
-    subtitles(shown, List.filled(23, "I think it must\nhave rolled away")),
-    starts,
-    () => {
-      retimed = check("a.srt --retimed")
-      expect retimed.exit_code == 0
-      write_file("a.srt", retimed.stdout)
-      expect check("a.srt --retimed") == CommandResult {
-        exit_code: 2,
-        stderr: sync_list(["Captions 1 to 23: 10 frames early"]) + run_with_sync,
-      }
+  captions = subtitles(shown, List.filled(23, "I think it must\nhave rolled away"))
+  with_episode(captions, spoken_from(starts), () => {
+    retimed = check("a.srt --retimed")
+    expect retimed.exit_code == 0
+    write_file("a.srt", retimed.stdout)
+    expect check("a.srt --retimed") == CommandResult {
+      exit_code: 2,
+      stderr: sync_list(["Captions 1 to 23: 10 frames early"]) + run_with_sync,
+    }
 
-      expect check("a.srt --retimed --as-timed") == retimed
-    },
-  )
+    expect check("a.srt --retimed --as-timed") == retimed
+  })
 }
 
-// The ticket on flickers gives these times, in milliseconds.
-fn with_flickers(captions: Str, speech_times: [(Int, Int)], scene: fn()) {
-  rows = speech_times.map(((start, end)) => "\"{frames.clock(start)}\",\"{frames.clock(end)}\"\n")
-  with_episode(captions, [], () => {
-    write_file("speech.csv", "start,end\n{rows.join("")}")
+// A blank of 3 to 11 frames is a flicker here.
+fn with_flickers(captions: Str, heard: [(Int, Int)], scene: fn()) {
+  with_episode(captions, heard, () => {
     change_limits(`"max_lines"`, `"max_flicker_frames": 11, "max_lines"`)
     scene()
   })
@@ -842,7 +778,7 @@ test "with --sync, the closing of a flicker counts from the shifted times" with 
   starts: List<Int> = [4000, 6200, 14_800, 19_800, 27_600, 29_920, 36_000]
   var shown = lasting(2000, later(starts, 6000)), texts = dialog + ["Jump!"]
   (shown[5].1, texts[1]) = (37_900, "Hello, Tola!")
-  var heard = lasting(1800, starts)
+  var heard = spoken_from(starts)
   heard[5].1 = 31_700
   with_flickers(subtitles(shown, texts), heard, () => {
     expect check("a.srt --sync") == CommandResult {
@@ -865,11 +801,7 @@ test "with --sync, the closing of a flicker counts from the shifted times" with 
 // Each text is shown for just as long as its speech, and they start 10 seconds apart.
 fn with_texts(texts: [Text], scene: fn()) {
   times = lasting(6000, List.filled_by(texts.size, at => 1000 + 10_000 * at))
-  rows = times.map(((start, end)) => "{start / 1000},{end / 1000}\n")
-  with_example(() => {
-    write_file("a.srt", subtitles(times, texts))
-    write_file("speech.csv", "start,end\n{rows.join("")}")
-    write_file("cuts.txt", "")
+  with_episode(subtitles(times, texts), times, () => {
     list_words(`"the", "a", "Mr."`, "")
     scene()
   })
@@ -884,10 +816,8 @@ fn list_words(no_break_after: Str, no_break_before: Str) {
 }
 
 test "speech under nothing but music marks is uncaptioned" with scenarios {
-  texts: List<Text> = ["♪ ♪", "♪ La la la ♪", "♫"]
-  with_texts(texts, () => {
-    write_file("a.srt", subtitles(lasting(2000, [1000, 6000, 11_000]), texts))
-    write_file("speech.csv", "start,end\n1,3\n6,8\n11,13\n")
+  times = lasting(2000, [1000, 6000, 11_000])
+  with_episode(subtitles(times, ["♪ ♪", "♪ La la la ♪", "♫"]), times, () => {
     expect check("a.srt") == CommandResult {
       exit_code: 1,
       stdout: """
@@ -917,7 +847,7 @@ test "music marks get the same answers as a sound in brackets, in every rule" wi
   var texts = List.filled_by(8, at => dialog[at % dialog.size])
   for _ in 0..3 { texts[rng.below(8)] = "[music]" }
   music = ["♪ ♪ ♪ ♪", "- ♫...♫"][rng.below(2)]  // These are as long to read.
-  with_episode(subtitles(times, texts), cue_times[..8], () => {
+  with_episode(subtitles(times, texts), spoken_from(cue_times[..8]), () => {
     write_file("b.srt", subtitles(times, texts).replace("[music]", music))
     for options in ["", " --as-timed", " --sync --retimed"] {
       sound = check("a.srt{options}")
