@@ -1,4 +1,5 @@
 // These tests run the real main on a simulated machine. Their times are in milliseconds.
+import json { Json }
 import random
 import server/scenarios { CommandResult, run_command, write_file }
 
@@ -38,6 +39,21 @@ fn lasting(ms: Int, starts: [Int]) -> List<(Int, Int)> { starts.map(start => (st
 
 // Returns the times of lines of speech that each last for 1.8 seconds.
 fn spoken_from(starts: [Int]) -> List<(Int, Int)> { lasting(1800, starts) }
+
+// Sets one of the limits that `check` goes by, unless it's given other choices.
+fn set_limit(name: Str, value: Int) { put_in_limits(["en", "ages", "4-6", name], value) }
+
+fn set_lists(no_break_after: List<Text>, no_break_before: List<Text>, language: Str = "en") {
+  put_in_limits([language, "no_break_after"], no_break_after)
+  put_in_limits([language, "no_break_before"], no_break_before)
+}
+
+fn put_in_limits<T: Json>(path: [Str], value: T) {
+  file = scenarios.read_file("limits.json") else panic("it's in the example")
+  var tree = json.parse(file).tree()
+  expect tree.put_at(path, json.parse(json.encode(value)).tree())
+  write_file("limits.json", json.encode(tree))
+}
 
 fn check(captions: Str, choices: Str = "--language en --age 4-6 --fps 25") -> CommandResult {
   run_command("{captions} --speech speech.csv --cuts cuts.txt --limits limits.json {choices}")
@@ -183,12 +199,7 @@ test "a listed word is found whichever apostrophe the limits and the caption hav
   )
 
   with_example(() => {
-    write_file(
-      "limits.json",
-      (scenarios.read_file("limits.json") else panic("it's in the example"))
-        .replace(`"zuwa"`, "\"{listed}yan\", \"jama{listed}a\"")
-        .replace(`"ce"`, "\"{listed}ya\""),
-    )
+    set_lists(["ga", "ya", "{listed}yan", "jama{listed}a"], ["{listed}ya"], language: "ha")
     write_file("a.srt", subtitles([(1000, 3000)], [text]))
     report = check("a.srt", "--language ha --age 4-6 --fps 25").stdout
     expect report.contains("Awkward break") == is_awkward
@@ -337,11 +348,6 @@ test "the first cut that's over 30 minutes from the episode is refused, to the m
   })
 }
 
-fn change_limits(before: Str, after: Str) {
-  limits_file = scenarios.read_file("limits.json") else panic("it's in the example")
-  write_file("limits.json", limits_file.replace(before, after))
-}
-
 test "a listed word is found beside an unspaced dash or an ellipsis" with scenarios {
   texts: List<Text> = [
     "He ran—the\ndog ran too.",
@@ -353,7 +359,7 @@ test "a listed word is found beside an unspaced dash or an ellipsis" with scenar
   ]
   times = lasting(3000, List.filled_by(texts.size, at => 1000 + 5000 * at))
   with_episode(subtitles(times, texts), times, () => {
-    change_limits(`"no_break_before": []`, `"no_break_before": ["náà"]`)
+    set_lists(["a", "the"], ["náà"])
     expect check("a.srt") == CommandResult {
       exit_code: 1,
       stdout: """
@@ -379,7 +385,7 @@ test "a listed word is found beside an unspaced dash or an ellipsis" with scenar
 test "a caption is moved onto its speech so that a sign before it can stay" with scenarios {
   texts: List<Text> = ["TOLA'S MANGO SHOP", "Oh!"]
   with_episode(subtitles([(1000, 2200), (3640, 4840)], texts), [(3400, 3600)], () => {
-    change_limits(`"max_linger_ms": 1000`, `"max_linger_ms": 1500`)
+    set_limit("max_linger_ms", 1500)
     expect check("a.srt").stdout.ends_with("1 finding in 2 captions: 1 needs only retiming.\n")
 
     retimed = subtitles([(1000, 2720), (3480, 4840)], texts)
@@ -517,7 +523,7 @@ test "a row names its first and last caption on screen, whatever their numbers" 
 test "many captions that are each a frame ahead of the lead are 1 frame early" with scenarios {
   starts = List.filled_by(300, at => 4000 + 3000 * at)
   with_episode(subtitles(lasting(2000, later(starts, -140)), dialog), spoken_from(starts), () => {
-    change_limits(`"max_lead_ms": 250`, `"max_lead_ms": 0`)
+    set_limit("max_lead_ms", 0)
     report = check("a.srt", "--language en --age 4-6 --fps 7")
     expect report.stdout == sync_list(["Captions 1 to 300: 1 frame early"]) + run_with_sync
   })
@@ -640,22 +646,15 @@ test "retiming can tip a close call on the sync, and a second round still moves 
   })
 }
 
-// A blank of 3 to 11 frames is a flicker here.
-fn with_flickers(captions: Str, heard: [(Int, Int)], scene: fn()) {
-  with_episode(captions, heard, () => {
-    change_limits(`"max_lines"`, `"max_flicker_frames": 11, "max_lines"`)
-    scene()
-  })
-}
-
 fn with_one_flicker(scene: fn()) {
   texts: List<Text> = ["Good morning!", "Hello, Tola!", "Where is it?"]
   captions = subtitles([(1000, 3000), (3240, 5200), (8000, 10_000)], texts)
-  with_flickers(captions, [(1000, 2900), (3240, 5100), (8000, 9900)], scene)
+  with_episode(captions, [(1000, 2900), (3240, 5100), (8000, 9900)], scene)
 }
 
 test "a flicker is closed in the suggested timings, and isn't a finding" with scenarios {
   with_one_flicker(() => {
+    set_limit("max_flicker_frames", 11)
     expect check("a.srt") == CommandResult {
       stdout: """
         Suggested timings, to be applied together:
@@ -670,14 +669,13 @@ test "a flicker is closed in the suggested timings, and isn't a finding" with sc
 
 test "without max_flicker_frames, a flicker stays" with scenarios {
   with_one_flicker(() => {
-    change_limits(`"max_flicker_frames": 11, `, "")
     expect check("a.srt") == CommandResult { stdout: "No findings in 3 captions.\n" }
   })
 }
 
 test "a max_flicker_frames above 1,000 is bad input" with scenarios {
   with_one_flicker(() => {
-    change_limits(`"max_flicker_frames": 11`, `"max_flicker_frames": 1001`)
+    set_limit("max_flicker_frames", 1001)
     outcome = check("a.srt")
     expect outcome.exit_code == 2 and outcome.stdout == ""
     expect outcome.stderr.contains("max_flicker_frames")
@@ -689,7 +687,8 @@ test "--retimed closes blanks of 3 and 11 frames, but not of 2 or 12" with scena
   times: List<(Int, Int)> = [(1000, 3000), (3080, 5000), (5120, 7000), (7440, 9400), (9880, 12_000)]
   var closed = copy times
   (closed[1].1, closed[2].1) = (5040, 7360)
-  with_flickers(subtitles(times, texts), times, () => {
+  with_episode(subtitles(times, texts), times, () => {
+    set_limit("max_flicker_frames", 11)
     expect check("a.srt --retimed") == CommandResult { stdout: subtitles(closed, texts) }
   })
 }
@@ -698,7 +697,8 @@ test "a flicker that retiming makes is closed, and a caption is listed once with
     with scenarios {
   texts: List<Text> = ["Good morning, my friend!", "Hello, Tola!", "Where is it?"]
   captions = subtitles([(1000, 3000), (3680, 5600), (6400, 8400)], texts)
-  with_flickers(captions, [(1240, 3000), (3680, 5500), (5520, 8300)], () => {
+  with_episode(captions, [(1240, 3000), (3680, 5500), (5520, 8300)], () => {
+    set_limit("max_flicker_frames", 11)
     expect check("a.srt") == CommandResult {
       exit_code: 1,
       stdout: """
@@ -725,7 +725,8 @@ test "a flicker that retiming makes is closed, and a caption is listed once with
 
 test "a flicker is closed beside findings that retiming leaves" with scenarios {
   captions = subtitles([(1000, 3200), (3520, 5400)], ["Where is the\nred ball?", "Up there!"])
-  with_flickers(captions, [(1000, 3100), (3520, 5300), (9000, 10_000)], () => {
+  with_episode(captions, [(1000, 3100), (3520, 5300), (9000, 10_000)], () => {
+    set_limit("max_flicker_frames", 11)
     expect check("a.srt --retimed").stderr == warning(2)
     expect check("a.srt") == CommandResult {
       exit_code: 1,
@@ -752,8 +753,9 @@ test "flickers on both sides of a sound are closed, in screen order and to a gap
     with scenarios {
   texts: List<Text> = ["Who is it?", "Listen!", "[knocking]"]
   captions = subtitles([(5339, 7341), (1001, 3003), (3170, 5172)], texts)
-  with_flickers(captions, [(1001, 2900), (5339, 7200)], () => {
-    change_limits(`"min_gap_frames": 2`, `"min_gap_frames": 0`)
+  with_episode(captions, [(1001, 2900), (5339, 7200)], () => {
+    set_limit("max_flicker_frames", 11)
+    set_limit("min_gap_frames", 0)
     expect check("a.srt --retimed", "--language en --age 4-6 --fps 29.97") == CommandResult {
       stdout: """
         2
@@ -780,7 +782,8 @@ test "with --sync, the closing of a flicker counts from the shifted times" with 
   (shown[5].1, texts[1]) = (37_900, "Hello, Tola!")
   var heard = spoken_from(starts)
   heard[5].1 = 31_700
-  with_flickers(subtitles(shown, texts), heard, () => {
+  with_episode(subtitles(shown, texts), heard, () => {
+    set_limit("max_flicker_frames", 11)
     expect check("a.srt --sync") == CommandResult {
       exit_code: 1,
       stdout: """
@@ -802,17 +805,9 @@ test "with --sync, the closing of a flicker counts from the shifted times" with 
 fn with_texts(texts: [Text], scene: fn()) {
   times = lasting(6000, List.filled_by(texts.size, at => 1000 + 10_000 * at))
   with_episode(subtitles(times, texts), times, () => {
-    list_words(`"the", "a", "Mr."`, "")
+    set_lists(["the", "a", "Mr."], [])
     scene()
   })
-}
-
-// Replaces the English lists, which are the first in the file.
-fn list_words(no_break_after: Str, no_break_before: Str) {
-  limits_file = scenarios.read_file("limits.json") else panic("it's in the example")
-  ages = limits_file.cut_text(`"ages"`).1 else panic("English has age groups")
-  lists = "\"no_break_after\": [{no_break_after}], \"no_break_before\": [{no_break_before}]"
-  write_file("limits.json", "\{\"en\": \{{lists}, \"ages\"{ages}")
 }
 
 test "speech under nothing but music marks is uncaptioned" with scenarios {
@@ -975,7 +970,7 @@ test "a listed word is found with its own punctuation" with scenarios {
     "I was going home\nthen I fell",
   ]
   with_texts(texts, () => {
-    list_words(`"the", "&"`, `"p.m.", "Jr.", "then..."`)
+    set_lists(["the", "&"], ["p.m.", "Jr.", "then..."])
     expect check("a.srt") == CommandResult {
       exit_code: 1,
       stdout: """
@@ -1008,7 +1003,7 @@ test "a listed word is found with its own punctuation" with scenarios {
 
 test "a list's entry of two words is bad input" with scenarios {
   with_texts(["Hello there"], () => {
-    list_words(`"the", "instead of"`, "")
+    set_lists(["the", "instead of"], [])
     expect check("a.srt") == refusal(
       `limits.json: "instead of" in en's no_break_after has a space in it, but an entry is one word`
     )
