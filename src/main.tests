@@ -13,7 +13,7 @@ fn with_example(scene: fn()) {
 }
 
 // Puts an episode with no cuts beside the example's limits. Its captions are in a.srt.
-fn with_episode(captions: Str, heard: [(Int, Int)], scene: fn()) {
+pub fn with_episode(captions: Str, heard: [(Int, Int)], scene: fn()) {
   rows = heard.map(((start, end)) => "\"{frames.clock(start)}\",\"{frames.clock(end)}\"\n")
   with_example(() => {
     write_file("a.srt", captions)
@@ -24,7 +24,7 @@ fn with_episode(captions: Str, heard: [(Int, Int)], scene: fn()) {
 }
 
 // Returns a SubRip file. Captions past the last of the texts say hello.
-fn subtitles(times: [(Int, Int)], texts: [Text] = []) -> Text {
+pub fn subtitles(times: [(Int, Int)], texts: [Text] = []) -> Text {
   var file = ""
   for at, (start, end) in times {
     text = texts.get(at) else "Hello!"
@@ -34,14 +34,17 @@ fn subtitles(times: [(Int, Int)], texts: [Text] = []) -> Text {
   file
 }
 
-fn later(times: [Int], ms: Int) -> List<Int> { times.map(time => time + ms) }
-fn lasting(ms: Int, starts: [Int]) -> List<(Int, Int)> { starts.map(start => (start, start + ms)) }
+pub fn later(times: [Int], ms: Int) -> List<Int> { times.map(time => time + ms) }
+
+pub fn lasting(ms: Int, starts: [Int]) -> List<(Int, Int)> {
+  starts.map(start => (start, start + ms))
+}
 
 // Returns the times of lines of speech that each last for 1.8 seconds.
-fn spoken_from(starts: [Int]) -> List<(Int, Int)> { lasting(1800, starts) }
+pub fn spoken_from(starts: [Int]) -> List<(Int, Int)> { lasting(1800, starts) }
 
 // Sets one of the limits that `check` goes by, unless it's given other choices.
-fn set_limit(name: Str, value: Int) { put_in_limits(["en", "ages", "4-6", name], value) }
+pub fn set_limit(name: Str, value: Int) { put_in_limits(["en", "ages", "4-6", name], value) }
 
 fn set_lists(no_break_after: List<Text>, no_break_before: List<Text>, language: Str = "en") {
   put_in_limits([language, "no_break_after"], no_break_after)
@@ -55,7 +58,7 @@ fn put_in_limits<T: Json>(path: [Str], value: T) {
   write_file("limits.json", json.encode(tree))
 }
 
-fn check(captions: Str, choices: Str = "--language en --age 4-6 --fps 25") -> CommandResult {
+pub fn check(captions: Str, choices: Str = "--language en --age 4-6 --fps 25") -> CommandResult {
   run_command("{captions} --speech speech.csv --cuts cuts.txt --limits limits.json {choices}")
 }
 
@@ -261,7 +264,7 @@ fn with_two_captions(zero: Int, scene: fn()) {
 
 const about_cuts = "Cuts are times, not frame numbers, counted from the same zero as the captions"
 
-fn stray_cut(line: Int) -> CommandResult {
+pub fn stray_cut(line: Int) -> CommandResult {
   refusal(
     "cuts.txt: line {line}: the cut is more than 30 minutes outside the episode. {about_cuts}"
   )
@@ -395,7 +398,7 @@ test "a caption is moved onto its speech so that a sign before it can stay" with
   })
 }
 
-fn warning(count: Int) -> Text {
+pub fn warning(count: Int) -> Text {
   "subcheck: findings that retiming leaves: {count}. Run without --retimed to see them.\n"
 }
 
@@ -447,12 +450,12 @@ test "--retimed warns of just the findings that the report doesn't leave to reti
 }
 
 // These are uneven, so that a wrong shift lines few captions up with speech.
-const cue_times: List<Int> = [
+pub const cue_times: List<Int> = [
   4000, 8200, 14_800, 19_800, 27_600, 32_200, 41_200, 46_600, 53_600, 58_000,
   66_200, 72_400, 77_200, 84_600, 90_400, 99_000, 104_200, 111_000, 120_400, 126_400,
 ]
 
-const dialog: List<Text> = [
+pub const dialog: List<Text> = [
   "Good morning!",
   "Hello, my friend Tola!",
   "Where is it?",
@@ -460,346 +463,6 @@ const dialog: List<Text> = [
   "Can you reach?",
   "Not yet.",
 ]
-
-fn with_late_captions(scene: fn()) {
-  captions = subtitles(lasting(2000, later(cue_times[..6], 2000)), dialog)
-  with_episode(captions, spoken_from(cue_times[..6]), scene)
-}
-
-const run_with_sync = "Run with --sync to move them, or with --as-timed to keep their times.\n"
-const look_for_a_cut = "Look for a cut scene near those with no room, or run with --as-timed.\n"
-
-fn sync_list(rows: [Str]) -> Text {
-  "Out of sync with the speech:\n{rows.map(row => "  {row}\n").join("")}\n"
-}
-
-test "captions that are out of sync get only a list, and aren't retimed" with scenarios {
-  report = sync_list(["Captions 1 to 6: 50 frames late"]) + run_with_sync
-  with_late_captions(() => {
-    expect check("a.srt") == CommandResult { exit_code: 1, stdout: report }
-    expect check("a.srt --retimed") == CommandResult { exit_code: 2, stderr: report }
-  })
-}
-
-test "--as-timed keeps the times of captions that are out of sync" with scenarios {
-  retimed = subtitles(lasting(2320, later(cue_times[..6], 480)), dialog)
-  with_late_captions(() => {
-    expect check("a.srt --as-timed --retimed") == CommandResult { stdout: retimed }
-    expect check("a.srt --as-timed").stdout.starts_with("Caption 1, 00:00:06,000 --> ")
-  })
-}
-
-fn with_a_cut_scene(scene: fn()) {
-  var shown = lasting(2000, cue_times)
-  for at in 4..7 { shown[at].1 = cue_times[at + 1] - 400 }
-  heard = spoken_from(cue_times[..5] + later(cue_times[7..], -14_400))
-  with_episode(subtitles(shown, dialog), heard, scene)
-}
-
-test "the captions of a scene that was cut have no room, and --sync changes nothing"
-    with scenarios {
-  rows = [
-    "Captions 1 to 5: in place",
-    "Captions 6 to 7: no room",
-    "Captions 8 to 20: 360 frames late",
-  ]
-  report = sync_list(rows) + look_for_a_cut
-  with_a_cut_scene(() => {
-    option = each("", " --sync")
-    expect check("a.srt{option}") == CommandResult { exit_code: 1, stdout: report }
-    expect check("a.srt --retimed{option}") == CommandResult { exit_code: 2, stderr: report }
-  })
-}
-
-test "a row names its first and last caption on screen, whatever their numbers" with scenarios {
-  captions = subtitles(lasting(2000, later(cue_times, 50_000) + [1000]), dialog)
-  with_episode(captions.replace("\n20\n", "\n2000\n"), spoken_from(cue_times), () => {
-    expect check("a.srt").stdout
-      == sync_list(["Caption 21: in place", "Captions 1 to 2000: 1,250 frames late"])
-        + run_with_sync
-  })
-}
-
-test "many captions that are each a frame ahead of the lead are 1 frame early" with scenarios {
-  starts = List.filled_by(300, at => 4000 + 3000 * at)
-  with_episode(subtitles(lasting(2000, later(starts, -140)), dialog), spoken_from(starts), () => {
-    set_limit("max_lead_ms", 0)
-    report = check("a.srt", "--language en --age 4-6 --fps 7")
-    expect report.stdout == sync_list(["Captions 1 to 300: 1 frame early"]) + run_with_sync
-  })
-}
-
-test "bad input is refused first, by the times as written" with scenarios {
-  with_late_captions(() => {
-    write_file("cuts.txt", "00:30:36.200\n00:30:36.201\n")
-    expect check(each("a.srt", "a.srt --retimed", "a.srt --as-timed", "a.srt --sync"))
-      == stray_cut(2)
-  })
-}
-
-test "--sync and --as-timed can't be given together" with scenarios {
-  with_late_captions(() => {
-    outcome = check("a.srt --sync --as-timed{each("", " --retimed")}")
-    expect outcome.exit_code == 2 and outcome.stdout == ""
-    expect outcome.stderr.contains("give --sync or --as-timed, but not both")
-  })
-}
-
-test "--sync --retimed retimes the shifted captions, and prints no list" with scenarios {
-  var retimed = lasting(2000, cue_times[..6])
-  retimed[1].1 = 10_400
-  with_late_captions(() => {
-    write_file("cuts.txt", "8.2\n")
-    expect check("a.srt --sync --retimed") == CommandResult { stdout: subtitles(retimed, dialog) }
-  })
-}
-
-test "--sync leaves captions whose shift would save too little" with scenarios {
-  var starts = later(cue_times[..6], 1200)
-  starts[3] = 21_280
-  retimed = subtitles(lasting(2320, later(cue_times[..6], 480)))
-  with_episode(subtitles(lasting(2000, starts)), spoken_from(cue_times[..6]), () => {
-    expect check("a.srt --sync --retimed") == CommandResult { stdout: retimed }
-  })
-}
-
-test "--sync prints the list, and then the report on the shifted captions" with scenarios {
-  var texts = List<Text>.filled(13, "Hello!")
-  (texts[5], texts[7]) = ("Not yet, it is too high.", "[stick cracks]")
-  captions = subtitles(lasting(2000, cue_times[..7] + [43_600] + cue_times[7..12]), texts)
-  with_episode(captions, spoken_from(cue_times[..4] + later(cue_times[4..12], 2400)), () => {
-    write_file("cuts.txt", "34.6\n")
-    expect check("a.srt --sync") == CommandResult {
-      exit_code: 1,
-      stdout: """
-        Out of sync with the speech:
-          Captions 1 to 4: in place
-          Captions 5 to 13: 60 frames early
-
-        Caption 6, 00:00:34,600 --> 00:00:36,600: Not yet, it is too high.
-          Rushed: reading 24 characters at 10 a second takes 60 frames, and it has 50.
-            No neighbor is in its way.
-            Retiming suffices: see the suggested timings
-
-        Suggested timings, to be applied together:
-          Caption 6: 00:00:34,600 --> 00:00:37,000, frames 865 to 925 (end +10)
-
-        1 finding in 13 captions: 1 needs only retiming.
-
-        """,
-    }
-  })
-}
-
-test "--sync exits with 1 even if the shifted captions have no findings" with scenarios {
-  with_episode(subtitles(lasting(2000, later(cue_times, 2000))), spoken_from(cue_times), () => {
-    expect check("a.srt --sync") == CommandResult {
-      exit_code: 1,
-      stdout: sync_list(["Captions 1 to 20: 50 frames late"]) + "No findings in 20 captions.\n",
-    }
-  })
-}
-
-test "captions that all use their lead are in sync" with scenarios {
-  starts = (cue_times + later(cue_times, 130_000) + later(cue_times, 260_000))[..50]
-  with_episode(subtitles(lasting(2240, later(starts, -240))), spoken_from(starts), () => {
-    expect check(each("a.srt", "a.srt --sync", "a.srt --as-timed"))
-      == CommandResult { stdout: "No findings in 50 captions.\n" }
-  })
-}
-
-test "shifted captions get the answer that a file with those times would" with scenarios {
-  var shown = lasting(2000, cue_times)
-  shown[2].0 -= 800  // It's still early once it's shifted.
-  shown[5].1 += 9000
-  texts = dialog + ["I think it must have rolled under that big mango tree!"]
-  retimed = each("", " --retimed")
-  with_episode(subtitles(shown, texts), spoken_from(cue_times), () => {
-    direct = check("a.srt{retimed}")
-    expect direct == check("a.srt --sync{retimed}")
-    expect if retimed == "" { direct.stdout.contains("Early:") } else { direct.stderr != "" }
-
-    write_file("a.srt", subtitles(shown.map(((start, end)) => (start + 7000, end + 7000)), texts))
-    list = if retimed == "" { sync_list(["Captions 1 to 20: 175 frames late"]) } else { "" }
-    expect check("a.srt --sync{retimed}")
-      == CommandResult { ..direct, stdout: list + direct.stdout }
-  })
-}
-
-// README.md warns of this. The early captions can't be mended, and the two others take their lead.
-test "retiming can tip a close call on the sync, and a second round still moves nothing"
-    with scenarios {
-  starts = List.filled_by(23, at => 4000 + 5000 * at)
-  var shown = lasting(3200, later(starts, -400))
-  for at in [8, 14] { shown[at] = (starts[at], starts[at] + 2800) }
-  captions = subtitles(shown, List.filled(23, "I think it must\nhave rolled away"))
-  with_episode(captions, spoken_from(starts), () => {
-    retimed = check("a.srt --retimed")
-    expect retimed.exit_code == 0
-    write_file("a.srt", retimed.stdout)
-    expect check("a.srt --retimed") == CommandResult {
-      exit_code: 2,
-      stderr: sync_list(["Captions 1 to 23: 10 frames early"]) + run_with_sync,
-    }
-
-    expect check("a.srt --retimed --as-timed") == retimed
-  })
-}
-
-fn with_one_flicker(scene: fn()) {
-  texts: List<Text> = ["Good morning!", "Hello, Tola!", "Where is it?"]
-  captions = subtitles([(1000, 3000), (3240, 5200), (8000, 10_000)], texts)
-  with_episode(captions, [(1000, 2900), (3240, 5100), (8000, 9900)], scene)
-}
-
-test "a flicker is closed in the suggested timings, and isn't a finding" with scenarios {
-  with_one_flicker(() => {
-    set_limit("max_flicker_frames", 11)
-    expect check("a.srt") == CommandResult {
-      stdout: """
-        Suggested timings, to be applied together:
-          Caption 1: 00:00:01,000 --> 00:00:03,160, frames 25 to 79 (end +4)
-
-        No findings in 3 captions.
-
-        """,
-    }
-  })
-}
-
-test "without max_flicker_frames, a flicker stays" with scenarios {
-  with_one_flicker(() => {
-    expect check("a.srt") == CommandResult { stdout: "No findings in 3 captions.\n" }
-  })
-}
-
-test "a max_flicker_frames above 1,000 is bad input" with scenarios {
-  with_one_flicker(() => {
-    set_limit("max_flicker_frames", 1001)
-    outcome = check("a.srt")
-    expect outcome.exit_code == 2 and outcome.stdout == ""
-    expect outcome.stderr.contains("max_flicker_frames")
-  })
-}
-
-test "--retimed closes blanks of 3 and 11 frames, but not of 2 or 12" with scenarios {
-  texts: List<Text> = ["Ẹ káàárọ̀!", "Báwo ni?", "Mo wà dáadáa.", "Wá jẹun.", "Ó dàbọ̀!"]
-  times: List<(Int, Int)> = [(1000, 3000), (3080, 5000), (5120, 7000), (7440, 9400), (9880, 12_000)]
-  var closed = copy times
-  (closed[1].1, closed[2].1) = (5040, 7360)
-  with_episode(subtitles(times, texts), times, () => {
-    set_limit("max_flicker_frames", 11)
-    expect check("a.srt --retimed") == CommandResult { stdout: subtitles(closed, texts) }
-  })
-}
-
-test "a flicker that retiming makes is closed, and a caption is listed once with its whole move"
-    with scenarios {
-  texts: List<Text> = ["Good morning, my friend!", "Hello, Tola!", "Where is it?"]
-  captions = subtitles([(1000, 3000), (3680, 5600), (6400, 8400)], texts)
-  with_episode(captions, [(1240, 3000), (3680, 5500), (5520, 8300)], () => {
-    set_limit("max_flicker_frames", 11)
-    expect check("a.srt") == CommandResult {
-      exit_code: 1,
-      stdout: """
-        Caption 1, 00:00:01,000 --> 00:00:03,000: Good morning, my friend!
-          Rushed: reading 24 characters at 10 a second takes 60 frames, and it has 50.
-            Caption 2 could spare 12 frames by itself.
-            Retiming suffices: see the suggested timings
-
-        Caption 3, 00:00:06,400 --> 00:00:08,400: Where is it?
-          Uncaptioned speech: it appears 10 frames too late for its speech at 00:00:05,520.
-            Retiming suffices: see the suggested timings
-
-        Suggested timings, to be applied together:
-          Caption 1: 00:00:01,000 --> 00:00:03,600, frames 25 to 90 (end +15)
-          Caption 2: 00:00:03,680 --> 00:00:05,920, frames 92 to 148 (end +8)
-          Caption 3: 00:00:06,000 --> 00:00:08,400, frames 150 to 210 (start -10)
-
-        2 findings in 3 captions: 2 need only retiming.
-
-        """,
-    }
-  })
-}
-
-test "a flicker is closed beside findings that retiming leaves" with scenarios {
-  captions = subtitles([(1000, 3200), (3520, 5400)], ["Where is the\nred ball?", "Up there!"])
-  with_episode(captions, [(1000, 3100), (3520, 5300), (9000, 10_000)], () => {
-    set_limit("max_flicker_frames", 11)
-    expect check("a.srt --retimed").stderr == warning(2)
-    expect check("a.srt") == CommandResult {
-      exit_code: 1,
-      stdout: """
-        Caption 1, 00:00:01,000 --> 00:00:03,200: Where is the / red ball?
-          Awkward break: line 1 ends with "the".
-            Only the breaks must move: Where is the red ball?
-
-        Speech, 00:00:09,000 --> 00:00:10,000
-          Uncaptioned speech: it has no caption.
-            Needs an editor: retiming can't supply the words, so add a caption
-
-        Suggested timings, to be applied together:
-          Caption 1: 00:00:01,000 --> 00:00:03,440, frames 25 to 86 (end +6)
-
-        2 findings in 2 captions: 1 needs new line breaks, 1 needs an editor.
-
-        """,
-    }
-  })
-}
-
-test "flickers on both sides of a sound are closed, in screen order and to a gap of 0"
-    with scenarios {
-  texts: List<Text> = ["Who is it?", "Listen!", "[knocking]"]
-  captions = subtitles([(5339, 7341), (1001, 3003), (3170, 5172)], texts)
-  with_episode(captions, [(1001, 2900), (5339, 7200)], () => {
-    set_limit("max_flicker_frames", 11)
-    set_limit("min_gap_frames", 0)
-    expect check("a.srt --retimed", "--language en --age 4-6 --fps 29.97") == CommandResult {
-      stdout: """
-        2
-        00:00:01,001 --> 00:00:03,170
-        Listen!
-
-        3
-        00:00:03,170 --> 00:00:05,339
-        [knocking]
-
-        1
-        00:00:05,339 --> 00:00:07,341
-        Who is it?
-
-
-        """,
-    }
-  })
-}
-
-test "with --sync, the closing of a flicker counts from the shifted times" with scenarios {
-  starts: List<Int> = [4000, 6200, 14_800, 19_800, 27_600, 29_920, 36_000]
-  var shown = lasting(2000, later(starts, 6000)), texts = dialog + ["Jump!"]
-  (shown[5].1, texts[1]) = (37_900, "Hello, Tola!")
-  var heard = spoken_from(starts)
-  heard[5].1 = 31_700
-  with_episode(subtitles(shown, texts), heard, () => {
-    set_limit("max_flicker_frames", 11)
-    expect check("a.srt --sync") == CommandResult {
-      exit_code: 1,
-      stdout: """
-        Out of sync with the speech:
-          Captions 1 to 7: 150 frames late
-
-        Suggested timings, to be applied together:
-          Caption 1: 00:00:04,000 --> 00:00:06,120, frames 100 to 153 (end +3)
-          Caption 5: 00:00:27,600 --> 00:00:29,840, frames 690 to 746 (end +6)
-
-        No findings in 7 captions.
-
-        """,
-    }
-  })
-}
 
 // Each text is shown for just as long as its speech, and they start 10 seconds apart.
 fn with_texts(texts: [Text], scene: fn()) {
@@ -1058,17 +721,5 @@ test "a position after a caption's times changes no report, and --retimed keeps 
     expect check("a.srt --retimed") == CommandResult {
       stdout: captions.replace("01,000 --> 00:00:03,000", "00,760 --> 00:00:03,160"),
     }
-  })
-}
-
-test "a caption keeps its position when it's shifted" with scenarios {
-  placed = " X1:1 X2:2 Y1:3 Y2:04\n{dialog[1]}\n"
-  with_late_captions(() => {
-    plain = check("a.srt --sync --retimed")
-    captions = scenarios.read_file("a.srt") else panic("it was just written")
-    write_file("a.srt", captions.replace("\n{dialog[1]}\n", placed))
-    expect plain.stdout.contains("\n{dialog[1]}\n")
-    expect check("a.srt --sync --retimed")
-      == CommandResult { ..plain, stdout: plain.stdout.replace("\n{dialog[1]}\n", placed) }
   })
 }
