@@ -5,7 +5,7 @@ import server/scenarios { CommandResult, run_command, write_file }
 
 const example = embed "../example/"
 
-fn with_example(scene: fn()) {
+pub fn with_example(scene: fn()) {
   scenarios.run(main, autostart: false, () => {
     for (name, bytes) in example { write_file("./{name}", bytes) }
     scene()
@@ -46,7 +46,7 @@ pub fn spoken_from(starts: [Int]) -> List<(Int, Int)> { lasting(1800, starts) }
 // Sets one of the limits that `check` goes by, unless it's given other choices.
 pub fn set_limit(name: Str, value: Int) { put_in_limits(["en", "ages", "4-6", name], value) }
 
-fn set_lists(no_break_after: List<Text>, no_break_before: List<Text>, language: Str = "en") {
+pub fn set_lists(no_break_after: List<Text>, no_break_before: List<Text>, language: Str = "en") {
   put_in_limits([language, "no_break_after"], no_break_after)
   put_in_limits([language, "no_break_before"], no_break_before)
 }
@@ -147,7 +147,7 @@ test "a caption can't send escape codes to the terminal" with scenarios {
   })
 }
 
-fn refusal(message: Str) -> CommandResult {
+pub fn refusal(message: Str) -> CommandResult {
   CommandResult { exit_code: 2, stderr: "subcheck: {message}\n" }
 }
 
@@ -189,23 +189,6 @@ test "each round of --retimed grants that delay afresh" with scenarios {
     }
 
     expect check("a.srt").exit_code == 0
-  })
-}
-
-test "a listed word is found whichever apostrophe the limits and the caption have" with scenarios {
-  (listed, typed) = (each("'", "’", "‘", "ʼ"), each("'", "’", "‘", "ʼ"))
-  (text, is_awkward) = each(
-    ("Ga {typed}yan\nmata", true),
-    ("Ga (Jama{typed}a\nnan)", true),
-    ("Ga su\n{typed}ya!", true),
-    ("Ga yan\nya", false),
-  )
-
-  with_example(() => {
-    set_lists(["ga", "ya", "{listed}yan", "jama{listed}a"], ["{listed}ya"], language: "ha")
-    write_file("a.srt", subtitles([(1000, 3000)], [text]))
-    report = check("a.srt", "--language ha --age 4-6 --fps 25").stdout
-    expect report.contains("Awkward break") == is_awkward
   })
 }
 
@@ -351,40 +334,6 @@ test "the first cut that's over 30 minutes from the episode is refused, to the m
   })
 }
 
-test "a listed word is found beside an unspaced dash or an ellipsis" with scenarios {
-  texts: List<Text> = [
-    "He ran—the\ndog ran too.",
-    "He ran...the\ndog ran too.",
-    "Mo rí ilé\nnáà—ó dára.",
-    "We play pick-a\nBoo today.",
-    "He said 'the\ndog ran too.'",
-    "Look at the—\noh, it's gone!",
-  ]
-  times = lasting(3000, List.filled_by(texts.size, at => 1000 + 5000 * at))
-  with_episode(subtitles(times, texts), times, () => {
-    set_lists(["a", "the"], ["náà"])
-    expect check("a.srt") == CommandResult {
-      exit_code: 1,
-      stdout: """
-        Caption 1, 00:00:01,000 --> 00:00:04,000: He ran—the / dog ran too.
-          Awkward break: line 1 ends with "the".
-            Only the breaks must move: He ran—the dog ran too.
-
-        Caption 2, 00:00:06,000 --> 00:00:09,000: He ran...the / dog ran too.
-          Awkward break: line 1 ends with "the".
-            Only the breaks must move: He ran...the dog ran too.
-
-        Caption 3, 00:00:11,000 --> 00:00:14,000: Mo rí ilé / náà—ó dára.
-          Awkward break: line 2 starts with "náà".
-            Only the breaks must move: Mo rí ilé náà—ó dára.
-
-        3 findings in 6 captions: 3 need new line breaks.
-
-        """,
-    }
-  })
-}
-
 test "a caption is moved onto its speech so that a sign before it can stay" with scenarios {
   texts: List<Text> = ["TOLA'S MANGO SHOP", "Oh!"]
   with_episode(subtitles([(1000, 2200), (3640, 4840)], texts), [(3400, 3600)], () => {
@@ -464,217 +413,9 @@ pub const dialog: List<Text> = [
   "Not yet.",
 ]
 
-// Each text is shown for just as long as its speech, and they start 10 seconds apart.
-fn with_texts(texts: [Text], scene: fn()) {
-  times = lasting(6000, List.filled_by(texts.size, at => 1000 + 10_000 * at))
-  with_episode(subtitles(times, texts), times, () => {
-    set_lists(["the", "a", "Mr."], [])
-    scene()
-  })
-}
-
-test "speech under nothing but music marks is uncaptioned" with scenarios {
-  times = lasting(2000, [1000, 6000, 11_000])
-  with_episode(subtitles(times, ["♪ ♪", "♪ La la la ♪", "♫"]), times, () => {
-    expect check("a.srt") == CommandResult {
-      exit_code: 1,
-      stdout: """
-        Speech, 00:00:01,000 --> 00:00:03,000
-          Uncaptioned speech: it has no caption.
-            Needs an editor: retiming can't supply the words, so add a caption
-
-        Speech, 00:00:11,000 --> 00:00:13,000
-          Uncaptioned speech: it has no caption.
-            Needs an editor: retiming can't supply the words, so add a caption
-
-        2 findings in 3 captions: 2 need an editor.
-
-        """,
-    }
-  })
-}
-
-test "music marks get the same answers as a sound in brackets, in every rule" with scenarios {
-  var rng = random.new(u64(each(0..20)))
-  late_ms = 2000 * rng.below(2)
-  times = cue_times[..8].map(time => {
-    start = time + late_ms + 300 * rng.below(3)
-    (start, start + 400 + rng.below(3000))
-  })
-
-  var texts = List.filled_by(8, at => dialog[at % dialog.size])
-  for _ in 0..3 { texts[rng.below(8)] = "[music]" }
-  music = ["♪ ♪ ♪ ♪", "- ♫...♫"][rng.below(2)]  // These are as long to read.
-  with_episode(subtitles(times, texts), spoken_from(cue_times[..8]), () => {
-    write_file("b.srt", subtitles(times, texts).replace("[music]", music))
-    for options in ["", " --as-timed", " --sync --retimed"] {
-      sound = check("a.srt{options}")
-      expect check("b.srt{options}")
-        == CommandResult { ..sound, stdout: sound.stdout.replace("[music]", music) }
-    }
-  })
-}
-
-test "no suggested line is left with nothing to read, unless its speaker says no word"
-    with scenarios {
-  texts: List<Text> = [
-    "♪ Twinkle twinkle little star ♪",
-    "... and then we all went home now.",
-    "♪ ♪\nWhere is my ball?",
-    "- Where is my red ball, Tola? - ...",
-  ]
-  with_texts(texts, () => {
-    expect check("a.srt") == CommandResult {
-      exit_code: 1,
-      stdout: """
-        Caption 1, 00:00:01,000 --> 00:00:07,000: ♪ Twinkle twinkle little star ♪
-          Long line: line 1 has 31 characters, and the limit is 30.
-            Only the breaks must move: ♪ Twinkle twinkle / little star ♪
-
-        Caption 2, 00:00:11,000 --> 00:00:17,000: ... and then we all went home now.
-          Long line: line 1 has 34 characters, and the limit is 30.
-            Only the breaks must move: ... and then we / all went home now.
-
-        Caption 4, 00:00:31,000 --> 00:00:37,000: - Where is my red ball, Tola? - ...
-          Long line: line 1 has 35 characters, and the limit is 30.
-            Only the breaks must move: - Where is my red ball, Tola? / - ...
-
-        3 findings in 4 captions: 3 need new line breaks.
-
-        """,
-    }
-  })
-}
-
-test "a second speaker is found after a closing quote, a sound or a song" with scenarios {
-  texts: List<Text> = [
-    "- Say \"please.\" - Please may I have it?",
-    "- Ó ní “Dúró!” - Kí ló dé tí o fi dúró?",
-    "- \"Hi!\" - \"Hello!\" - Hey there, you!",
-    "- Say \"please.\" -\nPlease may I have it?",
-    "- [gasps] - Who is that at the door?",
-    "- ♪ La la la ♪ - Stop that singing now!",
-    "He saw Musa (the baker) - and ran home.",
-  ]
-  with_texts(texts, () => {
-    expect check("a.srt") == CommandResult {
-      exit_code: 1,
-      stdout: """
-        Caption 1, 00:00:01,000 --> 00:00:07,000: - Say "please." - Please may I have it?
-          Long line: line 1 has 39 characters, and the limit is 30.
-            Only the breaks must move: - Say "please." / - Please may I have it?
-
-        Caption 2, 00:00:11,000 --> 00:00:17,000: - Ó ní “Dúró!” - Kí ló dé tí o fi dúró?
-          Long line: line 1 has 39 characters, and the limit is 30.
-            Only the breaks must move: - Ó ní “Dúró!” / - Kí ló dé tí o fi dúró?
-
-        Caption 3, 00:00:21,000 --> 00:00:27,000: - "Hi!" - "Hello!" - Hey there, you!
-          Long line: line 1 has 36 characters, and the limit is 30.
-            Needs an editor: it has more speakers than lines, so split it
-
-        Caption 4, 00:00:31,000 --> 00:00:37,000: - Say "please." - / Please may I have it?
-          Awkward break: line 1 ends with "-".
-            Only the breaks must move: - Say "please." / - Please may I have it?
-
-        Caption 5, 00:00:41,000 --> 00:00:47,000: - [gasps] - Who is that at the door?
-          Long line: line 1 has 36 characters, and the limit is 30.
-            Only the breaks must move: - [gasps] / - Who is that at the door?
-
-        Caption 6, 00:00:51,000 --> 00:00:57,000: - ♪ La la la ♪ - Stop that singing now!
-          Long line: line 1 has 39 characters, and the limit is 30.
-            Only the breaks must move: - ♪ La la la ♪ / - Stop that singing now!
-
-        Caption 7, 00:01:01,000 --> 00:01:07,000: He saw Musa (the baker) - and ran home.
-          Long line: line 1 has 39 characters, and the limit is 30.
-            Only the breaks must move: He saw Musa (the baker) - / and ran home.
-
-        7 findings in 7 captions: 6 need new line breaks, 1 needs an editor.
-
-        """,
-    }
-  })
-}
-
-test "a name that's broken at its hyphen is reported, and rejoined with no space" with scenarios {
-  texts: List<Text> = [
-    "Look, here comes the great Spider-\nMan!",
-    "A ti dé Ilé-\nIfẹ̀",
-    "I was going to--\nLook out!",
-    "- I was going to-\n- Look out!",
-  ]
-  with_texts(texts, () => {
-    expect check("a.srt") == CommandResult {
-      exit_code: 1,
-      stdout: """
-        Caption 1, 00:00:01,000 --> 00:00:07,000: Look, here comes the great Spider- / Man!
-          Long line: line 1 has 34 characters, and the limit is 30.
-            Only the breaks must move: Look, here comes / the great Spider-Man!
-          Awkward break: line 1 ends inside a word.
-            Only the breaks must move: Look, here comes / the great Spider-Man!
-
-        Caption 2, 00:00:11,000 --> 00:00:17,000: A ti dé Ilé- / Ifẹ̀
-          Awkward break: line 1 ends inside a word.
-            Only the breaks must move: A ti dé Ilé-Ifẹ̀
-
-        3 findings in 4 captions: 3 need new line breaks.
-
-        """,
-    }
-  })
-}
-
-test "a listed word is found with its own punctuation" with scenarios {
-  texts: List<Text> = [
-    "The bus comes at seven\np.m., every day.",
-    "The big red bus comes at six p.m. every single day.",
-    "Here comes Tunde Bello\nJr. on his bike.",
-    "I was going home\nthen... I fell",
-    "We can all go and see Tom &\nJerry today.",
-    "I was going home\nthen I fell",
-  ]
-  with_texts(texts, () => {
-    set_lists(["the", "&"], ["p.m.", "Jr.", "then..."])
-    expect check("a.srt") == CommandResult {
-      exit_code: 1,
-      stdout: """
-        Caption 1, 00:00:01,000 --> 00:00:07,000: The bus comes at seven / p.m., every day.
-          Awkward break: line 2 starts with "p.m.".
-            Only the breaks must move: The bus comes at seven p.m., / every day.
-
-        Caption 2, 00:00:11,000 --> 00:00:17,000: The big red bus comes at six p.m. every single day.
-          Long line: line 1 has 51 characters, and the limit is 30.
-            Only the breaks must move: The big red bus comes at / six p.m. every single day.
-
-        Caption 3, 00:00:21,000 --> 00:00:27,000: Here comes Tunde Bello / Jr. on his bike.
-          Awkward break: line 2 starts with "Jr.".
-            Only the breaks must move: Here comes Tunde Bello Jr. / on his bike.
-
-        Caption 4, 00:00:31,000 --> 00:00:37,000: I was going home / then... I fell
-          Awkward break: line 2 starts with "then...".
-            Only the breaks must move: I was going home then... / I fell
-
-        Caption 5, 00:00:41,000 --> 00:00:47,000: We can all go and see Tom & / Jerry today.
-          Awkward break: line 1 ends with "&".
-            Only the breaks must move: We can all go and see / Tom & Jerry today.
-
-        5 findings in 6 captions: 5 need new line breaks.
-
-        """,
-    }
-  })
-}
-
-test "a list's entry of two words is bad input" with scenarios {
-  with_texts(["Hello there"], () => {
-    set_lists(["the", "instead of"], [])
-    expect check("a.srt") == refusal(
-      `limits.json: "instead of" in en's no_break_after has a space in it, but an entry is one word`
-    )
-  })
-}
-
 test "rows of just commas in the speech file are skipped" with scenarios {
-  with_texts(["Good morning, my friend!", "Hello, Tola!"], () => {
+  times = lasting(6000, [1000, 11_000])
+  with_episode(subtitles(times, ["Good morning, my friend!", "Hello, Tola!"]), times, () => {
     without = check("a.srt")
     write_file("speech.csv", "start,end,speaker\n1,7,Tola\n,,\n , , \n11,17,Musa\n,,\n")
     expect check("a.srt") == without and without.exit_code == 0
