@@ -73,6 +73,38 @@ test "rows of just commas in the speech file are skipped" with scenarios {
   })
 }
 
+test "speech may have timecodes, quoted words and a blank row above its header" with scenarios {
+  speech = """
+    ,,,
+    start,end,speaker,text
+    00:00:01:00,00:00:03:20,Musa,"Ina kwana, 'yan'uwa?"
+    00:00:10:00,00:00:12:00,Binta,"Lafiya lau, Musa!"
+
+    """
+  with_episode(subtitles([(1001, 4087)], ["Ina kwana, 'yan'uwa?"]), [], () => {
+    write_file("speech.csv", speech)
+    write_file("cuts.txt", "00:00:04:00\n")
+    expect check("a.srt", "--language ha --age 4-6 --fps 23.976") == CommandResult {
+      exit_code: 1,
+      stdout: """
+        Caption 1, 00:00:01,001 --> 00:00:04,087: Ina kwana, 'yan'uwa?
+          Near a cut: it ends 2 frames after the cut at 00:00:04,004.
+            Retiming suffices: see the suggested timings
+
+        Speech, 00:00:10,010 --> 00:00:12,012: Binta: Lafiya lau, Musa!
+          Uncaptioned speech: it has no caption.
+            Needs an editor: retiming can't supply the words, so add a caption
+
+        Suggested timings, to be applied together:
+          Caption 1: 00:00:01,001 --> 00:00:04,004, frames 24 to 96 (end -2)
+
+        2 findings in 1 caption: 1 needs only retiming, 1 needs an editor.
+
+        """,
+    }
+  })
+}
+
 test "a row of speech that lasts more than 10 minutes is refused" with scenarios {
   heard = [(1000, 4000), (8100, each(608_140, 608_101, 3_610_400))]
   with_episode(subtitles([(1000, 4000)]), heard, () => {

@@ -190,6 +190,44 @@ test "a second speaker is found after a closing quote, a sound or a song" with s
   })
 }
 
+test "a listed word with a space at its edge, too many lines, and a speaker who says too much"
+    with scenarios {
+  texts: List<Text> = [
+    "Where is the\nred ball?",
+    "Come\nand\nsee!",
+    "- Hi! - Where have you been all day, Tola?",
+  ]
+  with_texts(texts, () => {
+    set_lists(["the "], [])
+    expect check("a.srt") == CommandResult {
+      exit_code: 1,
+      stdout: """
+        Caption 1, 00:00:01,000 --> 00:00:07,000: Where is the / red ball?
+          Awkward break: line 1 ends with "the".
+            Only the breaks must move: Where is the red ball?
+
+        Caption 2, 00:00:11,000 --> 00:00:17,000: Come / and / see!
+          Too many lines: it has 3, and the limit is 2.
+            Only the breaks must move: Come and see!
+
+        Caption 3, 00:00:21,000 --> 00:00:27,000: - Hi! - Where have you been all day, Tola?
+          Long line: line 1 has 42 characters, and the limit is 30.
+            Needs fewer words: cut 6 characters, and break it as: - Hi! / - Where have you been all day, Tola?
+
+        3 findings in 3 captions: 1 needs fewer words, 2 need new line breaks.
+
+        """,
+    }
+  })
+}
+
+test "two speakers who are joined by a no-break space can share a line" with scenarios {
+  with_texts(["- Hi!\u{a0}- Where have you been all day?"], () => {
+    expect check("a.srt").stdout
+      .contains("must move: - Hi!\u{a0}- Where have / you been all day?\n")
+  })
+}
+
 test "no suggested line is left with nothing to read, unless its speaker says no word"
     with scenarios {
   texts: List<Text> = [

@@ -1,7 +1,8 @@
 // The report as a whole, and its exit code.
 
+import unicode
 import server/scenarios { CommandResult, write_file }
-import ../main { check, subtitles, with_episode, with_example }
+import ../main { check, lasting, subtitles, with_episode, with_example }
 
 test "the whole report on the English example" with scenarios {
   with_example(() => {
@@ -58,6 +59,121 @@ test "each language and age group has its own limits" with scenarios {
     hausa = check("ha.srt", "--language ha --age 7-9 --fps 25").stdout
     expect hausa.contains("reading 58 characters at 12.5 a second takes 116 frames")
   })
+}
+
+test "an overlap and a tight gap" with scenarios {
+  shown = [(1000, 4200), (4000, 6000), (6040, 8000)]
+  captions = subtitles(shown, ["Hello, Tola!", "Hello, Musa!", "Let's go home."])
+  with_episode(captions, [(1000, 3400), (3520, 5480), (5560, 8000)], () => {
+    expect check("a.srt") == CommandResult {
+      exit_code: 1,
+      stdout: """
+        Caption 2, 00:00:04,000 --> 00:00:06,000: Hello, Musa!
+          Overlap: it starts 5 frames before caption 1 ends.
+            Retiming suffices: see the suggested timings
+
+        Caption 3, 00:00:06,040 --> 00:00:08,000: Let's go home.
+          Tight gap: it starts 1 frame too soon after caption 2.
+            Retiming suffices: see the suggested timings
+
+        Suggested timings, to be applied together:
+          Caption 1: 00:00:01,000 --> 00:00:03,920, frames 25 to 98 (end -7)
+          Caption 2: 00:00:04,000 --> 00:00:05,960, frames 100 to 149 (end -1)
+
+        2 findings in 3 captions: 2 need only retiming.
+
+        """,
+    }
+  })
+}
+
+test "captions that are early, linger, or are too brief or too long" with scenarios {
+  shown = [(1000, 4600), (9760, 10_400), (20_000, 29_000)]
+  captions = subtitles(shown, ["Look out!", "Oh!", "Ready, steady, go!"])
+  with_episode(captions, [(2000, 3000), (10_000, 10_400), (20_000, 29_000)], () => {
+    expect check("a.srt") == CommandResult {
+      exit_code: 1,
+      stdout: """
+        Caption 1, 00:00:01,000 --> 00:00:04,600: Look out!
+          Early: it appears 19 frames before the allowed lead on its speech at 00:00:02,000.
+            Retiming suffices: see the suggested timings
+          Lingers: it stays 15 frames too long after its speech.
+            Retiming suffices: see the suggested timings
+
+        Caption 2, 00:00:09,760 --> 00:00:10,400: Oh!
+          Too brief: it's shown for 16 frames, and the minimum is 30.
+            No neighbor is in its way.
+            Retiming suffices: see the suggested timings
+
+        Caption 3, 00:00:20,000 --> 00:00:29,000: Ready, steady, go!
+          Too long: it's shown for 225 frames, and the maximum is 175.
+            Needs an editor: split it
+
+        Suggested timings, to be applied together:
+          Caption 1: 00:00:01,760 --> 00:00:04,000, frames 44 to 100 (start +19, end -15)
+          Caption 2: 00:00:09,760 --> 00:00:10,960, frames 244 to 274 (end +14)
+
+        4 findings in 3 captions: 3 need only retiming, 1 needs an editor.
+
+        """,
+    }
+  })
+}
+
+test "speech that goes on between its captions and after them" with scenarios {
+  captions = subtitles([(1000, 3000), (4000, 6000)], ["I think it rolled", "under that tree."])
+  with_episode(captions, [(1000, 7000)], () => {
+    expect check("a.srt") == CommandResult {
+      exit_code: 1,
+      stdout: """
+        Caption 2, 00:00:04,000 --> 00:00:06,000: under that tree.
+          Uncaptioned speech: the screen is blank before it for 13 frames too long.
+            Retiming suffices: see the suggested timings
+          Uncaptioned speech: it leaves 13 frames too soon, while the speech goes on.
+            Retiming suffices: see the suggested timings
+
+        Suggested timings, to be applied together:
+          Caption 1: 00:00:01,000 --> 00:00:03,520, frames 25 to 88 (end +13)
+          Caption 2: 00:00:04,000 --> 00:00:06,520, frames 100 to 163 (end +13)
+
+        2 findings in 2 captions: 2 need only retiming.
+
+        """,
+    }
+  })
+}
+
+test "a letter with its tone marks is one character, however it was typed" with scenarios {
+  composed = "Ẹ káàárọ̀, ọ̀rẹ́ mi!\nṢé àlàáfíà ni?"
+  decomposed = unicode.nfd(composed)
+  starts = [1000, 11_000]
+  with_episode(
+    subtitles(lasting(1400, starts), [composed, decomposed]),
+    lasting(1160, starts),
+    () => {
+      expect check("a.srt") == CommandResult {
+        exit_code: 1,
+        stdout: """
+          Caption 1, 00:00:01,000 --> 00:00:02,400: Ẹ káàárọ̀, ọ̀rẹ́ mi! / Ṣé àlàáfíà ni?
+            Rushed: reading 32 characters at 10 a second takes 80 frames, and it has 35.
+              No neighbor is in its way.
+              Needs fewer words: cut 8 characters from caption 1, and check again
+
+          Caption 2, 00:00:11,000 --> 00:00:12,400: {decomposed.replace("\n", " / ")}
+            Rushed: reading 32 characters at 10 a second takes 80 frames, and it has 35.
+              No neighbor is in its way.
+              Needs fewer words: cut 8 characters from caption 2, and check again
+
+          Suggested timings, to be applied together:
+            Caption 1: 00:00:00,760 --> 00:00:03,160, frames 19 to 79 (start -6, end +19)
+            Caption 2: 00:00:10,760 --> 00:00:13,160, frames 269 to 329 (start -6, end +19)
+
+          2 findings in 2 captions: 2 need fewer words.
+
+          """,
+      }
+    },
+  )
 }
 
 test "sound subtitles exit with 0" with scenarios {

@@ -18,6 +18,15 @@ test "--retimed changes only times, and leaves only what retiming can't mend" wi
   })
 }
 
+test "--retimed keeps a caption's number and markup, and ends its lines in LF" with scenarios {
+  captions = "7\n00:00:01,000 --> 00:00:03,000\n\{\\an8}<i>Good morning,\nmy friend!</i>\n\n"
+  with_episode(captions.replace("\n", "\r\n"), [(1000, 2160)], () => {
+    expect check("a.srt --retimed") == CommandResult {
+      stdout: "7\n00:00:00,760 --> 00:00:03,160\n\{\\an8}<i>Good morning,\nmy friend!</i>\n\n",
+    }
+  })
+}
+
 fn with_a_sentence_in_two_captions(scene: fn()) {
   texts: List<Text> = ["I think it must have rolled\naway,", "over there."]
   with_episode(subtitles([(1000, 3000), (3080, 6000)], texts), [(1000, 6000)], scene)
