@@ -2,7 +2,9 @@
 
 import unicode
 import ./limits { Layout }
-import ./wording { character_count, has_letter_or_digit, word_key }
+import ./punctuation { ends_clause }
+import ./word_lists { listed_ending, listed_opening }
+import ./wording { character_count, has_letter_or_digit }
 
 // Lines are numbered from 1, and an awkward break comes at the end of its line.
 pub type Flaw =
@@ -167,61 +169,6 @@ fn awkwardness(before: Str, after: Str, layout: Layout) -> Awkwardness? {
   :before_word(try listed_opening(first, layout.no_break_before))
 }
 
-// An entry has to reach the break, so "for," isn't the "for" in the list. On its other side there
-// may be more punctuation, and beyond that another word, if a dash or an ellipsis parts the two.
-fn listed_ending(text: Str, keys: Set<Text>) -> Str? {
-  var endings = List<Str>()
-  for at in boundaries(text).last_items(longest(keys) + 1) {
-    (neighbor, gap) = unicode.split_suffix_where(text[..at], c => is_punctuation(c))
-    is_parted = partings.any(mark => gap.contains(mark) or text[at..].starts_with(mark))
-    if neighbor.is_empty() or is_parted { endings.push(text[at..]) }
-  }
-
-  best_listed(endings, keys)
-}
-
-// This mirrors `listed_ending`, except that an apostrophe after punctuation closes a quote.
-fn listed_opening(text: Str, keys: Set<Text>) -> Str? {
-  var openings = List<Str>()
-  for at in boundaries(text).first_items(longest(keys) + 1) {
-    (gap, neighbor) =
-      unicode.split_prefix_where(text[at..], c => is_punctuation(c) or is_apostrophe(c))
-    if gap.char_list().first() is some(c) and is_apostrophe(c) and not ends_clause(text[..at]) {
-      continue
-    }
-
-    is_parted = partings.any(mark => gap.contains(mark) or text[..at].ends_with(mark))
-    if neighbor.is_empty() or is_parted { openings.push(text[..at]) }
-  }
-
-  best_listed(openings, keys)
-}
-
-const partings: List<Text> = ["–", "—", "--", "…", "..."]
-
-// Returns where each character starts, and where the last one ends.
-fn boundaries(text: Str) -> List<Int> {
-  var found: List<Int> = [0], at = 0
-  for grapheme in unicode.graphemes(text) {
-    at += grapheme.size
-    found.push(at)
-  }
-
-  found
-}
-
-// No text of more characters than this can match an entry.
-fn longest(keys: Set<Text>) -> Int { keys.map(key => key.size).max() else 0 }
-
-// Prefers more letters, and then less punctuation. A ‘ may be an apostrophe that a word processor
-// has curled, and so counts as a letter.
-fn best_listed(words: [Str], keys: Set<Text>) -> Str? {
-  listed = words.filter(word => not word.is_empty() and keys.has(word_key(word)))
-  listed.max_by(
-    word => (word.char_list().count(c => c == '‘' or not is_punctuation(c)), -word.size)
-  )
-}
-
 const dashes: List<Text> = ["-", "–", "—"]
 
 fn starts_with_dash(text: Str) -> Bool { dashes.any(dash => text.starts_with(dash)) }
@@ -242,17 +189,3 @@ fn final_speakers_dash(so_far: Str) -> Str? {
   (before, last) = unicode.split_suffix_where(so_far.trim_end(), c => not c.is_space())
   if dashes.has(last) and is_between_speakers(before) { last } else { none }
 }
-
-fn ends_clause(text: Str) -> Bool {
-  is_punctuation(without_closing_quote(text).char_list().last() else return true)
-}
-
-// What looks like an apostrophe closes a quote if it comes after punctuation.
-fn without_closing_quote(text: Str) -> Str {
-  (rest, _) = unicode.split_suffix_where(text, c => is_apostrophe(c))
-  if rest.char_list().last() is some(c) and is_punctuation(c) { rest } else { text }
-}
-
-// An apostrophe is a letter in Hausa, as in 'yan and jama'a.
-fn is_punctuation(c: Char) -> Bool { unicode.is_punctuation_or_symbol(c) and not is_apostrophe(c) }
-fn is_apostrophe(c: Char) -> Bool { c is '\'' | '’' }

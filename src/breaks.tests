@@ -1,5 +1,6 @@
 import random
 import ./samples { studio }
+import ./word_lists { word_key }
 
 fn flaws_in(text: Str) -> List<Flaw> { flaws(lines_in(text), studio().layout) }
 fn lines_in(text: Str) -> List<Text> { text.split('|').map(line => "{line}") }

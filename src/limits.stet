@@ -3,7 +3,7 @@
 import json { Json }
 import unicode
 import ./frames { Rate }
-import ./wording
+import ./word_lists
 
 // The limits for one episode. Lengths of time are in frames, apart from the lead, which is kept
 // exact because it's measured from a speech time that may fall between two frames.
@@ -21,7 +21,7 @@ pub data Limits {
   layout: Layout,
 }
 
-// The words are held as their `wording.word_key`.
+// The words are held as their `word_lists.word_key`.
 pub data Layout {
   characters_per_line: Count,
   max_lines: Count,
@@ -108,7 +108,7 @@ fn read_list(entries: [Text], name: Str) -> Set<Text> {
     fail BadLimits { problem: "\"{entry}\" in {name} has a space in it, but an entry is one word" }
   }
 
-  Set.of(entries.map(entry => wording.word_key(entry)))
+  Set.of(entries.map(entry => word_lists.word_key(entry)))
 }
 
 // Characters divided by seconds is at most the reading speed, with the fractions multiplied out.

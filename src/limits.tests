@@ -1,4 +1,5 @@
 import ./breaks
+import ./wording
 
 const pal = Rate { nominal: 25 }
 
@@ -18,7 +19,7 @@ test "lengths of time are rounded to frames on the strict side" {
   limits = read(file, "yo", "4-6", pal)
   expect (limits.min_duration, limits.max_duration) == (26, 150)
   expect (limits.max_lead_ms, limits.max_uncaptioned, limits.max_linger) == (250, 12, 25)
-  expect limits.layout.no_break_after.has(wording.word_key("ni\u{301}"))
+  expect limits.layout.no_break_after.has(word_lists.word_key("ni\u{301}"))
 }
 
 test "a caption at exactly the reading speed loses nothing" {

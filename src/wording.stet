@@ -22,11 +22,6 @@ pub fn has_letter_or_digit(text: Str) -> Bool { text.char_list().any(c => is_let
 
 pub fn is_letter_or_digit(c: Char) -> Bool { unicode.is_letter(c) or unicode.is_digit(c) }
 
-// Two spellings of a word have the same key if they differ only in case or in how they were typed.
-pub fn word_key(word: Str) -> Text {
-  unicode.name_key(word).replace("’", "'").replace("‘", "'").replace("ʼ", "'")
-}
-
 // A no-break space between two words still holds them together.
 fn single_spaced(line: Str) -> Text {
   line.words()
