@@ -3,6 +3,7 @@
 import unicode
 import ./limits { Layout }
 import ./punctuation { ends_clause }
+import ./speakers { starts_with_dash }
 import ./word_lists { listed_ending, listed_opening }
 import ./wording { character_count, has_letter_or_digit }
 
@@ -18,15 +19,16 @@ pub type Awkwardness = after_word(Text) | before_word(Text) | inside_word
 pub data Arrangement { lines: List<Text>, overflow: Int }
 
 pub fn flaws(lines: [Text], layout: Layout) -> List<Flaw> {
-  var found = List<Flaw>(), so_far = ""
+  words = speakers.words_by_line(lines)
+  var found = List<Flaw>()
   if lines.size > layout.max_lines { found.push(:too_many_lines(lines.size)) }
   for at, line in lines {
     characters = character_count(line)
     if characters > layout.characters_per_line { found.push(:long_line(at + 1, characters)) }
-    so_far.add("{line}\n")
     next = lines.get(at + 1) else continue
-    if starts_with_dash(next) { continue }
-    if final_speakers_dash(so_far) is some(dash) {
+    (last, first) = (words[at][words[at].size - 1], words[at + 1][0])
+    if first.speaker != last.speaker { continue }
+    if last.speakers_dash is some(dash) {
       found.push(:awkward_break(at + 1, :after_word(dash)))
     } else if awkwardness(line, next, layout) is some(reason) {
       found.push(:awkward_break(at + 1, reason))
@@ -49,14 +51,13 @@ pub fn rearrange(lines: [Text], layout: Layout) -> Arrangement? {
     for end in reverse 1..=phrases.size {
       var width = -1, has_enough = false
       for start in reverse 0..end {
+        if phrases[start].speaker != phrases[end - 1].speaker { break }
         width += phrases[start].characters + 1
         if is_enough[start] { has_enough = true }
         if has_enough and drafts[start] is some(draft) {
           longer = draft.with_line(start, width, phrases[end - 1], layout)
           if not (drafts[end] is some(rival) and rival <= longer) { drafts[end] = longer }
         }
-
-        if phrases[start].is_new_speaker { break }
       }
     }
   }
@@ -72,7 +73,7 @@ pub fn rearrange(lines: [Text], layout: Layout) -> Arrangement? {
 }
 
 // Words that have to stay on one line.
-data Phrase { text: Text, characters: Int, is_new_speaker: Bool }
+data Phrase { text: Text, characters: Int, speaker: Int }
 
 fn Phrase.add(edit self, text: Str) {
   @text.add(text)
@@ -81,14 +82,10 @@ fn Phrase.add(edit self, text: Str) {
 
 // Tells, for each phrase, whether it could be a line by itself.
 fn enough_for_a_line(phrases: [Phrase]) -> List<Bool> {
-  var is_enough = List<Bool>()
-  for end in 1..=phrases.size {
-    if phrases.get(end) is some(next) and not next.is_new_speaker { continue }
-    has_word = phrases[is_enough.size..end].map(phrase => has_letter_or_digit(phrase.text))
-    is_enough.append(if has_word.has(true) { has_word } else { List.filled(has_word.size, true) })
-  }
-
-  is_enough
+  phrases.chunks_by(phrase => phrase.speaker).flat_map(turn => {
+    has_word = turn.map(phrase => has_letter_or_digit(phrase.text))
+    if has_word.has(true) { has_word } else { List.filled(turn.size, true) }
+  })
 }
 
 // A field counts only if those above it are equal.
@@ -115,24 +112,27 @@ fn Draft.with_line(self, start: Int, width: Int, last: Phrase, layout: Layout) -
 }
 
 fn phrases_of(lines: [Text], layout: Layout) -> List<Phrase> {
-  var phrases = List<Phrase>(), so_far = ""
-  for line in lines {
-    words = line.words().list()
+  var phrases = List<Phrase>(), follows_speakers_dash = false
+  for words in speakers.words_by_line(lines) {
     for at, word in words {
-      is_new_speaker = starts_with_dash(word) and is_between_speakers(so_far)
-      follows_speakers_dash = final_speakers_dash(so_far) is not none
-      so_far.add(if at == words.size - 1 { "{word}\n" } else { "{word} " })
-      if not is_new_speaker and edit phrases.last() is some(phrase) {
-        reason = awkwardness(phrase.text, word, layout)
+      is_held = replace(edit follows_speakers_dash, word.speakers_dash is not none)
+      if edit phrases.last() is some(phrase) and phrase.speaker == word.speaker {
+        reason = awkwardness(phrase.text, word.text, layout)
 
         // A dash mustn't come to start a line, since it would look like another speaker.
-        if reason is not none or follows_speakers_dash or starts_with_dash(word) {
-          phrase.add(if at == 0 and reason == :inside_word { "{word}" } else { " {word}" })
+        if reason is not none or is_held or starts_with_dash(word.text) {
+          phrase.add(
+            if at == 0 and reason == :inside_word { "{word.text}" } else { " {word.text}" }
+          )
           continue
         }
       }
 
-      phrases.push(Phrase { text: word, characters: character_count(word), is_new_speaker })
+      phrases.push(Phrase {
+        text: word.text,
+        characters: character_count(word.text),
+        speaker: word.speaker,
+      })
     }
   }
 
@@ -143,8 +143,8 @@ fn phrases_of(lines: [Text], layout: Layout) -> List<Phrase> {
 fn without_awkward_starts(take phrases: List<Phrase>, layout: Layout) -> List<Phrase> {
   var joined = List<Phrase>()
   for phrase in take phrases {
-    if not phrase.is_new_speaker
-        and edit joined.last() is some(previous)
+    if edit joined.last() is some(previous)
+        and previous.speaker == phrase.speaker
         and awkwardness(previous.text, phrase.text, layout) is not none {
       previous.add(" {phrase.text}")
     } else {
@@ -167,25 +167,4 @@ fn awkwardness(before: Str, after: Str, layout: Layout) -> Awkwardness? {
   if listed_ending(last, layout.no_break_after) is some(word) { return :after_word(word) }
   if ends_clause(last) { return none }
   :before_word(try listed_opening(first, layout.no_break_before))
-}
-
-const dashes: List<Text> = ["-", "–", "—"]
-
-fn starts_with_dash(text: Str) -> Bool { dashes.any(dash => text.starts_with(dash)) }
-
-// Tells whether a dash would mark a new speaker. `so_far` is all of the caption that comes before
-// it, with its line breaks.
-fn is_between_speakers(so_far: Str) -> Bool {
-  if so_far.is_empty() or so_far.ends_with("\n") { return true }
-
-  (said, _) =
-    unicode.split_suffix_where(so_far, c => c.is_space() or c is '"' | '”' | '\'' | '’' | '»')
-  [".", "?", "!", "…"].any(mark => said.ends_with(mark))
-    or (starts_with_dash(so_far) and ["]", ")", "♪", "♫"].any(mark => said.ends_with(mark)))
-}
-
-// Returns the last word of the caption so far, if it's just a speaker's dash.
-fn final_speakers_dash(so_far: Str) -> Str? {
-  (before, last) = unicode.split_suffix_where(so_far.trim_end(), c => not c.is_space())
-  if dashes.has(last) and is_between_speakers(before) { last } else { none }
 }
