@@ -1,4 +1,5 @@
 import random
+import ./arrangements { rearrange }
 import ./samples { studio }
 import ./word_lists { word_key }
 
@@ -159,6 +160,10 @@ test "a word that's rejoined doesn't come to start a line, if it's listed" {
   layout = Layout { ..studio().layout, no_break_before: Set.of(["guje-guje"]) }
   expect rearrange(lines_in("Yara suna guje-|guje a gida"), layout)?.lines
     == ["Yara suna guje-guje", "a gida"]
+}
+
+test "nor does one whose first part is listed" {
+  expect rearranged("Wannan babban ne-|ko ya zo gida") == ("Wannan babban ne-ko|ya zo gida", 0)
 }
 
 test "no suggested break would itself be reported as awkward" {

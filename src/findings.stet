@@ -1,5 +1,6 @@
 // Puts each fault into words, along with what would mend it.
 
+import ./arrangements
 import ./breaks { Flaw }
 import ./episode { Cue, Episode }
 import ./faults { Fault, Slot, excess }
@@ -191,7 +192,7 @@ fn layout_findings(episode: Episode, lines: [Text]) -> List<Finding> {
   flaws = breaks.flaws(lines, layout)
   if flaws.is_empty() { return [] }
 
-  (need, advice) = match breaks.rearrange(lines, layout) {
+  (need, advice) = match arrangements.rearrange(lines, layout) {
     none => (Need.editor, "it has more speakers than lines, so split it")
     some(best) if best.overflow == 0 => (Need.new_breaks, best.lines.join(" / "))
     some(best) => (
