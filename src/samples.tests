@@ -226,7 +226,8 @@ fn words(characters: Int, edit rng: random.Rng) -> Text {
   text
 }
 
-fn lines_of(text: Str) -> List<Text> { text.split('|').map(line => "{line}") }
+// A bar stands for each line break.
+pub fn lines_of(text: Str) -> List<Text> { text.split('|').map(line => "{line}") }
 
 // An even seed gives a crowded episode, and an odd one an unruly one.
 pub fn any_inputs(seed: Int, caption_count: Int) -> Inputs {
