@@ -6,7 +6,9 @@ fn Episode.up_to(self, max_flicker: Int) -> Episode {
   Episode { ..self, limits: Limits { ..@limits, max_flicker } }
 }
 
-fn closed(episode: Episode) -> List<Span> { close(episode.up_to(11), retime.suggest(episode)) }
+fn closed(episode: Episode) -> List<Span> {
+  close(episode.up_to(11), retime.unclosed_timing(episode))
+}
 
 // The first caption is on its speech, and ends on frame 75.
 fn pair(next_start: Int, speech_end: Int = 75, cut_frames: [Int] = []) -> Episode {

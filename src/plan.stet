@@ -24,9 +24,7 @@ pub type Plan {
   claim faults.are_slots_of(@suggested, @timing)
   claim faults.are_slots_of(@unclosed, @unclosed_timing) and @unclosed.size == @timing.size
   claim every at, slot in @with_fewer_words { slot.at == at }
-  claim retime.moves_overlap_nothing(@episode.cues, @timing)
-  claim retime.moves_keep_the_lead(@episode.cues, @timing, @episode.limits)
-  claim @episode.matching.is_same_at(@timing, @episode.limits)
+  claim retime.moves_keep_the_rules(@episode, @timing)
   claim retime.makes_nothing_worse(@episode, @timing)
   claim retime.makes_nothing_worse(@episode, @unclosed_timing)
   claim retime.leave_the_same_needs(@episode, @unclosed, @suggested)
@@ -39,18 +37,18 @@ pub data Trim { at: Int, characters: Int }
 
 pub fn Plan.new(episode: Episode) -> Plan {
   claim identical(result.episode, episode)
-  claim result.unclosed_timing == retime.suggest(episode)
+  claim result.unclosed_timing == retime.unclosed_timing(episode)
   claim flickers.only_closes(result.unclosed_timing, result.timing, episode.limits)
   claim flickers.takes_no_time_away(result.unclosed_timing, result.timing)
 
-  unclosed_timing = retime.suggest(episode)
-  timing = retime.close_flickers(episode, unclosed_timing)
+  unclosed_timing = retime.unclosed_timing(episode)
+  timing = retime.suggested_timing(episode, unclosed_timing)
   Plan {
     episode,
     timing,
     present: faults.slots(episode.spans()),
     suggested: faults.slots(timing),
-    with_fewer_words: faults.slots(retime.suggest_with_fewer_words(episode, unclosed_timing)),
+    with_fewer_words: faults.slots(retime.timing_with_fewer_words(episode, unclosed_timing)),
     unclosed_timing,
     unclosed: faults.slots(unclosed_timing),
   }

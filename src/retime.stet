@@ -1,4 +1,4 @@
-// The suggested timing. The search proposes it, and a small proved check decides.
+// A plan's new timings. Each is proposed by a search, and a small proved check decides.
 
 import ./episode { Cue, Episode }
 import ./faults { Fault, Slot, excess }
@@ -7,12 +7,10 @@ import ./frames { Span }
 import ./limits { Limits }
 import ./search
 
-// Returns a span for each caption, which is its present one unless it should move.
-pub fn suggest(episode: Episode) -> List<Span> {
-  claim result.size == episode.cues.size
-  claim moves_overlap_nothing(episode.cues, result)
-  claim moves_keep_the_lead(episode.cues, result, episode.limits)
-  claim episode.matching.is_same_at(result, episode.limits)
+// Returns what retiming alone can do, with any flickers still open. That's a span for each caption,
+// which is its present one unless it should move.
+pub fn unclosed_timing(episode: Episode) -> List<Span> {
+  claim moves_keep_the_rules(episode, result)
   claim makes_nothing_worse(episode, result)
 
   spans = search.best_timing(episode)
@@ -22,11 +20,8 @@ pub fn suggest(episode: Episode) -> List<Span> {
 
 // Goes on from that timing to close its flickers. The result keeps the same rules, and leaves each
 // fault needing what it did.
-pub fn close_flickers(episode: Episode, unclosed: [Span]) -> List<Span> {
-  claim result.size == episode.cues.size
-  claim moves_overlap_nothing(episode.cues, result)
-  claim moves_keep_the_lead(episode.cues, result, episode.limits)
-  claim episode.matching.is_same_at(result, episode.limits)
+pub fn suggested_timing(episode: Episode, unclosed: [Span]) -> List<Span> {
+  claim moves_keep_the_rules(episode, result)
   claim makes_nothing_worse(episode, result)
   claim leave_the_same_needs(episode, faults.slots(unclosed), faults.slots(result))
   claim flickers.only_closes(unclosed, result, episode.limits)
@@ -38,24 +33,29 @@ pub fn close_flickers(episode: Episode, unclosed: [Span]) -> List<Span> {
 }
 
 // Returns the timing that the numbers of characters to cut are worked out from. It keeps the same
-// rules as the suggested one, except that it may leave a caption less time to be read in.
-pub fn suggest_with_fewer_words(episode: Episode, suggested: [Span]) -> List<Span> {
-  claim result.size == episode.cues.size
-  claim moves_overlap_nothing(episode.cues, result)
-  claim moves_keep_the_lead(episode.cues, result, episode.limits)
-  claim episode.matching.is_same_at(result, episode.limits)
-  claim costs_only_words(episode, faults.slots(suggested), faults.slots(result))
+// rules as the unclosed one, except that it may leave a caption less time to be read in.
+pub fn timing_with_fewer_words(episode: Episode, unclosed: [Span]) -> List<Span> {
+  claim moves_keep_the_rules(episode, result)
+  claim costs_only_words(episode, faults.slots(unclosed), faults.slots(result))
 
-  spans = search.best_timing_with_fewer_words(episode, suggested)
-  if not is_safe_with_fewer_words(episode, suggested, spans) {
+  spans = search.best_timing_with_fewer_words(episode, unclosed)
+  if not is_safe_with_fewer_words(episode, unclosed, spans) {
     panic("the search proposed a timing for fewer words that breaks a rule")
   }
 
   spans
 }
 
+// Every new timing keeps these. The last says that each caption still has the same speech.
+pub spec fn moves_keep_the_rules(episode: Episode, spans: [Span]) -> Bool {
+  spans.size == episode.cues.size
+    and moves_overlap_nothing(episode.cues, spans)
+    and moves_keep_the_lead(episode.cues, spans, episode.limits)
+    and episode.matching.is_same_at(spans, episode.limits)
+}
+
 // A retimed caption is shown for at least a frame, and never along with any other caption.
-pub spec fn moves_overlap_nothing(cues: [Cue], spans: [Span]) -> Bool {
+spec fn moves_overlap_nothing(cues: [Cue], spans: [Span]) -> Bool {
   every later in 0..spans.size {
     is_moved = spans[later] != cues[later].caption.span
     (not is_moved or spans[later].start < spans[later].end) and every earlier in 0..later {
@@ -67,7 +67,7 @@ pub spec fn moves_overlap_nothing(cues: [Cue], spans: [Span]) -> Bool {
 }
 
 // This is about the time that's written for the start, and the speech's own time in milliseconds.
-pub spec fn moves_keep_the_lead(cues: [Cue], spans: [Span], limits: Limits) -> Bool {
+spec fn moves_keep_the_lead(cues: [Cue], spans: [Span], limits: Limits) -> Bool {
   every at in 0..spans.size {
     if spans[at] != cues[at].caption.span and cues[at].speech_start_ms is some(spoken_ms) {
       spoken_ms - limits.rate.time_of(spans[at].start) <= limits.max_lead_ms
@@ -84,9 +84,9 @@ fn is_safe_closing(episode: Episode, unclosed: [Span], spans: [Span]) -> Bool {
     and leave_the_same_needs(episode, faults.slots(unclosed), faults.slots(spans))
 }
 
-fn is_safe_with_fewer_words(episode: Episode, suggested: [Span], spans: [Span]) -> Bool {
+fn is_safe_with_fewer_words(episode: Episode, unclosed: [Span], spans: [Span]) -> Bool {
   are_moves_allowed(episode, spans)
-    and costs_only_words(episode, faults.slots(suggested), faults.slots(spans))
+    and costs_only_words(episode, faults.slots(unclosed), faults.slots(spans))
 }
 
 fn are_moves_allowed(episode: Episode, spans: [Span]) -> Bool {

@@ -3,7 +3,7 @@ import ./samples { Inputs, any_inputs, astray_inputs, plain_or_astray, scene, sp
 
 test "the check accepts a fair timing, and refuses each kind of wrong one" {
   episode = scene([(100, 140, 23), (150, 190, 20)], [(100, 140), (150, 190)])
-  expect is_safe(episode, suggest(episode))
+  expect is_safe(episode, unclosed_timing(episode))
   expect is_safe(episode, [span(95, 148), span(150, 190)])
   expect not is_safe(episode, [span(100, 140)])
   expect not is_safe(episode, [span(94, 148), span(150, 190)])   // before the lead
@@ -30,7 +30,7 @@ test "the check refuses a timing in which a sign takes the speech of the caption
 test "the timing for fewer words may rush a caption, and break no other rule" {
   episode = scene([(80, 175, 47), (180, 220, 9)], [(100, 150), (180, 220)])
   now = episode.spans()
-  expect suggest_with_fewer_words(episode, now) == [span(95, 175), now[1]]
+  expect timing_with_fewer_words(episode, now) == [span(95, 175), now[1]]
   expect not is_safe(episode, [span(95, 175), now[1]])
   expect not is_safe_with_fewer_words(episode, now, [span(95, 175)])
   expect not is_safe_with_fewer_words(episode, now, [span(94, 175), now[1]])   // before the lead
@@ -48,7 +48,7 @@ test "the timing for fewer words leaves a caption time for at least one characte
 test "checked afresh, a retimed episode has the same speech and no fault that's new or worse" {
   set_time_limit(120s)
   inputs = plain_or_astray(each(0..3000), 8)
-  (now, spans) = (inputs.spans(), suggest(inputs.episode()))
+  (now, spans) = (inputs.spans(), unclosed_timing(inputs.episode()))
   (before, after) = (Model(inputs), Model(inputs.with_spans(spans)))
   expect after.speech_of == before.speech_of
   for at in 0..spans.size {
@@ -159,11 +159,11 @@ fn better_timing(model: Model, all: [List<Choice>], chosen: [Choice], bar: [Int]
 }
 
 fn expect_the_best_timing(inputs: Inputs) {
-  (model, suggested) = (Model(inputs), suggest(inputs.episode()))
-  expect keeps_speech(model, suggested)
-  all = List.filled_by(suggested.size, at => choices(model, at))
-  chosen = List.filled_by(suggested.size, at => {
-    all[at].first_where(choice => choice.span == suggested[at]) else panic("it isn't allowed")
+  (model, unclosed) = (Model(inputs), unclosed_timing(inputs.episode()))
+  expect keeps_speech(model, unclosed)
+  all = List.filled_by(unclosed.size, at => choices(model, at))
+  chosen = List.filled_by(unclosed.size, at => {
+    all[at].first_where(choice => choice.span == unclosed[at]) else panic("it isn't allowed")
   })
 
   score = score_of(model, chosen) else panic("a gap isn't allowed")
@@ -192,22 +192,22 @@ test "a second round changes nothing, where each caption has speech of its own" 
   inputs = any_inputs(each(each(0..8000), 24_101, 129_895, 130_161, 184_173), 4)
   model = Model(inputs)
   if any at in 0..4 { not has_speech_of_its_own(model, at) } { return }
-  suggested = suggest(inputs.episode())
-  expect suggest(inputs.with_spans(suggested).episode()) == suggested
+  unclosed = unclosed_timing(inputs.episode())
+  expect unclosed_timing(inputs.with_spans(unclosed).episode()) == unclosed
 }
 
 // The words could be those of either line, so this doesn't go by the one that was chosen.
 test "where two speak at once, no move makes a caption early for a line that it was in time for" {
   set_time_limit(120s)
   inputs = any_inputs(each(0..6000), 4)
-  (model, suggested) = (Model(inputs), suggest(inputs.episode()))
+  (model, unclosed) = (Model(inputs), unclosed_timing(inputs.episode()))
   for at, caption in inputs.captions {
     for position, line in inputs.speech {
       earlier = model.speech_of[at].filter(own => own < position).map(own => inputs.speech[own])
       if earlier.all(own => own.span.end <= line.span.start) { continue }
       allowed_ms = line.start_ms - inputs.limits.max_lead_ms
       if inputs.limits.rate.time_of(caption.span.start) >= allowed_ms {
-        expect inputs.limits.rate.time_of(suggested[at].start) >= allowed_ms
+        expect inputs.limits.rate.time_of(unclosed[at].start) >= allowed_ms
       }
     }
   }
@@ -224,9 +224,9 @@ test "the check on closed flickers refuses a broken rule, and a change in what a
   expect not is_safe_closing(episode, mended, rushed)
 }
 
-fn closed_timing(inputs: Inputs) -> List<Span> {
+fn suggested_for(inputs: Inputs) -> List<Span> {
   episode = inputs.episode()
-  close_flickers(episode, suggest(episode))
+  suggested_timing(episode, unclosed_timing(episode))
 }
 
 // Closes one flicker at a time, judging the whole episode for each, until no more can be closed.
@@ -267,13 +267,14 @@ test "the flickers that are closed are just those that the model closes" {
   set_time_limit(120s)
   seed = each(0..3000)
   inputs = plain_or_astray(seed, 6).with_max_flicker(seed % 11)
-  expect closed_timing(inputs) == closed_by_the_model(Model(inputs), suggest(inputs.episode()))
+  expect suggested_for(inputs)
+    == closed_by_the_model(Model(inputs), unclosed_timing(inputs.episode()))
 }
 
 test "checked afresh, closed flickers leave the same speech and no fault that's new or worse" {
   set_time_limit(120s)
   inputs = plain_or_astray(each(0..2000), 6).with_max_flicker(8)
-  spans = closed_timing(inputs)
+  spans = suggested_for(inputs)
   (before, after) = (Model(inputs), Model(inputs.with_spans(spans)))
   expect after.speech_of == before.speech_of
   for at in 0..spans.size {
@@ -288,6 +289,6 @@ test "nor does a second round change anything once the flickers are closed" {
   inputs = plain_or_astray(each(0..8000), 4).with_max_flicker(8)
   model = Model(inputs)
   if any at in 0..4 { not has_speech_of_its_own(model, at) } { return }
-  closed = closed_timing(inputs)
-  expect closed_timing(inputs.with_spans(closed)) == closed
+  closed = suggested_for(inputs)
+  expect suggested_for(inputs.with_spans(closed)) == closed
 }
