@@ -163,7 +163,7 @@ test "cutting the largest number from each caption's text is enough, whatever ne
 
   // There is a timing in which nothing is left but what needs an editor.
   for_editor = faults_told(advice, "Needs an editor")
-  timing = Plan(inputs.episode()).with_fewer_words.map(slot => slot.span)
+  timing = faults.spans_of(Plan(inputs.episode()).with_fewer_words)
   judge = Model(shortened.with_spans(timing))
   expect judge.speech_of == Model(inputs).speech_of
   expect faults_left(judge, timing).all(fault => for_editor.has(fault))

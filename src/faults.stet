@@ -39,6 +39,8 @@ pub fn slots(spans: [Span]) -> List<Slot> {
   placed
 }
 
+pub fn spans_of(timing: [Slot]) -> List<Span> { timing.map(slot => slot.span) }
+
 pub spec fn are_slots_of(placed: [Slot], spans: [Span]) -> Bool {
   placed.size == spans.size and every at in 0..spans.size {
     placed[at].at == at

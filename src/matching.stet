@@ -99,17 +99,18 @@ pub fn Matching.risks_after(self, caption: Int, span: Span, at_risk: [Int]) -> L
   risks
 }
 
-// Returns the other captions that couldn't stay as `timing` has them if this one were shown for
+// Returns the other captions that couldn't stay as `span_of` has them if this one were shown for
 // `span`, since one of the two would take the other's speech. Both have to come from the search.
-pub fn Matching.clashes(self, caption: Int, span: Span, timing: [Span]) -> List<Int> {
+pub fn Matching.clashes(self, caption: Int, span: Span, span_of: fn(Int) -> Span) -> List<Int> {
   taken = @would_take(caption, span) else panic("the search allowed this span")
-  var found = taken.filter(at => not @overlaps_firmly(at, timing[@owner(at)])).map(at => @owner(at))
+  var found =
+    taken.filter(at => not @overlaps_firmly(at, span_of(@owner(at)))).map(at => @owner(at))
   for at in @utterances_of[caption] {
     is_left =
-      not @is_firm[at] and @overlaps_firmly(at, timing[caption]) and not @overlaps_firmly(at, span)
+      not @is_firm[at] and @overlaps_firmly(at, span_of(caption)) and not @overlaps_firmly(at, span)
     if not is_left { continue }
-    for other, shown in timing {
-      if @would_take(other, shown) is some(others) and others.has(at) { found.push(other) }
+    for other in 0..@spans.size {
+      if @would_take(other, span_of(other)) is some(others) and others.has(at) { found.push(other) }
     }
   }
 

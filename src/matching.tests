@@ -100,8 +100,8 @@ test "a caption may cover most of the speech before its own only if that has its
 test "a sign that's near speech clashes with the caption that's off it, whichever of them moves" {
   matching = matched([(25, 55), (91, 121)], [(85, 90)])
   (present, helped) = ([span(25, 55), span(91, 121)], [span(25, 68), span(87, 121)])
-  expect matching.clashes(0, helped[0], present) == [1]
-  expect matching.clashes(1, present[1], helped) == [0]
-  expect matching.clashes(0, present[0], helped).is_empty()
-  expect matching.clashes(1, helped[1], present).is_empty()
+  expect matching.clashes(0, helped[0], at => present[at]) == [1]
+  expect matching.clashes(1, present[1], at => helped[at]) == [0]
+  expect matching.clashes(0, present[0], at => helped[at]).is_empty()
+  expect matching.clashes(1, helped[1], at => present[at]).is_empty()
 }

@@ -1,32 +1,31 @@
 // Decides what each timing fault needs: only retiming, fewer words, or an editor.
 
 import ./episode { Episode }
-import ./faults { Fault, Slot, excess }
+import ./faults { Fault, Slot, excess, spans_of }
 import ./flickers
-import ./frames { Span }
 import ./limits { is_readable }
 import ./retime
 import ./srt { Caption }
 
-// A flicker isn't a finding, so what each fault needs is decided before the flickers are closed.
+// Four timings of an episode, each with a slot for every caption. A flicker isn't a finding, so
+// what each fault needs is decided by the unclosed timing.
 pub type Plan {
   pub readonly episode: read Episode,
-  pub readonly timing: List<Span>,  // what retiming alone can do
-  pub readonly present: List<Slot>,
-  pub readonly suggested: List<Slot>,         // the slots of `timing`
+  pub readonly present: List<Slot>,           // the times in the file
+  unclosed: List<Slot>,                       // what retiming alone can do, with its flickers open
+  pub readonly suggested: List<Slot>,         // the same, with its flickers closed
   pub readonly with_fewer_words: List<Slot>,  // what retiming could do once characters had been cut
-  unclosed_timing: List<Span>,                // `timing`, with its flickers still open
-  unclosed: List<Slot>,                       // the slots of `unclosed_timing`
 }
   // Whoever reads a plan gets the timings that were checked.
-  claim @timing.size == @episode.cues.size and @with_fewer_words.size == @timing.size
+  claim @suggested.size == @episode.cues.size
+  claim @unclosed.size == @suggested.size and @with_fewer_words.size == @suggested.size
   claim faults.are_slots_of(@present, @episode.cues.map(cue => cue.caption.span))
-  claim faults.are_slots_of(@suggested, @timing)
-  claim faults.are_slots_of(@unclosed, @unclosed_timing) and @unclosed.size == @timing.size
+  claim faults.are_slots_of(@unclosed, spans_of(@unclosed))
+  claim faults.are_slots_of(@suggested, spans_of(@suggested))
   claim every at, slot in @with_fewer_words { slot.at == at }
-  claim retime.moves_keep_the_rules(@episode, @timing)
-  claim retime.makes_nothing_worse(@episode, @timing)
-  claim retime.makes_nothing_worse(@episode, @unclosed_timing)
+  claim retime.moves_keep_the_rules(@episode, spans_of(@suggested))
+  claim retime.makes_nothing_worse(@episode, spans_of(@suggested))
+  claim retime.makes_nothing_worse(@episode, spans_of(@unclosed))
   claim retime.leave_the_same_needs(@episode, @unclosed, @suggested)
   claim retime.costs_only_words(@episode, @unclosed, @with_fewer_words)
 
@@ -37,28 +36,25 @@ pub data Trim { at: Int, characters: Int }
 
 pub fn Plan.new(episode: Episode) -> Plan {
   claim identical(result.episode, episode)
-  claim result.unclosed_timing == retime.unclosed_timing(episode)
-  claim flickers.only_closes(result.unclosed_timing, result.timing, episode.limits)
-  claim flickers.takes_no_time_away(result.unclosed_timing, result.timing)
+  claim spans_of(result.unclosed) == retime.unclosed_timing(episode)
+  claim flickers.only_closes(spans_of(result.unclosed), spans_of(result.suggested), episode.limits)
+  claim flickers.takes_no_time_away(spans_of(result.unclosed), spans_of(result.suggested))
 
-  unclosed_timing = retime.unclosed_timing(episode)
-  timing = retime.suggested_timing(episode, unclosed_timing)
+  unclosed = retime.unclosed_timing(episode)
   Plan {
     episode,
-    timing,
     present: faults.slots(episode.spans()),
-    suggested: faults.slots(timing),
-    with_fewer_words: faults.slots(retime.timing_with_fewer_words(episode, unclosed_timing)),
-    unclosed_timing,
-    unclosed: faults.slots(unclosed_timing),
+    unclosed: faults.slots(unclosed),
+    suggested: faults.slots(retime.suggested_timing(episode, unclosed)),
+    with_fewer_words: faults.slots(retime.timing_with_fewer_words(episode, unclosed)),
   }
 }
 
 // Returns the captions with the suggested timings, and their text as it was.
 pub fn Plan.retimed_captions(self) -> List<Caption> {
-  claim result.size == @timing.size and every at, caption in result {
+  claim result.size == @suggested.size and every at, caption in result {
     original = @episode.cues[at].caption
-    caption.span == @timing[at]
+    caption.span == @suggested[at].span
       and caption.number == original.number
       and caption.lines == original.lines
       and caption.position == original.position
@@ -80,7 +76,7 @@ pub fn Plan.remedy(self, fault: Fault, at: Int) -> Remedy {
 
   // An editor is asked only where cutting can't mend it, or the caption is stuck.
   claim if result is :edit_by_hand and fault is :rushed {
-    shown = min(@timing[at].length(), @with_fewer_words[at].span.length())
+    shown = min(@suggested[at].span.length(), @with_fewer_words[at].span.length())
     not is_readable(@episode.limits, 1, shown)
   }
 
@@ -116,9 +112,9 @@ fn Plan.is_stuck(self, at: Int) -> Bool {
 // Some of the caption is left, and can be read in both timings. With one more character it
 // couldn't.
 spec fn Plan.is_just_enough(self, trim: Trim) -> Bool {
-  if not (0 <= trim.at < @timing.size) { return false }
+  if not (0 <= trim.at < @suggested.size) { return false }
   left = @episode.cues[trim.at].characters - trim.characters
-  (suggested, shortened) = (@timing[trim.at], @with_fewer_words[trim.at].span)
+  (suggested, shortened) = (@suggested[trim.at].span, @with_fewer_words[trim.at].span)
   shown = min(suggested.end - suggested.start, shortened.end - shortened.start)
   trim.characters > 0
     and left > 0
@@ -156,10 +152,12 @@ fn Plan.moving_with(self, at: Int) -> List<Int> {
   while waiting.pop() is some(member) {
     if not members.add(member) { continue }
     if @moves_with_previous(member) { waiting.push(member - 1) }
-    if member + 1 < @timing.size and @moves_with_previous(member + 1) { waiting.push(member + 1) }
-    waiting.append(
-      @episode.matching.clashes(member, @with_fewer_words[member].span, @unclosed_timing)
-    )
+    if member + 1 < @suggested.size and @moves_with_previous(member + 1) {
+      waiting.push(member + 1)
+    }
+
+    span = @with_fewer_words[member].span
+    waiting.append(@episode.matching.clashes(member, span, other => @unclosed[other].span))
   }
 
   members.keys().sorted()

@@ -89,6 +89,6 @@ test "the cuts that one finding asks for let retiming do more, without any other
 test "a caption that the suggested timings move onto its speech needn't stay there to save words" {
   episode = scene([(70, 125, 27), (145, 150, 10)], [(100, 130), (130, 136)])
   plan = Plan(episode)
-  expect plan.timing[1].start == 131
+  expect plan.suggested[1].span.start == 131
   expect plan.remedy(:early, 0) == cut(0, 8)
 }

@@ -70,7 +70,7 @@ fn suggested_timings(plan: Plan) -> List<Text> {
   claim every line, slot in moved(plan) {
     result[line + 1] == timing_line(
       plan.episode.cues[slot.at].caption,
-      plan.timing[slot.at],
+      plan.suggested[slot.at].span,
       plan.episode.limits.rate,
     )
   }
