@@ -8,7 +8,7 @@ import ./limits { Layout }
 import ./model { Model }
 import ./plan { Plan }
 import ./report
-import ./samples { Inputs, any_inputs, plain_or_astray, span, spoken, studio }
+import ./samples { Inputs, crowded_or_unruly, crowded_unruly_or_astray, span, spoken, studio }
 import ./srt { Caption }
 
 // What the report says about one caption.
@@ -141,7 +141,7 @@ fn fits(inputs: Inputs) -> Bool {
 
 test "the report says that retiming suffices for just the faults that --retimed mends" {
   set_time_limit(120s)
-  inputs = any_inputs(each(each(0..3000), 13_155), 5)
+  inputs = crowded_or_unruly(each(each(0..3000), 13_155), 5)
   (advice, after) = (read_advice(inputs), retimed(inputs))
   found = faults_left(Model(inputs), inputs.spans())
   left = faults_left(Model(inputs), after.spans())
@@ -156,7 +156,7 @@ test "cutting the largest number from each caption's text is enough, whatever ne
   set_time_limit(120s)
 
   // In the last three, checking again mends a fault that was left for an editor.
-  inputs = plain_or_astray(each(each(0..3000), 4265, 4965, 7587), 4)
+  inputs = crowded_unruly_or_astray(each(each(0..3000), 4265, 4965, 7587), 4)
   advice = read_advice(inputs)
   shortened = edited(inputs, advice) else return
   expect fits(shortened)
@@ -187,7 +187,7 @@ test "where one caption has to lose characters, one fewer isn't enough" {
   set_time_limit(120s)
 
   // In the last four, a caption that's moved onto its speech leaves it again once words are cut.
-  inputs = plain_or_astray(each(each(0..4000), 44_405, 47_256, 61_844, 71_325), 3)
+  inputs = crowded_unruly_or_astray(each(each(0..4000), 44_405, 47_256, 61_844, 71_325), 3)
   var advice = read_advice(inputs)
   if advice.count(said => said.characters > 0) != 1 { return }
   for edit said in advice { said.characters = max(said.characters - 1, 0) }
@@ -229,7 +229,7 @@ fn longest_uncaptioned(heard: Span, shown: [Span]) -> Int {
 // This looks at the screen frame by frame, and uses no fault's measure.
 test "speech never goes too long without its captions, unless one of them has a finding for it" {
   set_time_limit(120s)
-  given = any_inputs(each(0..3000), 5)
+  given = crowded_or_unruly(each(0..3000), 5)
   inputs = if each(false, true) { retimed(given) } else { given }
   (model, advice) = (Model(inputs), read_advice(inputs))
 
@@ -250,7 +250,7 @@ test "no rushed caption is asked for characters that a longer stay would save" {
   set_time_limit(120s)
 
   // In the last, a longer stay would take a caption off its speech.
-  inputs = plain_or_astray(each(each(0..4000), 211_048), 4)
+  inputs = crowded_unruly_or_astray(each(each(0..4000), 211_048), 4)
   (model, advice, timing) = (Model(inputs), read_advice(inputs), retimed(inputs).spans())
   asked = faults_told(advice, "Needs fewer words")
   if asked.any(((_, fault)) => fault is not :rushed) { return }
@@ -288,7 +288,7 @@ fn report_without_timings(inputs: Inputs) -> List<Text> {
 
 test "closing flickers changes no finding and no summary, and leaves the same faults" {
   set_time_limit(120s)
-  inputs = plain_or_astray(each(0..2000), 5)
+  inputs = crowded_unruly_or_astray(each(0..2000), 5)
   (closing, model) = (inputs.with_max_flicker(8), Model(inputs))
   expect report_without_timings(closing) == report_without_timings(inputs)
   expect faults_left(model, retimed(closing).spans()) == faults_left(model, retimed(inputs).spans())

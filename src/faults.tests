@@ -1,6 +1,6 @@
 import random
 import ./model { Model }
-import ./samples { any_inputs, scene }
+import ./samples { crowded_or_unruly, scene }
 
 // Lists each fault as its caption's position, its kind and its excess.
 fn found(episode: Episode) -> List<(Int, Fault, Int)> {
@@ -51,7 +51,7 @@ test "a caption may cross a cut, but not change near one" {
 
 test "speech is matched and each fault is measured as the plain model does it" {
   seed = each(0..3000)
-  inputs = any_inputs(seed, 6)
+  inputs = crowded_or_unruly(seed, 6)
   (episode, model) = (inputs.episode(), Model(inputs))
   expect episode.matching.utterances_of == model.speech_of
 

@@ -1,5 +1,5 @@
 import ./limits { Limits }
-import ./samples { plain_or_astray, crowded, scene }
+import ./samples { crowded, crowded_unruly_or_astray, scene }
 
 fn cut(at: Int, characters: Int) -> Remedy { :shorten([Trim { at, characters }]) }
 
@@ -74,7 +74,7 @@ fn timing_faults(episode: Episode) -> (Int, Int) {
 }
 
 test "the cuts that one finding asks for let retiming do more, without any other finding's" {
-  episode = plain_or_astray(each(0..2000), 5).episode()
+  episode = crowded_unruly_or_astray(each(0..2000), 5).episode()
   plan = Plan(episode)
   for slot in plan.present {
     for fault in Fault.all.filter(fault => fault != :rushed and excess(episode, fault, slot) > 0) {

@@ -1,5 +1,5 @@
 import ./model { Model }
-import ./samples { Inputs, any_inputs, astray_inputs, plain_or_astray, scene, span }
+import ./samples { Inputs, astray_inputs, crowded_or_unruly, crowded_unruly_or_astray, scene, span }
 
 test "the check accepts a fair timing, and refuses each kind of wrong one" {
   episode = scene([(100, 140, 23), (150, 190, 20)], [(100, 140), (150, 190)])
@@ -47,7 +47,7 @@ test "the timing for fewer words leaves a caption time for at least one characte
 
 test "checked afresh, a retimed episode has the same speech and no fault that's new or worse" {
   set_time_limit(120s)
-  inputs = plain_or_astray(each(0..3000), 8)
+  inputs = crowded_unruly_or_astray(each(0..3000), 8)
   (now, spans) = (inputs.spans(), unclosed_timing(inputs.episode()))
   (before, after) = (Model(inputs), Model(inputs.with_spans(spans)))
   expect after.speech_of == before.speech_of
@@ -172,7 +172,7 @@ fn expect_the_best_timing(inputs: Inputs) {
 
 test "the model allows the suggested timing of three captions, and none that's better" {
   set_time_limit(120s)
-  expect_the_best_timing(any_inputs(each(0..2000), 3))
+  expect_the_best_timing(crowded_or_unruly(each(0..2000), 3))
 }
 
 test "nor is there a better timing where captions have missed their speech" {
@@ -189,7 +189,7 @@ test "a second round changes nothing, where each caption has speech of its own" 
   set_time_limit(120s)
 
   // In each of the last four, moving a caption onto its speech frees a neighbor.
-  inputs = any_inputs(each(each(0..8000), 24_101, 129_895, 130_161, 184_173), 4)
+  inputs = crowded_or_unruly(each(each(0..8000), 24_101, 129_895, 130_161, 184_173), 4)
   model = Model(inputs)
   if any at in 0..4 { not has_speech_of_its_own(model, at) } { return }
   unclosed = unclosed_timing(inputs.episode())
@@ -199,7 +199,7 @@ test "a second round changes nothing, where each caption has speech of its own" 
 // The words could be those of either line, so this doesn't go by the one that was chosen.
 test "where two speak at once, no move makes a caption early for a line that it was in time for" {
   set_time_limit(120s)
-  inputs = any_inputs(each(0..6000), 4)
+  inputs = crowded_or_unruly(each(0..6000), 4)
   (model, unclosed) = (Model(inputs), unclosed_timing(inputs.episode()))
   for at, caption in inputs.captions {
     for position, line in inputs.speech {
@@ -266,14 +266,14 @@ fn may_close(model: Model, before: [Span], after: [Span], moved: Int) -> Bool {
 test "the flickers that are closed are just those that the model closes" {
   set_time_limit(120s)
   seed = each(0..3000)
-  inputs = plain_or_astray(seed, 6).with_max_flicker(seed % 11)
+  inputs = crowded_unruly_or_astray(seed, 6).with_max_flicker(seed % 11)
   expect suggested_for(inputs)
     == closed_by_the_model(Model(inputs), unclosed_timing(inputs.episode()))
 }
 
 test "checked afresh, closed flickers leave the same speech and no fault that's new or worse" {
   set_time_limit(120s)
-  inputs = plain_or_astray(each(0..2000), 6).with_max_flicker(8)
+  inputs = crowded_unruly_or_astray(each(0..2000), 6).with_max_flicker(8)
   spans = suggested_for(inputs)
   (before, after) = (Model(inputs), Model(inputs.with_spans(spans)))
   expect after.speech_of == before.speech_of
@@ -286,7 +286,7 @@ test "checked afresh, closed flickers leave the same speech and no fault that's 
 
 test "nor does a second round change anything once the flickers are closed" {
   set_time_limit(120s)
-  inputs = plain_or_astray(each(0..8000), 4).with_max_flicker(8)
+  inputs = crowded_unruly_or_astray(each(0..8000), 4).with_max_flicker(8)
   model = Model(inputs)
   if any at in 0..4 { not has_speech_of_its_own(model, at) } { return }
   closed = suggested_for(inputs)

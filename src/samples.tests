@@ -230,7 +230,7 @@ fn words(characters: Int, edit rng: random.Rng) -> Text {
 pub fn lines_of(text: Str) -> List<Text> { text.split('|').map(line => "{line}") }
 
 // An even seed gives a crowded episode, and an odd one an unruly one.
-pub fn any_inputs(seed: Int, caption_count: Int) -> Inputs {
+pub fn crowded_or_unruly(seed: Int, caption_count: Int) -> Inputs {
   if seed % 2 == 0 {
     crowded_inputs(seed / 2, caption_count)
   } else {
@@ -238,12 +238,12 @@ pub fn any_inputs(seed: Int, caption_count: Int) -> Inputs {
   }
 }
 
-// Has the test try both kinds of episode.
-pub fn plain_or_astray(seed: Int, caption_count: Int) -> Inputs {
+// Has the test try two episodes for each seed: a crowded or unruly one, and one that's astray.
+pub fn crowded_unruly_or_astray(seed: Int, caption_count: Int) -> Inputs {
   if each(false, true) {
     astray_inputs(seed, caption_count)
   } else {
-    any_inputs(seed, caption_count)
+    crowded_or_unruly(seed, caption_count)
   }
 }
 

@@ -1,4 +1,4 @@
-import ./samples { any_inputs, scene }
+import ./samples { crowded_or_unruly, scene }
 
 // Three captions in a row, of which the middle one is rushed, and then any others.
 fn offered(first_size: Int, last_size: Int, others: List<(Int, Int, Int)> = []) -> List<Int?> {
@@ -28,7 +28,7 @@ test "the neighbor in the way may be several captions back" {
 }
 
 test "where no neighbor is in its way, a caption could fill its window and touch no other" {
-  episode = any_inputs(each(0..1000), 5).episode()
+  episode = crowded_or_unruly(each(0..1000), 5).episode()
   (spans, gap) = (episode.spans(), episode.limits.min_gap)
   for at, cue in episode.cues {
     if not offers(episode, faults.slots(spans), at).is_empty() { continue }
