@@ -8,8 +8,8 @@ import ./limits { Layout }
 import ./model { Model }
 import ./plan { Plan }
 import ./report
-import ./samples { Inputs, crowded_or_unruly, crowded_unruly_or_astray, span, spoken, studio }
-import ./srt { Caption }
+import ./samples { Inputs, crowded_or_unruly, crowded_unruly_or_astray, worded_inputs }
+import ./srt
 
 // What the report says about one caption.
 data Advice {
@@ -199,15 +199,7 @@ test "where one caption has to lose characters, one fewer isn't enough" {
 
 test "a caption that's both rushed and too wide needs only the larger of its two cuts" {
   (end, characters) = each((130, 7), (141, 3))
-  inputs = Inputs {
-    captions: [
-      Caption { number: 1, span: span(100, end), lines: ["Ẹ káàárọ̀", "hippopotamuses-and-more"] },
-    ],
-    speech: spoken([(100, end - 10)]).utterances,
-    cut_frames: [],
-    limits: studio(),
-  }
-
+  inputs = worded_inputs([(100, end, "Ẹ káàárọ̀|hippopotamuses-and-more")], [(100, end - 10)])
   advice = read_advice(inputs)
   expect advice[0].verdicts == [(:rushed, "Needs fewer words")] and advice[0].lines is not none
   expect advice[0].characters == characters

@@ -1,6 +1,4 @@
-import ./samples { crowded, scene, span, spoken, studio }
-import ./cuts { Cuts }
-import ./srt { Caption }
+import ./samples { crowded, scene, worded_scene }
 
 fn said(episode: Episode) -> List<Text> {
   of(Plan(episode)).flat_map(subject => {
@@ -8,9 +6,8 @@ fn said(episode: Episode) -> List<Text> {
   })
 }
 
-fn laid_out(lines: [Text]) -> Episode {
-  Episode([Caption { number: 1, span: span(0, 150), lines }], spoken([]), Cuts([]), studio())
-}
+// The caption has ample time, so only its layout can be at fault.
+fn laid_out(text: Str) -> Episode { worded_scene([(0, 150, text)], []) }
 
 test "a timing fault says how far off it is, and what it needs" {
   expect said(scene([(90, 147, 9)], [(100, 150)], [150])) == [
@@ -31,14 +28,14 @@ test "a fault in a gap names the other caption" {
 }
 
 test "a bad break says whether any characters have to go" {
-  expect said(laid_out(["We all went to the", "market"]))
+  expect said(laid_out("We all went to the|market"))
     == [`Awkward break: line 1 ends with "the". new_breaks: We all went / to the market`]
-  expect said(laid_out(["An ele-", "phant"]))
+  expect said(laid_out("An ele-|phant"))
     == ["Awkward break: line 1 ends inside a word. new_breaks: An ele-phant"]
-  expect said(laid_out(["x".repeat(22)])) == [
+  expect said(laid_out("x".repeat(22))) == [
     "Long line: line 1 has 22 characters, and the limit is 20. fewer_words: cut 2 characters, and break it as: {"x".repeat(22)}",
   ]
-  expect said(laid_out(["- A", "- B", "- C"])) == [
+  expect said(laid_out("- A|- B|- C")) == [
     "Too many lines: it has 3, and the limit is 2. editor: it has more speakers than lines, so split it",
   ]
 }
@@ -57,12 +54,11 @@ test "every fault of a crowded episode can be put into words" {
 }
 
 test "speech is uncaptioned while only a sound's caption is shown" {
-  shown = [
-    Caption { number: 1, span: span(25, 75), lines: ["I think that"] },
-    Caption { number: 2, span: span(77, 173), lines: ["[door slams]"] },
-    Caption { number: 3, span: span(175, 225), lines: ["it rolled away."] },
-  ]
-  expect said(Episode(shown, spoken([(25, 225)]), Cuts([]), studio())) == [
+  episode = worded_scene(
+    [(25, 75, "I think that"), (77, 173, "[door slams]"), (175, 225, "it rolled away.")],
+    [(25, 225)],
+  )
+  expect said(episode) == [
     "Uncaptioned speech: it leaves 90 frames too soon, while the speech goes on. editor: it can't cover the speech within the limits, so split it or add a caption",
   ]
 }
@@ -77,8 +73,8 @@ test "a mistyped end doesn't cost the captions under it any words" {
 }
 
 test "an invisible character or a no-break space hides no bad break, and merges no speakers" {
-  expect said(laid_out([each("Where is the\u{200b}", "Where is\u{a0}the"), "ball?"])).size == 1
-  expect said(laid_out(["\u{200e}- Hi", "\u{200e}- Where are you going?"])) == [
+  expect said(laid_out(each("Where is the\u{200b}|ball?", "Where is\u{a0}the|ball?"))).size == 1
+  expect said(laid_out("\u{200e}- Hi|\u{200e}- Where are you going?")) == [
     "Long line: line 2 has 22 characters, and the limit is 20. fewer_words: cut 2 characters, and break it as: - Hi / - Where are you going?",
   ]
 }
@@ -102,7 +98,4 @@ test "nothing that a viewer can't see changes the findings, wherever it's typed"
 }
 
 // The caption is over speech, and is brief enough that its count of characters is reported.
-fn said_of(text: Str) -> List<Text> {
-  caption = Caption { number: 1, span: span(0, 20), lines: text.split('|').map(line => "{line}") }
-  said(Episode([caption], spoken([(0, 20)]), Cuts([]), studio()))
-}
+fn said_of(text: Str) -> List<Text> { said(worded_scene([(0, 20, text)], [(0, 20)])) }

@@ -1,7 +1,12 @@
-import ./samples { captions, span, spoken, studio }
+import ./samples { scene, span, worded_scene }
 
 fn matched(shown: [(Int, Int)], times: [(Int, Int)]) -> Matching {
-  Matching(captions(shown.map(((start, end)) => (start, end, 5))), spoken(times), studio())
+  scene(shown.map(((start, end)) => (start, end, 5)), times).matching
+}
+
+// Tells whether a line of speech has a caption, if this text is shown all through it.
+fn captions_speech(text: Str) -> Bool {
+  worded_scene([(0, 50, text)], [(0, 50)]).matching.uncaptioned().is_empty()
 }
 
 test "a caption may hold several utterances, and several captions may share one" {
@@ -28,9 +33,8 @@ test "a sign that brushes captioned speech has none" {
 }
 
 test "a sound's caption has no speech, but a speaker's name in brackets isn't a sound" {
-  (text, missed) = each(("<i>[door slams]</i>", 1), ("[Tola] Hello [laughs]", 0))
-  caption = Caption { number: 1, span: span(0, 50), lines: [text] }
-  expect Matching([caption], spoken([(0, 50)]), studio()).uncaptioned().size == missed
+  expect not captions_speech("<i>[door slams]</i>")
+  expect captions_speech("[Tola] Hello [laughs]")
 }
 
 test "a move has to keep a caption's speech, and leave uncaptioned speech alone" {
@@ -51,8 +55,7 @@ test "a caption that's on its speech isn't moved off it" {
 }
 
 test "a caption of two sounds doesn't hide uncaptioned speech" {
-  caption = Caption { number: 1, span: span(0, 50), lines: ["[door slams]", "[dog barks]"] }
-  expect Matching([caption], spoken([(0, 50)]), studio()).uncaptioned().size == 1
+  expect not captions_speech("[door slams]|[dog barks]")
 }
 
 table Piece | text: Str {
@@ -71,14 +74,11 @@ test "a caption that has sounds or music captions speech just if it also has wor
   pieces: List<Piece>,
 ) {
   text = (pieces + [each(Piece.sound, :notes, :beamed)]).map(piece => piece.text).join("")
-  caption = Caption { number: 1, span: span(0, 50), lines: text.split('|').map(line => "{line}") }
-  has_words = pieces.any(piece => piece is :word | :number)
-  expect Matching([caption], spoken([(0, 50)]), studio()).uncaptioned().is_empty() == has_words
+  expect captions_speech(text) == pieces.any(piece => piece is :word | :number)
 }
 
 test "a caption with no words and no sound or music still captions speech" {
-  caption = Caption { number: 1, span: span(0, 50), lines: [each("...", "?!", "- …", "#")] }
-  expect Matching([caption], spoken([(0, 50)]), studio()).uncaptioned().is_empty()
+  expect captions_speech(each("...", "?!", "- …", "#"))
 }
 
 test "a sign may come near speech only if the caption that missed it is then moved onto it" {

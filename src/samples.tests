@@ -31,26 +31,48 @@ pub fn studio() -> Limits {
 
 pub fn span(start: Int, end: Int) -> Span { Span { start, end } }
 
-// Makes captions from their starts, their ends and their numbers of characters.
-pub fn captions(shapes: [(Int, Int, Int)]) -> List<Caption> {
+// Makes captions from their starts, their ends and their texts.
+fn worded_captions(shown: [(Int, Int, Text)]) -> List<Caption> {
   var made = List<Caption>()
-  for (start, end, characters) in shapes {
-    made.push(Caption {
-      number: made.size + 1,
-      span: span(start, end),
-      lines: ["x".repeat(characters)],
-    })
+  for (start, end, text) in shown {
+    made.push(Caption { number: made.size + 1, span: span(start, end), lines: lines_of(text) })
   }
 
   made
 }
 
-pub fn spoken(times: [(Int, Int)]) -> Speech {
-  Speech(times.map(((start, end)) => Utterance { start_ms: start * 40, span: span(start, end) }))
+// Makes captions from their starts, their ends and their numbers of characters.
+fn captions(shapes: [(Int, Int, Int)]) -> List<Caption> {
+  worded_captions(shapes.map(((start, end, characters)) => (start, end, "x".repeat(characters))))
 }
 
+// A bar stands for each line break.
+pub fn lines_of(text: Str) -> List<Text> { text.split('|').map(line => "{line}") }
+
+// A scene has the studio's limits. `times` are the starts and ends of its speech.
 pub fn scene(shapes: [(Int, Int, Int)], times: [(Int, Int)], cut_frames: [Int] = []) -> Episode {
-  Episode(captions(shapes), spoken(times), Cuts(cut_frames), studio())
+  scene_inputs(shapes, times, cut_frames).episode()
+}
+
+pub fn scene_inputs(
+  shapes: [(Int, Int, Int)],
+  times: [(Int, Int)],
+  cut_frames: [Int] = [],
+) -> Inputs {
+  Inputs { captions: captions(shapes), speech: spoken(times), cut_frames, limits: studio() }
+}
+
+// The same for captions whose texts matter.
+pub fn worded_scene(shown: [(Int, Int, Text)], times: [(Int, Int)]) -> Episode {
+  worded_inputs(shown, times).episode()
+}
+
+pub fn worded_inputs(shown: [(Int, Int, Text)], times: [(Int, Int)]) -> Inputs {
+  Inputs { ..scene_inputs([], times), captions: worded_captions(shown) }
+}
+
+fn spoken(times: [(Int, Int)]) -> List<Utterance> {
+  times.sorted().map(((start, end)) => Utterance { start_ms: start * 40, span: span(start, end) })
 }
 
 // What the checker is given. The captions and the speech are each in order of their starts.
@@ -225,9 +247,6 @@ fn words(characters: Int, edit rng: random.Rng) -> Text {
 
   text
 }
-
-// A bar stands for each line break.
-pub fn lines_of(text: Str) -> List<Text> { text.split('|').map(line => "{line}") }
 
 // An even seed gives a crowded episode, and an odd one an unruly one.
 pub fn crowded_or_unruly(seed: Int, caption_count: Int) -> Inputs {

@@ -1,7 +1,4 @@
-import ./cuts { Cuts }
-import ./samples { scene, span, spoken, studio }
-import ./speech { Speech, Utterance }
-import ./srt { Caption }
+import ./samples { scene, scene_inputs, worded_scene }
 
 // Returns what each of these shifts costs the first caption, in frames.
 fn frames_at(episode: Episode, shifts: [Int]) -> List<Int> {
@@ -26,14 +23,13 @@ test "a caption in place is free from the lead to max_uncaptioned, on any speech
 }
 
 test "the lead is measured from the speech's own time" {
-  said = Speech([Utterance { start_ms: 4001, span: span(100, 150) }])
-  episode = Episode(samples.captions([(95, 150, 9)]), said, Cuts([]), studio())
-  expect frames_at(episode, [0]) == [5]
+  var inputs = scene_inputs([(95, 150, 9)], [(100, 150)])
+  inputs.speech[0].start_ms = 4001
+  expect frames_at(inputs.episode(), [0]) == [5]
 }
 
 test "a sound's caption costs only the eighth" {
-  sound = Caption { number: 1, span: span(500, 550), lines: ["[door slams]"] }
-  episode = Episode([sound], spoken([(100, 150)]), Cuts([]), studio())
+  episode = worded_scene([(500, 550, "[door slams]")], [(100, 150)])
   expect frames_at(episode, [-400, 0, 7]) == [3, 0, 3]
 }
 
