@@ -45,10 +45,13 @@ test "the timing for fewer words leaves a caption time for at least one characte
   expect not is_safe_with_fewer_words(brief, brief.spans(), [span(100, 101)])
 }
 
-test "checked afresh, a retimed episode has the same speech and no fault that's new or worse" {
-  set_time_limit(120s)
-  inputs = crowded_unruly_or_astray(each(0..3000), 8)
-  (now, spans) = (inputs.spans(), unclosed_timing(inputs.episode()))
+fn suggested_for(inputs: Inputs) -> List<Span> {
+  episode = inputs.episode()
+  suggested_timing(episode, unclosed_timing(episode))
+}
+
+fn expect_nothing_worse_afresh(inputs: Inputs) {
+  (now, spans) = (inputs.spans(), suggested_for(inputs))
   (before, after) = (Model(inputs), Model(inputs.with_spans(spans)))
   expect after.speech_of == before.speech_of
   for at in 0..spans.size {
@@ -57,6 +60,16 @@ test "checked afresh, a retimed episode has the same speech and no fault that's 
       expect before.excess(spans, at, fault) <= before.excess(now, at, fault)
     }
   }
+}
+
+test "checked afresh, a retimed episode has the same speech and no fault that's new or worse" {
+  set_time_limit(120s)
+  expect_nothing_worse_afresh(crowded_unruly_or_astray(each(0..3000), 8))
+}
+
+test "checked afresh, closed flickers leave the same speech and no fault that's new or worse" {
+  set_time_limit(120s)
+  expect_nothing_worse_afresh(crowded_unruly_or_astray(each(0..2000), 6).with_max_flicker(8))
 }
 
 // A span that a caption could have, and what it adds to the score apart from its gap.
@@ -185,15 +198,25 @@ fn has_speech_of_its_own(model: Model, at: Int) -> Bool {
   not own.is_empty() and own.all(utterance => model.captions_of(utterance) == [at])
 }
 
+fn expect_no_second_move(inputs: Inputs) {
+  model = Model(inputs)
+  if any at in 0..inputs.captions.size { not has_speech_of_its_own(model, at) } { return }
+  suggested = suggested_for(inputs)
+  expect suggested_for(inputs.with_spans(suggested)) == suggested
+}
+
 test "a second round changes nothing, where each caption has speech of its own" {
   set_time_limit(120s)
 
   // In each of the last four, moving a caption onto its speech frees a neighbor.
-  inputs = crowded_or_unruly(each(each(0..8000), 24_101, 129_895, 130_161, 184_173), 4)
-  model = Model(inputs)
-  if any at in 0..4 { not has_speech_of_its_own(model, at) } { return }
-  unclosed = unclosed_timing(inputs.episode())
-  expect unclosed_timing(inputs.with_spans(unclosed).episode()) == unclosed
+  expect_no_second_move(
+    crowded_or_unruly(each(each(0..8000), 24_101, 129_895, 130_161, 184_173), 4)
+  )
+}
+
+test "nor does a second round change anything once the flickers are closed" {
+  set_time_limit(120s)
+  expect_no_second_move(crowded_unruly_or_astray(each(0..8000), 4).with_max_flicker(8))
 }
 
 // The words could be those of either line, so this doesn't go by the one that was chosen.
@@ -222,11 +245,6 @@ test "the check on closed flickers refuses a broken rule, and a change in what a
   expect not is_safe_closing(episode, rushed, [span(100, 142), mended[1]])  // fewer to cut
   expect not is_safe_closing(episode, rushed, mended)
   expect not is_safe_closing(episode, mended, rushed)
-}
-
-fn suggested_for(inputs: Inputs) -> List<Span> {
-  episode = inputs.episode()
-  suggested_timing(episode, unclosed_timing(episode))
 }
 
 // Closes one flicker at a time, judging the whole episode for each, until no more can be closed.
@@ -269,26 +287,4 @@ test "the flickers that are closed are just those that the model closes" {
   inputs = crowded_unruly_or_astray(seed, 6).with_max_flicker(seed % 11)
   expect suggested_for(inputs)
     == closed_by_the_model(Model(inputs), unclosed_timing(inputs.episode()))
-}
-
-test "checked afresh, closed flickers leave the same speech and no fault that's new or worse" {
-  set_time_limit(120s)
-  inputs = crowded_unruly_or_astray(each(0..2000), 6).with_max_flicker(8)
-  spans = suggested_for(inputs)
-  (before, after) = (Model(inputs), Model(inputs.with_spans(spans)))
-  expect after.speech_of == before.speech_of
-  for at in 0..spans.size {
-    for fault in Fault.all {
-      expect after.excess(spans, at, fault) <= before.excess(inputs.spans(), at, fault)
-    }
-  }
-}
-
-test "nor does a second round change anything once the flickers are closed" {
-  set_time_limit(120s)
-  inputs = crowded_unruly_or_astray(each(0..8000), 4).with_max_flicker(8)
-  model = Model(inputs)
-  if any at in 0..4 { not has_speech_of_its_own(model, at) } { return }
-  closed = suggested_for(inputs)
-  expect suggested_for(inputs.with_spans(closed)) == closed
 }
