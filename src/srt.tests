@@ -18,6 +18,11 @@ test "captions are read in screen order, whatever the line endings" {
   ]
 }
 
+test "a time may have a full stop in place of its comma" {
+  expect read("1\n00:00:01.000 --> 00:00:02.040\nHi", pal).content[0].span
+    == Span { start: 25, end: 51 }
+}
+
 expect read("", pal).content.is_empty()
 
 test "a mistake is reported with its line" {

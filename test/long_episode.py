@@ -3,19 +3,18 @@
 # file against the rules in README.md and NOTES.md, in exact arithmetic, with none of the program's code.
 import bisect
 import itertools
-import json
 import math
-import os
 import random
 import re
-import subprocess
-import time
 import unicodedata
 from collections import Counter, namedtuple
 from fractions import Fraction
 
-COUNT, SPEED, GAP, MARGIN, FLICKER = 3000, 10, 2, 8, 11
-LEAD_MS, UNCAPTIONED_MS, LINGER_MS, SHORTEST_MS, LONGEST_MS = 250, 500, 1000, 1200, 7000
+import program
+from program import (GAP, LEAD_MS, LINGER_MS, LONGEST_MS, MARGIN, RATES, SHORTEST_MS, SPEED, UNCAPTIONED_MS,
+                     Caption, write_cuts, write_limits, write_speech)
+
+COUNT, FLICKER = 3000, 11
 WORDS = ["ọ̀rẹ́", "káàárọ̀", "ƙwallo", "Tọ́lá", "go", "mango"]
 
 # How the report words each fault. The group, if there is one, is how far it's past the limit.
@@ -34,22 +33,12 @@ WORDINGS = {
     "rushed": r"Rushed:",
 }
 
-Caption = namedtuple("Caption", "start end text")  # in frames
 Utterance = namedtuple("Utterance", "start end start_ms")
-
-
-def clock(ms):
-    return "%02d:%02d:%02d,%03d" % (ms // 3600000, ms // 60000 % 60, ms // 1000 % 60, ms % 1000)
 
 
 def milliseconds(text):
     hours, minutes, seconds = text.replace(",", "").split(":")
     return int(hours) * 3600000 + int(minutes) * 60000 + int(seconds)
-
-
-def write(name, text):
-    with open(name, "w", encoding="utf-8") as file:
-        file.write(text)
 
 
 def common(a, b):
@@ -63,8 +52,8 @@ def length(span):
 class Episode:
     # In a mixed episode, captions may share speech, hold several utterances, miss theirs or have
     # none, and some speech has no caption. Otherwise each has one utterance of its own.
-    def __init__(self, fps, rate, is_mixed):
-        self.fps, self.rate = fps, rate
+    def __init__(self, fps, is_mixed):
+        self.fps, self.rate = fps, RATES[fps]
         self.uncaptioned, self.linger, self.longest = (
             self.frames_within(ms) for ms in (UNCAPTIONED_MS, LINGER_MS, LONGEST_MS))
         self.shortest = self.frames_within(SHORTEST_MS - 1) + 1
@@ -96,31 +85,24 @@ class Episode:
 
         self.captions.sort(key=lambda caption: caption[:2])
         self.speech = [Utterance(self.frame(a), self.frame(b), a) for a, b in said]
-        write("speech.csv", "start,end\n" + "".join(f"{a / 1000},{b / 1000}\n" for a, b in said))
-        write("cuts.txt", "".join(clock(self.written(cut)) + "\n" for cut in self.cuts))
+        write_speech(said)
+        write_cuts(self.cuts, fps)
 
     def frame(self, ms):
         return math.floor(ms * self.rate / 1000 + Fraction(1, 2))
 
     def written(self, frame):
-        return math.floor(frame * 1000 / self.rate + Fraction(1, 2))
+        return program.written(frame, self.fps)
 
     def frames_within(self, ms):
         return next(count for count in itertools.count() if self.written(count + 1) > ms)
 
     def times(self, span):
-        return f"{clock(self.written(span.start))} --> {clock(self.written(span.end))}"
+        return program.times(span, self.fps)
 
     def run(self, captions, *options):
-        write("in.srt", "".join(f"{number}\n{self.times(caption)}\n{caption.text}\n\n"
-                                for number, caption in enumerate(captions, 1)))
-        began = time.time()
-        done = subprocess.run(
-            [os.environ["PROGRAM"], "in.srt", "--speech", "speech.csv", "--cuts", "cuts.txt", "--limits",
-             "limits.json", "--language", "yo", "--age", "4-6", "--fps", self.fps, *options],
-            capture_output=True, encoding="utf-8")
-        assert done.returncode == (0 if options else 1), done.stderr
-        print(f"{len(captions)} captions at {self.fps} took {time.time() - began:.1f} s")
+        done = program.run(captions, self.fps, *options)
+        assert done.code == (0 if options else 1), done.stderr
         return done
 
     # Returns the retimed captions, and what was written on standard error.
@@ -271,14 +253,6 @@ def check(episode, captions):
     return retimed, before, after
 
 
-def write_limits(**more):
-    write("limits.json", json.dumps({"yo": {"ages": {"4-6": {
-        "characters_per_second": SPEED, "characters_per_line": 30, "max_lines": 2,
-        "min_duration_ms": SHORTEST_MS, "max_duration_ms": LONGEST_MS, "max_lead_ms": LEAD_MS,
-        "max_uncaptioned_ms": UNCAPTIONED_MS, "max_linger_ms": LINGER_MS,
-        "min_gap_frames": GAP, "cut_margin_frames": MARGIN, **more}}}}))
-
-
 def without_timings(report):
     return [line for line in report.splitlines() if not re.match(r"  Caption \d+: ", line)]
 
@@ -308,11 +282,9 @@ def check_flickers(episode, unclosed, is_plain):
 
 
 write_limits()
-RATES = {"25": Fraction(25), "23.976": Fraction(24000, 1001), "29.97": Fraction(30000, 1001),
-         "59.94": Fraction(60000, 1001)}
 
 for fps in ("25", "23.976"):
-    episode = Episode(fps, RATES[fps], is_mixed=False)
+    episode = Episode(fps, is_mixed=False)
     retimed, before, after = check(episode, episode.captions)
     assert len(after) < len(before) / 2
     assert episode.retimed(retimed)[0] == retimed, "a second round moved something"
@@ -324,7 +296,7 @@ for fps in ("25", "23.976"):
           + episode.captions[1:])
 
 for fps in ("25", "29.97", "59.94"):
-    episode = Episode(fps, RATES[fps], is_mixed=True)
+    episode = Episode(fps, is_mixed=True)
     retimed, before, after = check(episode, episode.captions)
     if fps == "29.97":
         check_flickers(episode, retimed, is_plain=False)
