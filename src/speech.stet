@@ -41,7 +41,7 @@ const max_row_minutes = 10  // A longer row is taken for a mistyped time.
 pub fn read(file: Str, rate: Rate) -> Timed<Speech> {
   var utterances = List<Utterance>(), times = List<Ms>()
   {
-    table_text = without_rows_above_header(file)
+    table_text = with_rows_above_header_emptied(file)
     var rows = csv.named_reader(table_text, ',')
     rows.rename_columns(name => name.trim().lower_ascii())
     if not rows.names.has("start") or not rows.names.has("end") {
@@ -60,8 +60,10 @@ pub fn read(file: Str, rate: Rate) -> Timed<Speech> {
 
 fn is_blank(cells: [Text]) -> Bool { cells.all(cell => cell.is_blank()) }
 
-// Blank rows of the header's size are left as empty lines, so that the others keep their numbers.
-fn without_rows_above_header(file: Str) -> Text {
+// csv.named_reader skips empty lines, but would take a row of blank cells for the header. So this
+// reads as far as the header first. Blank rows of its size become empty lines, and aren't dropped,
+// so that the lines below keep their numbers.
+fn with_rows_above_header_emptied(file: Str) -> Text {
   var rows = csv.reader(file, ','), sizes = List<Int>()
   while rows.next() {
     if is_blank(rows.row) {

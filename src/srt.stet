@@ -68,7 +68,7 @@ fn write_caption(caption: Caption, rate: Rate) -> Text {
 fn read_caption(block: [Str], line: Int, rate: Rate, edit times: List<Ms>) -> Caption {
   number = block[0].trim().parse_digits(10)
     else fail BadLine { line, problem: "expected a caption's number" }
-  (start, end, position) = read_times(block.get(1) else "") else fail BadLine {
+  TimesLine { start, end, position } = read_times_line(block.get(1) else "") else fail BadLine {
     line: line + 1,
     problem: "expected times such as 00:00:01,000 --> 00:00:03,500",
   }
@@ -79,7 +79,7 @@ fn read_caption(block: [Str], line: Int, rate: Rate, edit times: List<Ms>) -> Ca
 
   var lines = List<Text>()
   for at, text in block[2..] {
-    if read_times(text) is not none {
+    if read_times_line(text) is not none {
       fail BadLine { line: line + 2 + at, problem: "expected a blank line before this caption" }
     }
 
@@ -94,15 +94,20 @@ fn read_caption(block: [Str], line: Int, rate: Rate, edit times: List<Ms>) -> Ca
   Caption { number, span: rate.span(start, end), lines, position }
 }
 
-// Returns a caption's start and end, and any position that follows them.
-fn read_times(line: Str) -> (Ms, Ms, Text?)? {
+// The line below a caption's number.
+data TimesLine { start: Ms, end: Ms, position: Text? }
+
+fn read_times_line(line: Str) -> TimesLine? {
   (start, after_arrow) = line.cut_text("-->")
   rest = (try after_arrow).trim()
   end = try rest.words().first()
-  times = (try frames.read_clock(start.trim()), try frames.read_clock(end))
   position = rest[end.size..].trim()
-  if position.is_empty() { return (times.0, times.1, none) }
-  if is_position(position) { (times.0, times.1, "{position}") } else { none }
+  if not position.is_empty() and not is_position(position) { return none }
+  TimesLine {
+    start: try frames.read_clock(start.trim()),
+    end: try frames.read_clock(end),
+    position: if position.is_empty() { none } else { "{position}" },
+  }
 }
 
 // Tells whether the text has the form X1:40 X2:600 Y1:20 Y2:50.
