@@ -4,7 +4,7 @@ import ./arrangements
 import ./breaks { Flaw }
 import ./episode { Cue, Episode }
 import ./faults { Fault, Slot, excess }
-import ./frames
+import ./frames { frames_text }
 import ./plan { Plan, Trim }
 import ./spare
 import ./speech { Utterance }
@@ -142,7 +142,7 @@ fn spare_text(plan: Plan, at: Int) -> Text {
       match offer.frames {
         none => "{neighbor} is in its way."
         some(0) => "{neighbor} could spare no time by itself."
-        some(count) => "{neighbor} could spare {frame_count(count)} by itself."
+        some(count) => "{neighbor} could spare {frames_text(count)} by itself."
       }
     })
     .join(" ")
@@ -152,8 +152,8 @@ fn timing_problem(episode: Episode, fault: Fault, slot: Slot) -> Text {
   Episode { cues, cuts, limits, .. } = episode
   cue = cues[slot.at]
   span = slot.span
-  over = frame_count(excess(episode, fault, slot))
-  shown = frame_count(span.length())
+  over = frames_text(excess(episode, fault, slot))
+  shown = frames_text(span.length())
   match fault {
     :overlap => "Overlap: it starts {over} before caption {number_before(episode, slot)} ends."
     :tight_gap =>
@@ -169,9 +169,9 @@ fn timing_problem(episode: Episode, fault: Fault, slot: Slot) -> Text {
     :too_short => "Too brief: it's shown for {shown}, and the minimum is {limits.min_duration}."
     :too_long => "Too long: it's shown for {shown}, and the maximum is {limits.max_duration}."
     :rushed => {
-      needed = frame_count(limits.frames_to_read(cue.characters))
+      needed = frames_text(limits.frames_to_read(cue.characters))
       speed = limits.speed.text().without_trailing_zeros()
-      "Rushed: reading {character_count(cue.characters)} at {speed} a second takes {needed}, and it has {span.length()}."
+      "Rushed: reading {characters_text(cue.characters)} at {speed} a second takes {needed}, and it has {span.length()}."
     }
   }
 }
@@ -197,7 +197,7 @@ fn layout_findings(episode: Episode, lines: [Text]) -> List<Finding> {
     some(best) if best.overflow == 0 => (Need.new_breaks, best.lines.join(" / "))
     some(best) => (
       Need.fewer_words,
-      "cut {character_count(best.overflow)}, and break it as: {best.lines.join(" / ")}",
+      "cut {characters_text(best.overflow)}, and break it as: {best.lines.join(" / ")}",
     )
   }
 
@@ -239,7 +239,7 @@ fn missing_caption(episode: Episode, utterance: Utterance) -> Subject {
 }
 
 fn trim_text(episode: Episode, trim: Trim) -> Text {
-  "{character_count(trim.characters)} from caption {episode.cues[trim.at].caption.number}"
+  "{characters_text(trim.characters)} from caption {episode.cues[trim.at].caption.number}"
 }
 
 fn number_before(episode: Episode, slot: Slot) -> Int {
@@ -254,8 +254,7 @@ fn speech_text(cue: Cue) -> Text {
 fn cut_text(episode: Episode, frame: Int, near: Int?) -> Text {
   cut = near else panic("the fault was found by this cut")
   side = if frame < cut { "before" } else { "after" }
-  "{frame_count((frame - cut).abs())} {side} the cut at {episode.limits.rate.clock(cut)}"
+  "{frames_text((frame - cut).abs())} {side} the cut at {episode.limits.rate.clock(cut)}"
 }
 
-pub fn frame_count(count: Int) -> Text { count.with_noun("frame", "frames") }
-fn character_count(count: Int) -> Text { count.with_noun("character", "characters") }
+fn characters_text(count: Int) -> Text { count.with_noun("character", "characters") }

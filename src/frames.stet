@@ -1,7 +1,11 @@
 // Times as people write them, and the whole frames that all the checking is done in.
 
-// The latest time that a subtitle file can hold is 99:59:59,999.
-pub type Ms = Int where 0 <= it < 100 * 3_600_000
+// A subtitle file has two digits for the hours, so the latest time that it can hold is
+// 99:59:59,999.
+const time_limit_hours = 100
+pub const time_limit_ms = time_limit_hours * 3_600_000
+
+pub type Ms = Int where 0 <= it < time_limit_ms
 
 // A frame rate. A pulled-down one, such as 29.97, runs at 1000/1001 of its nominal speed.
 pub data Rate { nominal: Nominal, is_pulled_down: Bool = false }
@@ -55,12 +59,12 @@ pub fn Rate.last_frame_by(self, ms: Int) -> Int {
 }
 
 // Returns the last frame whose time a subtitle file can hold.
-pub fn Rate.last_frame(self) -> Int { @last_frame_by(100 * 3_600_000 - 1) }
+pub fn Rate.last_frame(self) -> Int { @last_frame_by(time_limit_ms - 1) }
 
 // Moves both times to the nearest frames that a file can hold. Whatever is shown or heard at all
 // lasts for a frame.
 pub fn Rate.span(self, start: Ms, end: Ms) -> Span {
-  claim result.start < result.end and @time_of(result.end) < 100 * 3_600_000
+  claim result.start < result.end and @time_of(result.end) < time_limit_ms
 
   first = min(@nearest_frame(start), @last_frame() - 1)
   Span { start: first, end: @nearest_frame(end).clamp(first + 1, @last_frame()) }
@@ -77,12 +81,14 @@ pub proof fn written_time_names_its_frame(rate: Rate, frame: Int) {
   claim rate.nearest_frame(rate.time_of(frame)) == frame
 }
 
+pub fn frames_text(count: Int) -> Text { count.with_noun("frame", "frames") }
+
 pub fn Rate.clock(self, frame: Int) -> Text { clock(@time_of(frame)) }
 
 pub fn Rate.range(self, span: Span) -> Text {
   spec start_ms = @time_of(span.start)
   spec end_ms = @time_of(span.end)
-  claim if 0 <= start_ms <= end_ms < 100 * 3_600_000 {
+  claim if 0 <= start_ms <= end_ms < time_limit_ms {
     result.size == 29
       and spells(result.bytes[..12], start_ms)
       and spells(result.bytes[17..], end_ms)
@@ -93,7 +99,7 @@ pub fn Rate.range(self, span: Span) -> Text {
 
 // Writes a time as SubRip does, such as 00:01:02,520.
 pub fn clock(ms: Int) -> Text {
-  claim if 0 <= ms < 100 * 3_600_000 { spells(result.bytes, ms) }
+  claim if 0 <= ms < time_limit_ms { spells(result.bytes, ms) }
 
   minutes = ms / 60_000
   proof number_reads_back(max(minutes / 60, 0), 2)
@@ -143,7 +149,7 @@ pub fn Rate.read_time(self, text: Str) -> Ms? {
 pub const time_forms = "a time such as 00:01:02.520, 62.52 or the timecode 00:01:02:13"
 
 fn clock_seconds(hours: Str, minutes: Str, seconds: Str) -> Int? {
-  whole_minutes = (try number_below(hours, 100)) * 60 + try number_below(minutes, 60)
+  whole_minutes = (try number_below(hours, time_limit_hours)) * 60 + try number_below(minutes, 60)
   whole_minutes * 60 + try number_below(seconds, 60)
 }
 

@@ -3,8 +3,7 @@
 //    captions may share a long utterance in this way.
 // 2. An utterance that's left goes to a caption that covers most of it.
 // 3. A caption that still has none takes the nearest one that's left, up to a second away.
-// The first two are firm matches. A caption whose words are all in square brackets describes
-// sounds, and has no speech. So does one with a ♪ or ♫ and no words.
+// The first two are firm matches. A sound's caption takes no part, since it has no speech.
 
 import ./frames { Span }
 import ./limits { Limits }
@@ -24,7 +23,7 @@ pub type Matching {
 }
 
 pub fn Matching.new(captions: [Caption], speech: Speech, limits: Limits) -> Matching {
-  is_sound = captions.map(caption => describes_sound(caption))
+  is_sound = captions.map(caption => wording.describes_sound(wording.visible_lines(caption.lines)))
   match_spans(captions.map(caption => caption.span), is_sound, speech, limits)
 }
 
@@ -214,19 +213,4 @@ fn Matching.is_mostly_covered(self, utterance: Int, span: Span) -> Bool {
 
 fn Matching.overlap(self, utterance: Int, span: Span) -> Int {
   @speech.utterances[utterance].span.overlap(span)
-}
-
-fn describes_sound(caption: Caption) -> Bool {
-  text = wording.visible_lines(caption.lines).join(" ")
-  has_music = text.contains("♪") or text.contains("♫")
-  if has_music and not wording.has_letter_or_digit(text) { return true }
-
-  var depth = 0
-  for c in text.chars {
-    if c == '[' { depth += 1 }
-    if c == ']' { depth -= 1 }
-    if depth <= 0 and wording.is_letter_or_digit(c) { return false }
-  }
-
-  text.has('[') and depth == 0
 }

@@ -46,7 +46,7 @@ pub fn Sync.shifted(self) -> Episode {
       and cue.caption.span.start == was.span.start + shift
       and cue.caption.span.end == was.span.end + shift
       and cue.caption.span.start >= 0
-      and @episode.limits.rate.time_of(cue.caption.span.end) < 100 * 3_600_000
+      and @episode.limits.rate.time_of(cue.caption.span.end) < frames.time_limit_ms
   }
 
   claim every later, cue in result.cues {

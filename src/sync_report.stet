@@ -1,6 +1,6 @@
 // What's printed about captions that are out of sync.
 
-import ./findings { frame_count }
+import ./frames { frames_text }
 import ./sync { Sync }
 
 // Returns the whole report on captions that won't be judged, without its last newline.
@@ -31,7 +31,7 @@ fn how_far_off(shift: Int?) -> Text {
   match shift {
     none => "no room"
     some(0) => "in place"
-    some(frames) if frames < 0 => "{frame_count(-frames)} late"
-    some(frames) => "{frame_count(frames)} early"
+    some(count) if count < 0 => "{frames_text(-count)} late"
+    some(count) => "{frames_text(count)} early"
   }
 }

@@ -1,4 +1,4 @@
-// What a viewer sees of a caption's text, and how much of it there is to read.
+// What a viewer sees of a caption's text, how much there is to read, and whether it's spoken.
 
 import unicode
 
@@ -20,7 +20,23 @@ pub fn characters_to_read(lines: [Text]) -> Int { character_count(lines.join(" "
 
 pub fn has_letter_or_digit(text: Str) -> Bool { text.char_list().any(c => is_letter_or_digit(c)) }
 
-pub fn is_letter_or_digit(c: Char) -> Bool { unicode.is_letter(c) or unicode.is_digit(c) }
+fn is_letter_or_digit(c: Char) -> Bool { unicode.is_letter(c) or unicode.is_digit(c) }
+
+// A sound's caption has all its words in square brackets, or has a ♪ or ♫ and no words.
+pub fn describes_sound(lines: [Text]) -> Bool {
+  text = lines.join(" ")
+  has_music = text.contains("♪") or text.contains("♫")
+  if has_music and not has_letter_or_digit(text) { return true }
+
+  var depth = 0
+  for c in text.chars {
+    if c == '[' { depth += 1 }
+    if c == ']' { depth -= 1 }
+    if depth <= 0 and is_letter_or_digit(c) { return false }
+  }
+
+  text.has('[') and depth == 0
+}
 
 // A no-break space between two words still holds them together.
 fn single_spaced(line: Str) -> Text {
