@@ -3,7 +3,7 @@
 import unicode
 import ./limits { Layout }
 import ./punctuation { ends_clause }
-import ./speakers
+import ./speakers { Word }
 import ./word_lists { listed_ending, listed_opening }
 import ./wording { character_count }
 
@@ -16,18 +16,19 @@ pub type Flaw =
 pub type Awkwardness = after_word(Text) | before_word(Text) | inside_word
 
 pub fn flaws(lines: [Text], layout: Layout) -> List<Flaw> {
-  words = speakers.words_by_line(lines)
+  // The words matter only at a break.
+  words: List<List<Word>> = if lines.size > 1 { speakers.words_by_line(lines) } else { [] }
   var found = List<Flaw>()
   if lines.size > layout.max_lines { found.push(:too_many_lines(lines.size)) }
   for at, line in lines {
     characters = character_count(line)
     if characters > layout.characters_per_line { found.push(:long_line(at + 1, characters)) }
-    next = lines.get(at + 1) else continue
-    (last, first) = (words[at][words[at].size - 1], words[at + 1][0])
+    next = words.get(at + 1) else continue
+    (last, first) = (words[at][words[at].size - 1], next[0])
     if first.speaker != last.speaker { continue }
     if last.speakers_dash is some(dash) {
       found.push(:awkward_break(at + 1, :after_word(dash)))
-    } else if awkwardness(line, next, layout) is some(reason) {
+    } else if awkwardness(last.text, first.text, layout) is some(reason) {
       found.push(:awkward_break(at + 1, reason))
     }
   }

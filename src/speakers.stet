@@ -44,6 +44,7 @@ fn is_between_speakers(so_far: Str) -> Bool {
 
 // Returns the last word of the caption so far, if it's just a speaker's dash.
 fn final_speakers_dash(so_far: Str) -> Text? {
+  if not dashes.any(dash => so_far.ends_with(dash)) { return none }
   (before, last) = unicode.split_suffix_where(so_far, c => not c.is_space())
   if dashes.has(last) and is_between_speakers(before) { "{last}" } else { none }
 }
